@@ -1,0 +1,66 @@
+// The bars that Mabel may play, and the three replies to each.
+import ./pattern { Pattern, silence, steps_per_bar }
+
+pub table Reply | label: Str | recipe: Str {
+  agree         | "Agree"    | "repeat it"
+  object        | "Object"   | "fill its silences"
+  ask           | "Ask why"  | "play it backward"
+}
+
+pub fn Reply.to(self, heard: Pattern) -> Pattern {
+  claim every step in 0..steps_per_bar {
+    result.has(step) == match self {
+      :agree => heard.has(step)
+      :object => not heard.has(step)
+      :ask => heard.has(steps_per_bar - 1 - step)
+    }
+  }
+
+  match self {
+    :agree => heard
+    :object => heard.gaps()
+    :ask => heard.backward()
+  }
+}
+
+// A bar and its gaps are always eight slips apart, so the most room that the backward reply can
+// have is four on each side. With four slaps, no reply is close to silence or to mashing either.
+fn is_clear(pattern: Pattern) -> Bool {
+  pattern.distance(pattern.backward()) == 4 and pattern.distance(silence) == 4
+}
+
+pub type Bar = Pattern where is_clear(it)
+
+pub proof fn replies_differ(bar: Bar, one: Reply, other: Reply) {
+  claim one == other or one.to(bar) != other.to(bar)
+  claim one == other or one.to(bar).distance(other.to(bar)) >= 4
+}
+
+// A rhythm is harder for each slap that's off the beat, the more so if no slap leads into it, and
+// harder again if it opens with a rest.
+fn difficulty(pattern: Pattern) -> Int {
+  off_beats = pattern.slaps().filter(step => step % 2 == 1)
+  unprepared = off_beats.count(step => not pattern.has(step - 1))
+  off_beats.size + unprepared + (if pattern.has(0) { 0 } else { 2 })
+}
+
+fn find_bars() -> List<Bar> {
+  var found = List<Bar>()
+  for bits in 0..256 {
+    if Bar.of(Pattern { bits: u8(bits) }) is some(bar) { found.push(bar) }
+  }
+
+  found
+}
+
+const bars = find_bars()
+
+pub const bars_per_level = 8
+
+pub type Level = Int where 0 <= it < 6
+pub type Luck = Int where 0 <= it < bars_per_level
+
+// The level goes by the reply that's wanted, since that's the rhythm which the player has to tap.
+pub fn choose_bar(wanted: Reply, level: Level, luck: Luck) -> Bar {
+  bars.sorted_by(bar => difficulty(wanted.to(bar)))[level * bars_per_level + luck]
+}
