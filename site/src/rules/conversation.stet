@@ -1,0 +1,80 @@
+// Where a conversation has got to, and how each reply moves it.
+import ../stories/script { Lines, Remark, Topic, lines }
+import ../stories/stories { Story }
+import ./bar { Bar }
+import ./pattern { Pattern, silence }
+import ./reading { Reading, read_reply }
+
+pub const replies_per_story = 5
+
+pub data Exchange { remark: Remark, bar: Bar, played: Pattern }
+
+pub fn Exchange.reading(self) -> Reading { read_reply(@bar, @played) }
+
+const mumbles = [
+  lines("My hovercraft is Tuesday.", "Sorry, the tractor ate that one."),
+  lines("Kindly butter the vicar.", "I'll assume that was the wind."),
+  lines("Eleven, but with gravy.", "Is there a wasp in your boot?"),
+  lines("I am mostly turnip.", "You have a very strong accent today."),
+  lines("Trousers! Trousers for the king!", "Was that a reply, or a cramp?"),
+]
+
+const dithers = [
+  lines("Well, yes and no, and also why.", "That's two answers at once. Pick one."),
+  lines("Definitely perhaps?", "Your left boot disagrees with your right."),
+  lines("I firmly wonder.", "I could take that either way, so I won't."),
+]
+
+pub fn Exchange.subtitles(self) -> Lines {
+  match @reading() {
+    :understood(reply) => @remark.lines_for(reply)
+    :tie => dithers[Int(@played.bits) % dithers.size]
+    :distant if @played == silence => lines("…", "Take your time. I'll say it again.")
+    :distant => mumbles[Int(@played.bits) % mumbles.size]
+  }
+}
+
+// `drift` counts the changes of topic, and `line` the remarks that have been answered on this one.
+pub type Conversation {
+  pub readonly story: Story,
+  pub readonly drift: Int = 0,
+  pub readonly line: Int = 0,
+  pub readonly answered: Int = 0,
+  pub readonly exchanges: List<Exchange> = [],
+}
+  claim 0 <= @drift and 0 <= @line and @drift + @line <= @answered <= replies_per_story
+
+pub fn Conversation.new(story: Story) -> Conversation { Conversation { story } }
+
+pub fn Conversation.is_over(self) -> Bool { @answered == replies_per_story }
+
+pub fn Conversation.topic(self) -> Topic { @story.topic(@drift) }
+
+pub fn Conversation.remark(self) -> Remark {
+  require not @is_over()
+
+  @topic().remarks[@line]
+}
+
+pub fn Conversation.hear(edit self, bar: Bar, played: Pattern) {
+  require not @is_over()
+  claim @story == old @story
+  claim @exchanges == old @exchanges + [Exchange { remark: old @remark(), bar, played }]
+  claim match read_reply(bar, played) {
+    :understood(reply) if reply == old @remark().wants =>
+      (@answered, @drift, @line) == (old @answered + 1, old @drift, old @line + 1)
+    :understood(_) => (@answered, @drift, @line) == (old @answered + 1, old @drift + 1, 0)
+    :tie | :distant => (@answered, @drift, @line) == (old @answered, old @drift, old @line)
+  }
+
+  remark = @remark()
+  @exchanges.push(Exchange { remark, bar, played })
+  :understood(reply) = read_reply(bar, played) else return
+  @answered += 1
+  if reply == remark.wants {
+    @line += 1
+  } else {
+    @drift += 1
+    @line = 0
+  }
+}
