@@ -37,11 +37,11 @@ pub proof fn replies_differ(bar: Bar, one: Reply, other: Reply) {
 }
 
 // A rhythm is harder for each slap that's off the beat, the more so if no slap leads into it, and
-// harder again if it opens with a rest.
+// much harder if it opens with a rest.
 fn difficulty(pattern: Pattern) -> Int {
   off_beats = pattern.slaps().filter(step => step % 2 == 1)
   unprepared = off_beats.count(step => not pattern.has(step - 1))
-  off_beats.size + unprepared + (if pattern.has(0) { 0 } else { 2 })
+  off_beats.size + unprepared + (if pattern.has(0) { 0 } else { 4 })
 }
 
 fn find_bars() -> List<Bar> {
@@ -55,12 +55,14 @@ fn find_bars() -> List<Bar> {
 
 const bars = find_bars()
 
-pub const bars_per_level = 8
+// Each level draws from a window of the bars in order of difficulty, and overlaps the next.
+const level_stride = 8
+pub const bars_per_level = 16
 
-pub type Level = Int where 0 <= it < 6
+pub type Level = Int where 0 <= it < 5
 pub type Luck = Int where 0 <= it < bars_per_level
 
 // The level goes by the reply that's wanted, since that's the rhythm which the player has to tap.
 pub fn choose_bar(wanted: Reply, level: Level, luck: Luck) -> Bar {
-  bars.sorted_by(bar => difficulty(wanted.to(bar)))[level * bars_per_level + luck]
+  bars.sorted_by(bar => difficulty(wanted.to(bar)))[level * level_stride + luck]
 }

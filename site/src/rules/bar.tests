@@ -13,7 +13,7 @@ test "a rhythm with two replies alike isn't a bar" {
 
 test "the levels share out all 48 bars" (wanted: Reply) {
   var seen = Set<u8>()
-  for level in 0..6 {
+  for level in 0..5 {
     for luck in 0..bars_per_level { _ = seen.add(choose_bar(wanted, level, luck).bits) }
   }
 

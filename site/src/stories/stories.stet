@@ -11,3 +11,5 @@ pub fn Story.topic(self, drift: Int) -> Topic {
     :ladder => ladder.topics[drift]
   }
 }
+
+pub fn Story.next(self) -> Story { Story.all[(Int(self) + 1) % Story.all.size] }

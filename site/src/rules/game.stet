@@ -1,0 +1,115 @@
+// What the one button does at each point, and what happens as time passes.
+import ../stories/stories { Story }
+import ./bar { Bar, Luck, choose_bar }
+import ./conversation { Conversation, Exchange }
+import ./delay { Delay, check_beat, check_beats, least_delay, measure_delay }
+import ./turn { Turn, grid_for_turn }
+
+const check_lead_in = 1500
+
+// After a result, the button rests for this long, so that a straggling tap can't skip it.
+const rest = 1200
+
+// Its taps are timed from its first beat.
+pub data Check { first_beat: Int, taps: List<Int> = [] }
+
+pub data Verdict { turn: Turn, exchange: Exchange }
+
+pub type Phase =
+  | waiting
+  | checking(Check)
+  | checked(Delay?)
+  | playing(Turn)
+  | judged(Verdict)
+  | ended
+
+// What a turn needs to know from outside. The delay is none until a sound check has measured it.
+pub data Setup { delay: Delay?, step_length: Int, luck: Luck }
+
+// What's worth saving.
+pub type News = measured(Delay) | reached_ending
+
+pub type Game {
+  pub readonly talk: Conversation,
+  pub readonly phase: Phase = :waiting,
+  pub readonly rests_until: Int = 0,
+
+  // Mabel repeats a bar until she understands a reply to it.
+  unanswered: Bar? = none,
+}
+
+pub fn Game.new(story: Story) -> Game { Game { talk: Conversation(story) } }
+
+pub fn Game.press(edit self, time: Int, setup: Setup) {
+  match edit @phase {
+    :checking(check) => {
+      if time - check.first_beat >= least_delay { check.taps.push(time - check.first_beat) }
+      return
+    }
+    :playing(turn) => {
+      if turn.part(time) is :yours(_) { turn.taps.push(time) }
+      return
+    }
+    :checked(_) | :judged(_) | :ended => if time < @rests_until { return }
+    :waiting => {}
+  }
+
+  if @phase is :ended { self = Game(@talk.story.next()) }
+  @go_on(time, setup)
+}
+
+fn Game.go_on(edit self, time: Int, setup: Setup) {
+  // No turn is played until there's a delay to correct it by.
+  claim if @phase is :playing(turn) { setup.delay == turn.delay }
+
+  if @talk.is_over() {
+    @phase = :ended
+    @rests_until = time + rest
+    return
+  }
+
+  delay = setup.delay else return @start_check(time)
+  wanted = @talk.remark().wants
+  bar = @unanswered else choose_bar(wanted, @talk.answered, setup.luck)
+  @unanswered = bar
+  @phase = :playing(Turn { bar, wanted, grid: grid_for_turn(time, setup.step_length), delay })
+}
+
+pub fn Game.start_check(edit self, time: Int) {
+  @phase = :checking(Check { first_beat: time + check_lead_in })
+}
+
+pub fn Game.tick(edit self, now: Int) -> News? {
+  match @phase {
+    :checking(check) if now >= check.first_beat + check_beats * check_beat => {
+      measured = measure_delay(check.taps)
+      @phase = :checked(measured)
+      @rests_until = now + rest
+      :measured(try measured)
+    }
+    :playing(turn) if turn.is_over(now) => {
+      @judge(turn, now)
+      if @talk.is_over() { :reached_ending } else { none }
+    }
+    else => none
+  }
+}
+
+fn Game.judge(edit self, take turn: Turn, now: Int) {
+  claim @phase is :judged(verdict)
+    and @talk.exchanges.last() == verdict.exchange
+    and (verdict.exchange.bar, verdict.exchange.played) == (turn.bar, turn.played())
+
+  @talk.hear(turn.bar, turn.played())
+  exchange = @talk.exchanges[@talk.exchanges.size - 1]
+  if exchange.reading() is :understood(_) { @unanswered = none }
+  @phase = :judged(Verdict { turn, exchange })
+  @rests_until = now + rest
+}
+
+// Drops a turn or a sound check that's under way, without judging it.
+pub fn Game.interrupt(edit self) {
+  claim identical(@talk, old @talk)
+
+  if @phase is :playing(_) | :checking(_) { @phase = :waiting }
+}

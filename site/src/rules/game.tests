@@ -1,0 +1,80 @@
+import ./bar { Reply }
+
+const usual = Setup { delay: 0, step_length: 300, luck: 0 }
+
+fn Game.turn(self) -> Turn {
+  :playing(turn) = @phase else panic("no turn is being played")
+  turn
+}
+
+test "a wobbly reply on a slow device is understood" (reply: Reply, delay: Delay, luck: Luck) {
+  setup = Setup { ..usual, delay, luck }
+  var game = Game(:ladder)
+  game.press(0, setup)
+  for step in reply.to(game.turn().bar).slaps() {
+    time = 6000 + step * 300 + delay + (if step % 2 == 0 { -140 } else { 140 })
+    _ = game.tick(time)
+    game.press(time, setup)
+  }
+
+  _ = game.tick(10_000)
+  expect game.talk.exchanges.map(exchange => exchange.reading()) == [:understood(reply)]
+}
+
+test "a turn goes from her bar, through a count of four, to yours" {
+  var game = Game(:ladder)
+  game.press(0, Setup { ..usual, delay: 200 })
+  turn = game.turn()
+  expect turn.part(1200) == :settling
+  expect turn.part(1400) == :hers(0) and turn.part(3500) == :hers(7)
+  expect turn.part(3800) == :count_in(4) and turn.part(5900) == :count_in(1)
+  expect turn.part(6200) == :yours(0) and turn.part(8600) == :judging
+}
+
+test "with no delay known, the first press starts a sound check" {
+  setup = Setup { ..usual, delay: none }
+  var game = Game(:ladder)
+  game.press(0, setup)
+  for beat in 0..8 { game.press(1500 + beat * 750 + 230, setup) }
+  expect game.tick(10_499) is none
+  expect game.tick(10_500) == :measured(230)
+}
+
+test "a shrug brings the same bar back, but not until Mabel has had her say" {
+  var game = Game(:ladder)
+  game.press(0, usual)
+  first = game.turn().bar
+  _ = game.tick(9000)
+  game.press(9500, usual)
+  expect game.phase is :judged(_)
+  game.press(10_200, Setup { ..usual, luck: 5 })
+  expect game.turn().bar == first
+}
+
+type Move = press | wait(u16) | reply(Reply) | interrupt | check
+
+test "no order of presses and interruptions gets the game stuck" (moves: List<Move>) {
+  var game = Game(:ladder), now = 0
+  for move in moves {
+    match move {
+      :press => game.press(now, usual)
+      :wait(time) => now += time
+      :reply(reply) => {
+        game.press(now, usual)
+        if copy game.phase is :playing(turn) {
+          for step in reply.to(turn.bar).slaps() { game.press(turn.grid.time_of(step), usual) }
+        }
+
+        now += 9000
+      }
+      :interrupt => game.interrupt()
+      :check => game.start_check(now)
+    }
+
+    _ = game.tick(now)
+  }
+
+  _ = game.tick(now + 20_000)
+  game.press(now + 30_000, usual)
+  expect game.phase is :playing(_) | :ended
+}

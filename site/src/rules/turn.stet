@@ -1,0 +1,53 @@
+// One turn: two beats to settle, Mabel's bar, a bar that counts you in, and then your own.
+import ./bar { Bar, Reply }
+import ./delay { Delay }
+import ./grid { Grid }
+import ./pattern { Pattern, Step, steps_per_bar }
+import ./reading { read_reply }
+
+// A turn's steps are numbered from the start of your bar, so the earlier parts are negative.
+pub const count_in_step = -steps_per_bar
+pub const her_first_step = count_in_step - steps_per_bar
+pub const first_step = her_first_step - 4
+
+// Judging waits for a spare step, since a busy browser can report a tap well after it happened.
+const judging_step = steps_per_bar + 1
+
+pub type Part = settling | hers(Step) | count_in(beats_left: Int) | yours(Step) | judging
+
+pub data Turn { bar: Bar, wanted: Reply, grid: Grid, delay: Delay, taps: List<Int> = [] }
+
+pub fn grid_for_turn(start: Int, step_length: Int) -> Grid {
+  Grid { start: start - first_step * step_length, step_length }
+}
+
+// The picture is held back by the delay too, so the step that's lit is the one a tap would play.
+pub fn Turn.part(self, now: Int) -> Part {
+  claim every step: Step { (result == :yours(step)) == @grid.owns(step, now - @delay) }
+
+  step = @grid.nearest(now - @delay)
+  if step < her_first_step { return :settling }
+  if step < count_in_step { return :hers(step - her_first_step) }
+  if step < 0 { return :count_in((1 - step) / 2) }
+  if step < steps_per_bar { :yours(step) } else { :judging }
+}
+
+pub fn Turn.is_over(self, now: Int) -> Bool {
+  // However slow the device is, your bar is never cut short.
+  claim if result {
+    now - @delay > @grid.start + steps_per_bar * @grid.step_length
+  }
+
+  @grid.nearest(now - @delay) >= judging_step
+}
+
+pub fn Turn.played(self) -> Pattern { @grid.snap(@taps, @delay) }
+
+// This is the whole way from taps to meaning, at any pace and with any delay.
+pub proof fn a_reply_in_time_is_understood(turn: Turn, meant: Reply) {
+  require every step in 0..steps_per_bar {
+    meant.to(turn.bar).has(step) == any tap in turn.taps { turn.grid.owns(step, tap - turn.delay) }
+  }
+
+  claim read_reply(turn.bar, turn.played()) == :understood(meant)
+}
