@@ -1,0 +1,87 @@
+// The words for each moment of the game.
+import ./rules/conversation { Exchange }
+import ./rules/game { Game }
+import ./rules/pattern { silence }
+import ./rules/reading { slips }
+import ./rules/turn { Turn }
+
+pub fn button_label(game: Game, now: Int) -> Str {
+  match game.phase {
+    :waiting => if game.talk.exchanges.is_empty() { "Say hello" } else { "Carry on" }
+    :checking(_) => "Tap along"
+    :checked(some(_)) => "Let's talk"
+    :checked(none) => "Try again"
+    :playing(turn) => match turn.part(now) {
+      :settling | :hers(_) => "Listen"
+      :count_in(_) => "Ready…"
+      :yours(_) | :judging => "Slap!"
+    }
+    :judged(verdict) => if verdict.exchange.reading() is :understood(_) {
+      "Carry on"
+    } else {
+      "Try again"
+    }
+    :ended => "Next story"
+  }
+}
+
+// One sentence on what to do now, or on what has just happened.
+pub fn coaching(game: Game, now: Int) -> Text {
+  match game.phase {
+    :waiting => "Mabel slaps a bar. You answer by changing it, in one of three ways."
+    :checking(_) => "Sound check: tap with each slap that you hear."
+    :checked(some(delay)) => "Your taps arrive {describe_delay(delay)}. That's now corrected."
+    :checked(none) => "That needs at least six steady taps, one with each slap."
+    :playing(turn) => coach_turn(turn, now)
+    :judged(verdict) => explain(verdict.exchange)
+    :ended => "Other replies lead to other endings."
+  }
+}
+
+pub fn describe_delay(delay: Int) -> Text {
+  if delay < 0 { "{-delay} ms early" } else { "{delay} ms late" }
+}
+
+fn coach_turn(turn: Turn, now: Int) -> Text {
+  if turn.part(now) is :settling | :hers(_) { return "Listen to Mabel's bar." }
+  "She wants you to {turn.wanted.label.lower_ascii()}: {turn.wanted.recipe}. Or don't."
+}
+
+fn explain(exchange: Exchange) -> Text {
+  match exchange.reading() {
+    :understood(reply) => {
+      count = slips(exchange.bar, exchange.played, reply)
+      clarity = if count == 0 {
+        "loud and clear"
+      } else {
+        "with {count.with_noun("slip", "slips")}"
+      }
+
+      surprise = if reply == exchange.remark.wants { "" } else { " She didn't expect that." }
+      "She heard “{reply.label}”, {clarity}.{surprise}"
+    }
+    :tie => "She shrugs. That was halfway between two replies."
+    :distant if exchange.played == silence => "She shrugs. Tap during your bar, after the count."
+    :distant => "She shrugs. That wasn't close to any reply."
+  }
+}
+
+pub data Subtitles { yours: Text? = none, hers: Text? = none }
+
+pub fn subtitles(game: Game, now: Int) -> Subtitles {
+  match game.phase {
+    :waiting => Subtitles { hers: "Can't hear a thing over this tractor. Use your boots!" }
+    :checking(_) => Subtitles { hers: "Hello. Hello. Hello. Hello." }
+    :checked(some(_)) => Subtitles { yours: "Hello. Hello. Hello.", hers: "There you are!" }
+    :checked(none) => Subtitles { hers: "Hello? Are those boots switched on?" }
+    :playing(_) => Subtitles { hers: game.talk.remark().says }
+    :judged(verdict) => {
+      lines = verdict.exchange.subtitles()
+      Subtitles {
+        yours: lines.yours,
+        hers: if now < game.rests_until { none } else { lines.retort },
+      }
+    }
+    :ended => Subtitles {}
+  }
+}
