@@ -20,6 +20,55 @@
 
 body { background: var(--paper); color: var(--ink); }
 
+.reply-agree { --tone: var(--agree); }
+.reply-object { --tone: var(--object); }
+.reply-ask { --tone: var(--ask); }
+
+/* The page narrows on a short window, so that the yard and the button fit on it together. */
+.page {
+  max-width: clamp(54rem, (100dvh - 24rem) * 2.6, 76rem);
+  margin: 0 auto;
+  padding: 0 1rem 1rem;
+  outline: none;
+}
+
+.masthead { display: flex; align-items: center; gap: 0.25rem; height: 3.25rem; }
+h1 { margin: 0 auto 0 0; font-size: clamp(1rem, 4vw, 1.5rem); font-weight: 800; line-height: 1.1; }
+
+main { display: grid; grid-template-columns: minmax(0, 1fr) 13.5rem; gap: 0 1rem; }
+.stage, .coaching { grid-column: 1 / -1; }
+.stage { overflow: hidden; border: var(--outline); border-radius: 1.2rem; background: var(--ink); }
+
+.coaching {
+  display: grid;
+  place-content: center;
+  min-height: 2.75rem;
+  margin: 0;
+  font-size: 1.05rem;
+  font-weight: 700;
+  line-height: 1.2;
+  text-align: center;
+}
+
+.panel {
+  min-height: 13.75rem;
+  padding: 0.4rem;
+  border: var(--outline);
+  border-radius: 1.2rem;
+  background: var(--cream);
+}
+
+@media (max-width: 640px) {
+  .page { padding-inline: 0.5rem; }
+  main { grid-template-columns: minmax(0, 1fr); }
+  .coaching { font-size: 0.92rem; }
+  .panel { min-height: 12.75rem; margin-bottom: 0.75rem; padding: 0.25rem; }
+}
+
+@keyframes pop {
+  from { scale: 1.5; }
+}
+
 @keyframes rise {
   from { opacity: 0; translate: 0 0.4rem; }
 }

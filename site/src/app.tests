@@ -1,5 +1,8 @@
 import test_tabs { css, open_tab, wait }
-import ./player { coaching, label, open_checked, subtitles, tap_along }
+import ./player {
+  answer, answer_by, backward, coaching, filled_in, label, lane, listen, open_checked, repeated,
+  subtitles, tap_along, usual_step,
+}
 
 with test_tabs
 
@@ -32,4 +35,93 @@ test "a turn is dropped, and not judged, if the tab is hidden" {
   tab.show()
   wait(1s)
   expect label(tab) == "Say hello"
+}
+
+test "the board shows the three replies to Mabel's bar, and the one that she wants" {
+  tab = open_checked()
+  bar = listen(tab)
+  expect bar.size == 4
+  expect lane(tab, "reply-agree") == repeated(bar)
+  expect lane(tab, "reply-object") == filled_in(bar)
+  expect lane(tab, "reply-ask") == backward(bar)
+  expect tab.texts(css(".picked b")) == ["Agree"]
+  expect coaching(tab) == "She wants you to agree: repeat it. Or don't."
+  expect tab.texts(css(".count")) == ["1"]
+}
+
+test "Mabel responds to a reply that she didn't ask for" {
+  tab = open_checked()
+  bar = listen(tab)
+  answer(tab, filled_in(bar))
+  expect lane(tab, "yours") == filled_in(bar)
+  expect tab.texts(css(".note")) == ["8 slips", "exact", "4 slips"]
+  expect tab.texts(css(".picked b")) == ["Object"]
+  expect coaching(tab) == "She heard “Object”, loud and clear. She didn't expect that."
+  expect subtitles(tab) == [
+    "You: Never seen that ladder in my life.",
+    "Mabel: Then the goat's been moving things again.",
+  ]
+}
+
+test "a dropped slap is forgiven" {
+  tab = open_checked()
+  answer(tab, listen(tab)[1..])
+  expect coaching(tab) == "She heard “Agree”, with 1 slip."
+}
+
+test "a tie, mashing and silence each get a shrug, and then the same bar" {
+  tab = open_checked()
+  bar = listen(tab)
+  answer(tab, bar.filter(step => backward(bar).has(step)))
+  expect tab.texts(css(".note")) == ["2 slips", "6 slips", "2 slips"]
+  expect coaching(tab) == "She shrugs. That was halfway between two replies."
+  expect listen(tab) == bar
+  answer(tab, bar + filled_in(bar))
+  expect coaching(tab) == "She shrugs. That wasn't close to any reply."
+  expect listen(tab) == bar
+  answer(tab, [])
+  expect subtitles(tab) == ["You: …", "Mabel: Take your time. I'll say it again."]
+}
+
+test "a delay of more than a step is measured, and corrected before judging" {
+  tab = open_tab("/")
+  tab.press("space")
+  tap_along(tab, 450ms)
+  bar = listen(tab)
+  wait(450ms)
+  answer(tab, bar)
+  expect coaching(tab) == "She heard “Agree”, loud and clear."
+}
+
+test "a click, a finger and a key on the button each count as one tap" {
+  tab = open_checked()
+  way = each("click", "finger", "enter", "space")
+  answer_by(listen(tab), usual_step, () => match way {
+    "click" => tab.click(css("#slap"))
+    "finger" => tab.tap(css("#slap"))
+    else => tab.press_in(css("#slap"), way)
+  })
+
+  expect coaching(tab) == "She heard “Agree”, loud and clear."
+  expect tab.count(css(".tick")) == 4
+}
+
+test "a held key is one tap, and taps during the count are ignored" {
+  tab = open_checked()
+  _ = listen(tab)
+  tab.press("space")
+  wait(usual_step)
+  tab.key_down("space")
+  answer_by([0, 1, 2], usual_step, () => tab.key_repeat("space"))
+  expect lane(tab, "yours") == [0]
+}
+
+test "the sound check plots a tap at its lateness" {
+  tab = open_tab("/")
+  tab.press("space")
+  wait(1700ms)
+  tab.press("space")
+  tap = tab.bounding_box(css(".tap"))
+  mark = tab.bounding_box(css(".mark", text: "200 ms late"))
+  expect (tap.x + tap.width / 2.0 - mark.x - mark.width / 2.0).abs() < 1.0
 }

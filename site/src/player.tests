@@ -1,6 +1,9 @@
 // Steps that the page tests share.
 import test_tabs { BrowserTab, css, open_blank_tab, wait }
 
+const all_steps = [0, 1, 2, 3, 4, 5, 6, 7]
+pub const usual_step = 360ms
+
 pub fn open_with(profile: Str) -> BrowserTab {
   tab = open_blank_tab()
   tab.store(:local, "profile", profile)
@@ -14,6 +17,37 @@ pub fn open_checked() -> BrowserTab { open_with(`{"delay":0}`) }
 pub fn coaching(tab: BrowserTab) -> Text { tab.texts(css(".coaching")).join("") }
 pub fn subtitles(tab: BrowserTab) -> List<Text> { tab.texts(css(".subtitles p")) }
 pub fn label(tab: BrowserTab) -> Text { tab.texts(css("#slap strong")).join("") }
+
+// The steps that are drawn with a slap in one lane of the board.
+pub fn lane(tab: BrowserTab, name: Str) -> List<Int> {
+  all_steps.filter(step => tab.count(css(".lane.{name} .slapped:nth-child({step + 1})")) == 1)
+}
+
+// The tests work out replies for themselves, from the bar that the page shows.
+pub fn repeated(bar: [Int]) -> List<Int> { all_steps.filter(step => bar.has(step)) }
+pub fn filled_in(bar: [Int]) -> List<Int> { all_steps.filter(step => not bar.has(step)) }
+pub fn backward(bar: [Int]) -> List<Int> { all_steps.filter(step => bar.has(7 - step)) }
+
+// Starts a turn, and waits until one step before your bar. It returns Mabel's bar.
+pub fn listen(tab: BrowserTab, step_time: Duration = usual_step) -> List<Int> {
+  tab.press("space")
+  wait(step_time * 19)
+  lane(tab, "hers")
+}
+
+// Goes on from `listen`, and waits for Mabel's retort.
+pub fn answer(tab: BrowserTab, steps: [Int], step_time: Duration = usual_step) {
+  answer_by(steps, step_time, () => tab.press("space"))
+}
+
+pub fn answer_by(steps: [Int], step_time: Duration, slap: fn()) {
+  for step in all_steps {
+    wait(step_time)
+    if steps.has(step) { slap() }
+  }
+
+  wait(2500ms)
+}
 
 // Taps along with a sound check that has just started, and waits for its result.
 pub fn tap_along(tab: BrowserTab, late: Duration) {

@@ -9,8 +9,8 @@ pub fn button_label(game: Game, now: Int) -> Str {
   match game.phase {
     :waiting => if game.talk.exchanges.is_empty() { "Say hello" } else { "Carry on" }
     :checking(_) => "Tap along"
-    :checked(some(_)) => "Let's talk"
-    :checked(none) => "Try again"
+    :checked(_, some(_)) => "Let's talk"
+    :checked(_, none) => "Try again"
     :playing(turn) => match turn.part(now) {
       :settling | :hers(_) => "Listen"
       :count_in(_) => "Ready…"
@@ -30,8 +30,8 @@ pub fn coaching(game: Game, now: Int) -> Text {
   match game.phase {
     :waiting => "Mabel slaps a bar. You answer by changing it, in one of three ways."
     :checking(_) => "Sound check: tap with each slap that you hear."
-    :checked(some(delay)) => "Your taps arrive {describe_delay(delay)}. That's now corrected."
-    :checked(none) => "That needs at least six steady taps, one with each slap."
+    :checked(_, some(delay)) => "Your taps arrive {describe_delay(delay)}. That's now corrected."
+    :checked(_, none) => "That needs at least six steady taps, one with each slap."
     :playing(turn) => coach_turn(turn, now)
     :judged(verdict) => explain(verdict.exchange)
     :ended => "Other replies lead to other endings."
@@ -72,8 +72,8 @@ pub fn subtitles(game: Game, now: Int) -> Subtitles {
   match game.phase {
     :waiting => Subtitles { hers: "Can't hear a thing over this tractor. Use your boots!" }
     :checking(_) => Subtitles { hers: "Hello. Hello. Hello. Hello." }
-    :checked(some(_)) => Subtitles { yours: "Hello. Hello. Hello.", hers: "There you are!" }
-    :checked(none) => Subtitles { hers: "Hello? Are those boots switched on?" }
+    :checked(_, some(_)) => Subtitles { yours: "Hello. Hello. Hello.", hers: "There you are!" }
+    :checked(_, none) => Subtitles { hers: "Hello? Are those boots switched on?" }
     :playing(_) => Subtitles { hers: game.talk.remark().says }
     :judged(verdict) => {
       lines = verdict.exchange.subtitles()

@@ -18,7 +18,7 @@ pub data Verdict { turn: Turn, exchange: Exchange }
 pub type Phase =
   | waiting
   | checking(Check)
-  | checked(Delay?)
+  | checked(Check, Delay?)
   | playing(Turn)
   | judged(Verdict)
   | ended
@@ -50,7 +50,7 @@ pub fn Game.press(edit self, time: Int, setup: Setup) {
       if turn.part(time) is :yours(_) { turn.taps.push(time) }
       return
     }
-    :checked(_) | :judged(_) | :ended => if time < @rests_until { return }
+    :checked(_, _) | :judged(_) | :ended => if time < @rests_until { return }
     :waiting => {}
   }
 
@@ -83,7 +83,7 @@ pub fn Game.tick(edit self, now: Int) -> News? {
   match @phase {
     :checking(check) if now >= check.first_beat + check_beats * check_beat => {
       measured = measure_delay(check.taps)
-      @phase = :checked(measured)
+      @phase = :checked(check, measured)
       @rests_until = now + rest
       :measured(try measured)
     }

@@ -19,6 +19,12 @@ pub fn Pattern.with_slap(self, added: Step) -> Pattern {
   Pattern { bits: @bits | bit(added) }
 }
 
+pub fn Pattern.up_to(self, last: Step) -> Pattern {
+  claim every step in 0..steps_per_bar { result.has(step) == (@has(step) and step <= last) }
+
+  Pattern { bits: @bits & ~(bit(last) - 1) }
+}
+
 pub fn Pattern.gaps(self) -> Pattern {
   claim every step in 0..steps_per_bar { result.has(step) != @has(step) }
 

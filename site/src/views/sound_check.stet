@@ -1,0 +1,30 @@
+// Plots each tap of a sound check by how late it came.
+import ../rules/delay { Delay, check_beat, lateness, least_delay }
+
+pub view SoundCheck(taps: [Int], measured: Delay?) {
+  <section class="check" aria-label="Sound check">
+    <p>
+      "Speakers and screens all run a little late, so go by your ears. "
+      "Mabel will allow for the delay from now on."
+    </p>
+    <div class="plot" role="img" aria-label={taps.size.with_noun("tap", "taps")}>
+      for mark in [0, 200, 400] {
+        <span class="mark" style.left="{percent_across(mark)}%">
+          if mark == 0 { "on time" } else { "{mark} ms late" }
+        </span>
+      }
+      if measured is some(delay) {
+        <span class="measured" style.left="{percent_across(delay)}%"></span>
+      }
+      for i, tap in taps key i {
+        <span
+          class="tap"
+          style.left="{percent_across(lateness(tap))}%"
+          style.bottom="{i % 12 * 7 + 2}%"
+        ></span>
+      }
+    </div>
+  </section>
+}
+
+fn percent_across(delay: Int) -> F64 { F64(delay - least_delay) / F64(check_beat) * 100.0 }
