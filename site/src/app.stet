@@ -1,9 +1,12 @@
 import ./play
+import ./sound/speaker { Speaker, WebSpeaker }
 import ./views/board { ExampleBoard, TurnBoard, VerdictBoard }
 import ./views/button { SlapButton, press_by_key }
 import ./views/sound_check { SoundCheck }
 import ./views/subtitles { Subtitles }
 import ./wording
+
+with Speaker = WebSpeaker {}
 
 view Page() {
   <div class="page light" on.keydown={press_by_key(event)}>

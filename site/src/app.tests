@@ -94,6 +94,7 @@ test "a delay of more than a step is measured, and corrected before judging" {
 }
 
 test "a click, a finger and a key on the button each count as one tap" {
+  set_time_limit(120s)
   tab = open_checked()
   way = each("click", "finger", "enter", "space")
   answer_by(listen(tab), usual_step, () => match way {

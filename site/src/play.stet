@@ -2,11 +2,15 @@
 import ./rules/bar { bars_per_level }
 import ./rules/game { Game, Setup }
 import ./saved
+import ./sound/score { lookahead }
+import ./sound/speaker { Speaker }
 
 pub var current = Game(:ladder)
 
 // This is in milliseconds, on the clock that stamps frames and events.
 pub var now = 0
+
+var cued_until = 0
 
 pub live is_resting = @now < @current.rests_until
 
@@ -17,13 +21,27 @@ fn whole_ms(stamp: F64) -> Int {
 // A press counts from when it happened, and not from when its handler got to run.
 pub fn press(stamp: F64) {
   setup = Setup { delay: saved.profile.delay, step_length: 360, luck: Random.below(bars_per_level) }
-  @current.press(whole_ms(stamp), setup)
+  time = whole_ms(stamp)
+  @current.press(time, setup)
+  Speaker.wake()
+  Speaker.play(:your_slap, time)
+}
+
+fn cue_sounds() {
+  for cue in score.cues(@current) {
+    if max(@cued_until, @now - lookahead) < cue.time <= @now + lookahead {
+      Speaker.play(cue.sound, cue.time)
+    }
+  }
+
+  @cued_until = @now + lookahead
 }
 
 task keep_time {
   loop {
     @now = whole_ms(await Window.next_frame())
     if @current.tick(@now) is some(:measured(delay)) { saved.set_delay(delay) }
+    cue_sounds()
   }
 }
 

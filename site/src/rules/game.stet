@@ -8,7 +8,7 @@ import ./turn { Turn, grid_for_turn }
 const check_lead_in = 1500
 
 // After a result, the button rests for this long, so that a straggling tap can't skip it.
-const rest = 1200
+pub const rest = 1200
 
 // Its taps are timed from its first beat.
 pub data Check { first_beat: Int, taps: List<Int> = [] }

@@ -1,0 +1,60 @@
+// Says which sounds belong to the game's present phase, and when each is due.
+import ../rules/delay { check_beat, check_beats }
+import ../rules/game { Check, Game, Verdict, rest }
+import ../rules/pattern { steps_per_bar }
+import ../rules/turn { Turn, count_in_step, first_step, her_first_step }
+import ./synth { Sound }
+
+pub data Cue { time: Int, sound: Sound }
+
+// Sounds are handed over this many milliseconds early, so that a slow frame can't make one late.
+pub const lookahead = 200
+
+const patter_step = 130
+
+pub fn cues(game: Game) -> List<Cue> {
+  // The moments just after a phase begins were handed over before it did, so a cue there is lost.
+  result_time = game.rests_until - rest + lookahead + 50
+  match game.phase {
+    :waiting => []
+    :checking(check) => check_cues(check)
+    :checked(_, some(_)) => [Cue { time: result_time, sound: :chime }]
+    :checked(_, none) => [Cue { time: result_time, sound: :puzzled_horn }]
+    :playing(turn) => turn_cues(turn)
+    :judged(verdict) => verdict_cues(verdict, result_time)
+    :ended => [Cue { time: result_time, sound: :fanfare }]
+  }
+}
+
+// She slaps one boot on the beats, and the other between them.
+fn her_slap(step: Int, time: Int) -> Cue {
+  Cue { time, sound: if step % 2 == 0 { :her_thump } else { :her_smack } }
+}
+
+fn check_cues(check: Check) -> List<Cue> {
+  List.filled_by(check_beats, beat => her_slap(beat, check.first_beat + beat * check_beat))
+}
+
+fn turn_cues(turn: Turn) -> List<Cue> {
+  var due = turn.bar.slaps().map(step => her_slap(step, turn.grid.time_of(her_first_step + step)))
+  for step in count_in_step..0 by 2 {
+    due.push(Cue { time: turn.grid.time_of(step), sound: :cowbell })
+  }
+
+  // The press that started the turn was its first beat.
+  for step in first_step + 2..steps_per_bar by 2 {
+    sound: Sound = if step % 4 == 0 { :low_chug } else { :high_chug }
+    due.push(Cue { time: turn.grid.time_of(step), sound })
+  }
+
+  due
+}
+
+// Her retort is a quick patter of the reply that she took yours to be.
+fn verdict_cues(verdict: Verdict, time: Int) -> List<Cue> {
+  :understood(reply) = verdict.exchange.reading() else return [Cue { time, sound: :puzzled_horn }]
+  patter = reply.to(verdict.turn.bar).slaps()
+  var due = patter.map(step => her_slap(step, time + rest + step * patter_step))
+  due.push(Cue { time, sound: if reply == verdict.turn.wanted { :chime } else { :slide_whistle } })
+  due
+}
