@@ -18,7 +18,7 @@
   --font-heading: Rockwell, "Roboto Slab", "DejaVu Serif", Georgia, serif;
 }
 
-body { background: var(--paper); color: var(--ink); }
+html, body, .page { background: var(--paper); color: var(--ink); }
 
 .reply-agree { --tone: var(--agree); }
 .reply-object { --tone: var(--object); }
@@ -38,6 +38,8 @@ h1 { margin: 0 auto 0 0; font-size: clamp(1rem, 4vw, 1.5rem); font-weight: 800; 
 main { display: grid; grid-template-columns: minmax(0, 1fr) 13.5rem; gap: 0 1rem; }
 .stage, .coaching { grid-column: 1 / -1; }
 .stage { overflow: hidden; border: var(--outline); border-radius: 1.2rem; background: var(--ink); }
+.yard { display: block; width: 100%; aspect-ratio: 1000 / 320; user-select: none; }
+.inked { stroke: var(--ink); stroke-width: 3; stroke-linecap: round; stroke-linejoin: round; }
 
 .coaching {
   display: grid;
@@ -61,6 +63,7 @@ main { display: grid; grid-template-columns: minmax(0, 1fr) 13.5rem; gap: 0 1rem
 @media (max-width: 640px) {
   .page { padding-inline: 0.5rem; }
   main { grid-template-columns: minmax(0, 1fr); }
+  .yard { aspect-ratio: 590 / 320; }
   .coaching { font-size: 0.92rem; }
   .panel { min-height: 12.75rem; margin-bottom: 0.75rem; padding: 0.25rem; }
 }

@@ -5,6 +5,7 @@ import ./views/button { SlapButton, press_by_key }
 import ./views/sound_check { SoundCheck }
 import ./views/subtitles { Subtitles }
 import ./wording
+import ./yard/yard { Yard }
 
 with Speaker = WebSpeaker {}
 
@@ -12,7 +13,7 @@ view Page() {
   <div class="page light" on.keydown={press_by_key(event)}>
     <header class="masthead"><h1>"A Conversation in Boots"</h1></header>
     <main>
-      <section class="stage" aria-label="The yard"><Subtitles/></section>
+      <section class="stage" aria-label="The yard"><Yard/><Subtitles/></section>
       <p class="coaching" role="status">{wording.coaching(play.current, play.now)}</p>
       <div class="panel"><Panel/></div>
       <SlapButton/>
