@@ -4,12 +4,14 @@ import ./rules/game { Game, Setup }
 import ./saved
 import ./sound/score { lookahead }
 import ./sound/speaker { Speaker }
+import ./yard/acting { Slap }
 
 pub var current = Game(:ladder)
 
 // This is in milliseconds, on the clock that stamps frames and events.
 pub var now = 0
 
+pub var last_slap: Slap? = none
 var cued_until = 0
 
 pub live is_resting = @now < @current.rests_until
@@ -23,6 +25,7 @@ pub fn press(stamp: F64) {
   setup = Setup { delay: saved.profile.delay, step_length: 360, luck: Random.below(bars_per_level) }
   time = whole_ms(stamp)
   @current.press(time, setup)
+  @last_slap = Slap { time, is_right: not (@last_slap?.is_right else false) }
   Speaker.wake()
   Speaker.play(:your_slap, time)
 }

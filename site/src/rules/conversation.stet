@@ -15,7 +15,7 @@ const mumbles = [
   lines("My hovercraft is Tuesday.", "Sorry, the tractor ate that one."),
   lines("Kindly butter the vicar.", "I'll assume that was the wind."),
   lines("Eleven, but with gravy.", "Is there a wasp in your boot?"),
-  lines("I am mostly turnip.", "You have a very strong accent today."),
+  lines("I am mostly turnip.", "I think your sock has slipped down."),
   lines("Trousers! Trousers for the king!", "Was that a reply, or a cramp?"),
 ]
 
