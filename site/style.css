@@ -33,7 +33,9 @@ html, body, .page { background: var(--paper); color: var(--ink); }
 }
 
 .masthead { display: flex; align-items: center; gap: 0.25rem; height: 3.25rem; }
-h1 { margin: 0 auto 0 0; font-size: clamp(1rem, 4vw, 1.5rem); font-weight: 800; line-height: 1.1; }
+.masthead hgroup { display: flex; flex: 1; flex-flow: row wrap; align-items: baseline; gap: 0 1rem; }
+.progress { margin: 0; color: var(--faint); font-size: clamp(0.75rem, 2vw, 0.9rem); }
+h1 { margin: 0; font-size: clamp(1rem, 4vw, 1.5rem); font-weight: 800; line-height: 1.1; }
 
 main { display: grid; grid-template-columns: minmax(0, 1fr) 13.5rem; gap: 0 1rem; }
 .stage, .coaching { grid-column: 1 / -1; }

@@ -1,9 +1,12 @@
 import ./play
+import ./rules/conversation { replies_per_story }
 import ./sound/speaker { Speaker, WebSpeaker }
 import ./views/board { ExampleBoard, TurnBoard, VerdictBoard }
 import ./views/button { SlapButton, press_by_key }
+import ./views/ending { Ending }
 import ./views/sound_check { SoundCheck }
 import ./views/subtitles { Subtitles }
+import ./views/transcript { Transcript }
 import ./wording
 import ./yard/yard { Yard }
 
@@ -11,22 +14,35 @@ with Speaker = WebSpeaker {}
 
 view Page() {
   <div class="page light" on.keydown={press_by_key(event)}>
-    <header class="masthead"><h1>"A Conversation in Boots"</h1></header>
+    <Masthead/>
     <main>
       <section class="stage" aria-label="The yard"><Yard/><Subtitles/></section>
       <p class="coaching" role="status">{wording.coaching(play.current, play.now)}</p>
       <div class="panel"><Panel/></div>
       <SlapButton/>
     </main>
+    <Transcript talk={play.current.talk}/>
   </div>
+}
+
+view Masthead() {
+  live talk = play.current.talk
+
+  <header class="masthead">
+    <hgroup>
+      <h1>"A Conversation in Boots"</h1>
+      <p class="progress">"{@talk.story.title} · {@talk.answered} of {replies_per_story} replies"</p>
+    </hgroup>
+  </header>
 }
 
 view Panel() {
   match play.current.phase {
-    :waiting | :ended => <ExampleBoard/>
+    :waiting => <ExampleBoard/>
     :checking(check) => <SoundCheck taps={check.taps} measured={none}/>
     :checked(check, measured) => <SoundCheck taps={check.taps} measured={measured}/>
     :playing(turn) => <TurnBoard turn={turn}/>
     :judged(verdict) => <VerdictBoard turn={verdict.turn} exchange={verdict.exchange}/>
+    :ended => <Ending talk={play.current.talk}/>
   }
 }

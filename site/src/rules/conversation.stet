@@ -11,6 +11,10 @@ pub data Exchange { remark: Remark, bar: Bar, played: Pattern }
 
 pub fn Exchange.reading(self) -> Reading { read_reply(@bar, @played) }
 
+pub fn Exchange.is_flawless(self) -> Bool {
+  @reading() is :understood(reply) and @played == reply.to(@bar)
+}
+
 const mumbles = [
   lines("My hovercraft is Tuesday.", "Sorry, the tractor ate that one."),
   lines("Kindly butter the vicar.", "I'll assume that was the wind."),
