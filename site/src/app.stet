@@ -31,7 +31,9 @@ view Masthead() {
   <header class="masthead">
     <hgroup>
       <h1>"A Conversation in Boots"</h1>
-      <p class="progress">"{@talk.story.title} · {@talk.answered} of {replies_per_story} replies"</p>
+      <p class="progress">
+        "{@talk.story.title} · {@talk.answered} of {replies_per_story} replies"
+      </p>
     </hgroup>
   </header>
 }

@@ -36,4 +36,5 @@ test "a whole conversation is written down, summed up, and followed by another" 
   wait(2s)
   tab.press("space")
   expect label(tab) == "Listen" and tab.count(css(".transcript")) == 0
+  expect tab.texts(css(".progress")) == ["Last Night's Soup · 0 of 5 replies"]
 }
