@@ -1,9 +1,9 @@
 import ./play
-import ./rules/conversation { replies_per_story }
 import ./sound/speaker { Speaker, WebSpeaker }
 import ./views/board { ExampleBoard, TurnBoard, VerdictBoard }
 import ./views/button { SlapButton, press_by_key }
 import ./views/ending { Ending }
+import ./views/masthead { Masthead }
 import ./views/sound_check { SoundCheck }
 import ./views/subtitles { Subtitles }
 import ./views/transcript { Transcript }
@@ -23,19 +23,6 @@ view Page() {
     </main>
     <Transcript talk={play.current.talk}/>
   </div>
-}
-
-view Masthead() {
-  live talk = play.current.talk
-
-  <header class="masthead">
-    <hgroup>
-      <h1>"A Conversation in Boots"</h1>
-      <p class="progress">
-        "{@talk.story.title} · {@talk.answered} of {replies_per_story} replies"
-      </p>
-    </hgroup>
-  </header>
 }
 
 view Panel() {

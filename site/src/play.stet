@@ -4,6 +4,7 @@ import ./rules/game { Game, Setup }
 import ./saved
 import ./sound/score { lookahead }
 import ./sound/speaker { Speaker }
+import ./stories/stories { Story }
 import ./yard/acting { Slap }
 
 pub var current = Game(:ladder)
@@ -30,6 +31,10 @@ pub fn press(stamp: F64) {
   Speaker.play(:your_slap, time)
 }
 
+pub fn start_story(story: Story) { @current = Game(story) }
+
+pub fn interrupt() { @current.interrupt() }
+
 fn cue_sounds() {
   for cue in score.cues(@current) {
     if max(@cued_until, @now - lookahead) < cue.time <= @now + lookahead {
@@ -43,7 +48,12 @@ fn cue_sounds() {
 task keep_time {
   loop {
     @now = whole_ms(await Window.next_frame())
-    if @current.tick(@now) is some(:measured(delay)) { saved.set_delay(delay) }
+    match @current.tick(@now) {
+      some(:measured(delay)) => saved.set_delay(delay)
+      some(:reached_ending) => saved.add_ending(@current.talk.story, @current.talk.drift)
+      none => {}
+    }
+
     cue_sounds()
   }
 }

@@ -1,3 +1,4 @@
+import json { Json }
 import ./ladder
 import ./rain
 import ./script { Topic }
@@ -8,6 +9,8 @@ pub table Story | title: Str {
   soup          | "Last Night's Soup"
   rain          | "A Chance of Rain"
 }
+
+pub Story is Json
 
 // A story's topics are numbered by how far they are from the one that it began with.
 pub fn Story.topic(self, drift: Int) -> Topic {

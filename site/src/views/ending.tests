@@ -37,4 +37,7 @@ test "a whole conversation is written down, summed up, and followed by another" 
   tab.press("space")
   expect label(tab) == "Listen" and tab.count(css(".transcript")) == 0
   expect tab.texts(css(".progress")) == ["Last Night's Soup · 0 of 5 replies"]
+  tab.reload()
+  tab.click("Stories")
+  expect tab.texts(css(".found")) == ["🗳️"]
 }

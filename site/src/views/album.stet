@@ -1,0 +1,46 @@
+// The stories to choose from, and the endings that have been found in each.
+import widgets/dialog
+import ../play
+import ../rules/conversation { replies_per_story }
+import ../saved
+import ../stories/stories { Story }
+
+pub const ending_count = Story.all.size * (replies_per_story + 1)
+
+pub view Album(on.close) {
+  <dialog.Dialog aria-label="Stories" on.close={on.close()}>
+    <h2>"Stories"</h2>
+    <p>"Each reply that Mabel didn't gesture for takes you one ending further along."</p>
+    for story in Story.all {
+      <section class="story" aria-label={story.title}>
+        <h3>{story.title}</h3>
+        <button
+          aria-label="Start {story.title}"
+          on.click={
+            play.start_story(story)
+            on.close()
+          }
+        >
+          "Start"
+        </button>
+        <ol>
+          for drift in 0..=replies_per_story { <Keepsake story={story} drift={drift}/> }
+        </ol>
+      </section>
+    }
+    <footer>
+      <button class="primary" autofocus on.click={on.close()}>"Back to the yard"</button>
+    </footer>
+  </dialog.Dialog>
+}
+
+view Keepsake(story: Story, drift: Int) {
+  if saved.has_ending(story, drift) {
+    topic = story.topic(drift)
+    <li class="found" title={topic.ending}>
+      <span role="img" aria-label={topic.name}>{topic.emoji}</span>
+    </li>
+  } else {
+    <li><span role="img" aria-label="Not found yet">"?"</span></li>
+  }
+}

@@ -1,0 +1,43 @@
+import icons { Icon }
+import ../play
+import ../rules/conversation { replies_per_story }
+import ../saved
+import ./album { Album, ending_count }
+
+type Popup = album
+
+var popup: Popup? = none
+
+fn open(chosen: Popup) {
+  play.interrupt()
+  @popup = chosen
+}
+
+// The focus goes to the big button, or the next Space would open the dialog again.
+action close() {
+  restart if running
+
+  @popup = none
+  await next_draw()
+  Window.focus("slap")
+}
+
+pub view Masthead() {
+  live talk = play.current.talk
+
+  <header class="masthead">
+    <hgroup>
+      <h1>"A Conversation in Boots"</h1>
+      <p class="progress">
+        "{@talk.story.title} · {@talk.answered} of {replies_per_story} replies"
+      </p>
+    </hgroup>
+    <button class="ghost" aria-label="Stories" on.click={open(:album)}>
+      <Icon name={icons.book_open}/>
+      <span class="wide-only">
+        "Stories · {saved.profile.endings.size} of {ending_count} endings"
+      </span>
+    </button>
+  </header>
+  if @popup == :album { <Album on.close={close()}/> }
+}
