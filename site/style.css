@@ -62,6 +62,8 @@ main { display: grid; grid-template-columns: minmax(0, 1fr) 13.5rem; gap: 0 1rem
   background: var(--cream);
 }
 
+dialog { border: var(--outline); border-radius: 1.2rem; background: var(--cream); color: var(--ink); }
+
 @media (max-width: 640px) {
   .page { padding-inline: 0.5rem; }
   main { grid-template-columns: minmax(0, 1fr); }

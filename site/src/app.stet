@@ -1,4 +1,5 @@
 import ./play
+import ./saved
 import ./sound/speaker { Speaker, WebSpeaker }
 import ./views/board { ExampleBoard, TurnBoard, VerdictBoard }
 import ./views/button { SlapButton, press_by_key }
@@ -17,7 +18,9 @@ view Page() {
     <Masthead/>
     <main>
       <section class="stage" aria-label="The yard"><Yard/><Subtitles/></section>
-      <p class="coaching" role="status">{wording.coaching(play.current, play.now)}</p>
+      <p class="coaching" role="status">
+        {wording.coaching(play.current, play.now, saved.profile.delay)}
+      </p>
       <div class="panel"><Panel/></div>
       <SlapButton/>
     </main>

@@ -4,6 +4,7 @@ import ./rules/game { Game, Setup }
 import ./saved
 import ./sound/score { lookahead }
 import ./sound/speaker { Speaker }
+import ./sound/synth { Sound }
 import ./stories/stories { Story }
 import ./yard/acting { Slap }
 
@@ -23,22 +24,36 @@ fn whole_ms(stamp: F64) -> Int {
 
 // A press counts from when it happened, and not from when its handler got to run.
 pub fn press(stamp: F64) {
-  setup = Setup { delay: saved.profile.delay, step_length: 360, luck: Random.below(bars_per_level) }
+  setup = Setup {
+    delay: saved.profile.delay,
+    step_length: saved.profile.pace.step_length,
+    luck: Random.below(bars_per_level),
+  }
+
   time = whole_ms(stamp)
   @current.press(time, setup)
   @last_slap = Slap { time, is_right: not (@last_slap?.is_right else false) }
   Speaker.wake()
-  Speaker.play(:your_slap, time)
+  sound(:your_slap, time)
 }
 
 pub fn start_story(story: Story) { @current = Game(story) }
 
 pub fn interrupt() { @current.interrupt() }
 
+pub fn start_check(stamp: F64) {
+  Speaker.wake()
+  @current.start_check(whole_ms(stamp))
+}
+
+fn sound(which: Sound, time: Int) {
+  if saved.profile.has_sound { Speaker.play(which, time) }
+}
+
 fn cue_sounds() {
   for cue in score.cues(@current) {
     if max(@cued_until, @now - lookahead) < cue.time <= @now + lookahead {
-      Speaker.play(cue.sound, cue.time)
+      sound(cue.sound, cue.time)
     }
   }
 

@@ -34,3 +34,12 @@ test "the sound check is twelve even slaps" with test_tabs, Speaker = Listener {
 fn times(heard: [(Sound, Int)], sounds: [Sound]) -> List<Int> {
   heard.filter(((sound, _)) => sounds.has(sound)).map(((_, time)) => time - heard[0].1)
 }
+
+test "nothing is played with the sound off" with test_tabs, Speaker = Listener {} {
+  tab = open_checked()
+  tab.click("Settings")
+  tab.click("Sound")
+  tab.press("escape")
+  answer(tab, listen(tab))
+  expect Speaker.play.calls.is_empty()
+}

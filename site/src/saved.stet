@@ -4,16 +4,43 @@ import storage
 import ./rules/delay { Delay }
 import ./stories/stories { Story }
 
+// The length of a step is in milliseconds.
+pub table Pace | label: Str | step_length: Int {
+  amble        | "Amble"    | 460
+  trot         | "Trot"     | 360
+  gallop       | "Gallop"   | 250
+}
+
+Pace is Json
+
+pub table Hints | label: Str {
+  replies       | "Mabel's bar and all three replies"
+  her_bar       | "Only Mabel's bar"
+  by_ear        | "None: play by ear"
+}
+
+Hints is Json
+
 pub data Ending { story: Story, drift: Int }
 Ending is Json
 
-pub data Profile { delay: Delay? = none, endings: List<Ending> = [] }
+pub data Profile {
+  delay: Delay? = none,
+  pace: Pace = :trot,
+  hints: Hints = :replies,
+  has_sound: Bool = true,
+  endings: List<Ending> = [],
+}
+
 Profile is Json
 
 live slot = storage.slot("profile", Profile {})
 pub live profile = @slot.value
 
 pub fn set_delay(delay: Delay) { @slot.change(it => it.delay = delay) }
+pub fn set_pace(pace: Pace) { @slot.change(it => it.pace = pace) }
+pub fn set_hints(hints: Hints) { @slot.change(it => it.hints = hints) }
+pub fn set_sound(has_sound: Bool) { @slot.change(it => it.has_sound = has_sound) }
 
 pub fn has_ending(story: Story, drift: Int) -> Bool {
   @profile.endings.has(Ending { story, drift })

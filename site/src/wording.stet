@@ -1,16 +1,18 @@
 // The words for each moment of the game.
+import ./rules/bar { Reply }
 import ./rules/conversation { Exchange }
+import ./rules/delay { Delay }
 import ./rules/game { Game }
 import ./rules/pattern { silence }
 import ./rules/reading { slips }
 import ./rules/turn { Turn }
 
-pub fn button_label(game: Game, now: Int) -> Str {
+pub fn button_label(game: Game, now: Int, known: Delay?) -> Str {
   match game.phase {
     :waiting => if game.talk.exchanges.is_empty() { "Say hello" } else { "Carry on" }
     :checking(_) => "Tap along"
     :checked(_, some(_)) => "Let's talk"
-    :checked(_, none) => "Try again"
+    :checked(_, none) => if known is none { "Try again" } else { "Carry on" }
     :playing(turn) => match turn.part(now) {
       :settling | :hers(_) => "Listen"
       :count_in(_) => "Ready…"
@@ -26,14 +28,17 @@ pub fn button_label(game: Game, now: Int) -> Str {
 }
 
 // One sentence on what to do now, or on what has just happened.
-pub fn coaching(game: Game, now: Int) -> Text {
+pub fn coaching(game: Game, now: Int, known: Delay?) -> Text {
   match game.phase {
     :waiting => "Mabel slaps a bar. You answer by changing it, in one of three ways."
     :checking(_) => "Sound check: tap with each slap that you hear."
     :checked(_, some(delay)) => "Your taps arrive {describe_delay(delay)}. That's now corrected."
-    :checked(_, none) => "That needs at least six steady taps, one with each slap."
+    :checked(_, none) => match known {
+      some(delay) => "That needs six steady taps. The delay stays at {describe_delay(delay)}."
+      none => "That needs six steady taps. Try again, or set the delay by hand in Settings."
+    }
     :playing(turn) => coach_turn(turn, now)
-    :judged(verdict) => explain(verdict.exchange)
+    :judged(verdict) => explain(verdict.exchange) + timing_advice(verdict.exchange)
     :ended => "Other replies lead to other endings."
   }
 }
@@ -64,6 +69,20 @@ fn explain(exchange: Exchange) -> Text {
     :distant if exchange.played == silence => "She shrugs. Tap during your bar, after the count."
     :distant => "She shrugs. That wasn't close to any reply."
   }
+}
+
+// A whole reply that's out by one step suggests that the delay has changed since it was measured.
+fn timing_advice(exchange: Exchange) -> Text {
+  if exchange.is_flawless() { return "" }
+  for reply in Reply.all {
+    bits = reply.to(exchange.bar).bits
+    if exchange.played.bits == bits >> 1 { return " A step late? Try the sound check in Settings." }
+    if exchange.played.bits == bits <<% 1 {
+      return " A step early? Try the sound check in Settings."
+    }
+  }
+
+  ""
 }
 
 pub data Subtitles { yours: Text? = none, hers: Text? = none }

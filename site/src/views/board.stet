@@ -6,6 +6,7 @@ import ../rules/conversation { Exchange }
 import ../rules/pattern { Pattern, Step, silence, steps_per_bar }
 import ../rules/reading { slips }
 import ../rules/turn { Part, Turn }
+import ../saved
 
 const example: Bar = Pattern { bits: 0b1010_1100 }
 
@@ -21,6 +22,7 @@ pub view ExampleBoard() {
 }
 
 pub view TurnBoard(turn: Turn) {
+  live hints = saved.profile.hints
   live part = turn.part(play.now)
   live has_gestured = @part is not (:settling | :hers(_))
   live her_step: Step? = if @part is :hers(step) { step } else { none }
@@ -28,13 +30,16 @@ pub view TurnBoard(turn: Turn) {
   <section class="board" aria-label="The beat grid">
     <div class="lane hers">
       <p><b>"Mabel"</b></p>
-      <Steps pattern={heard_so_far(turn.bar, @part)} lit={@her_step}/>
+      <Steps
+        pattern={if @hints == :by_ear { silence } else { heard_so_far(turn.bar, @part) }}
+        lit={@her_step}
+      />
     </div>
     for reply in Reply.all {
       is_wanted = @has_gestured and reply == turn.wanted
       <ReplyLane
         reply={reply}
-        bar={if @has_gestured { turn.bar } else { none }}
+        bar={if @has_gestured and @hints == :replies { turn.bar } else { none }}
         lit={if @part is :yours(step) { step } else { none }}
         is_picked={is_wanted}
         note={if is_wanted { "wanted" } else { "" }}

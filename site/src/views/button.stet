@@ -1,5 +1,6 @@
 // The one button. It acts as it goes down, since a click comes too late to keep a rhythm with.
 import ../play
+import ../saved
 import ../sound/speaker { Speaker }
 import ../wording
 
@@ -37,7 +38,7 @@ pub view SlapButton() {
       if event.click_count == 0 { play.press(event.time_stamp) }
     }
   >
-    <strong>{wording.button_label(play.current, play.now)}</strong>
+    <strong>{wording.button_label(play.current, play.now, saved.profile.delay)}</strong>
     <small aria-hidden="true">"or press Space"</small>
   </button>
 }

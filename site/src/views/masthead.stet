@@ -3,8 +3,9 @@ import ../play
 import ../rules/conversation { replies_per_story }
 import ../saved
 import ./album { Album, ending_count }
+import ./settings { Settings }
 
-type Popup = album
+type Popup = album | settings
 
 var popup: Popup? = none
 
@@ -38,6 +39,11 @@ pub view Masthead() {
         "Stories · {saved.profile.endings.size} of {ending_count} endings"
       </span>
     </button>
+    <button class="ghost" aria-label="Settings" on.click={open(:settings)}>
+      <Icon name={icons.sliders_horizontal}/>
+      <span class="wide-only">"Settings"</span>
+    </button>
   </header>
   if @popup == :album { <Album on.close={close()}/> }
+  if @popup == :settings { <Settings on.close={close()}/> }
 }
