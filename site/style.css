@@ -67,9 +67,19 @@ dialog { border: var(--outline); border-radius: 1.2rem; background: var(--cream)
 @media (max-width: 640px) {
   .page { padding-inline: 0.5rem; }
   main { grid-template-columns: minmax(0, 1fr); }
-  .yard { aspect-ratio: 590 / 320; }
+  .yard { aspect-ratio: 590 / 320; max-height: max(32vw, 100dvh - 30.5rem); }
   .coaching { font-size: 0.92rem; }
   .panel { min-height: 12.75rem; margin-bottom: 0.75rem; padding: 0.25rem; }
+}
+
+/* A phone on its side has the yard next to the grid. */
+@media (max-height: 520px) and (min-width: 641px) {
+  .page { max-width: none; }
+  main { grid-template: 1fr auto / repeat(2, minmax(0, 1fr)); gap: 0.4rem 0.75rem; }
+  .stage { display: grid; grid-area: 1 / 1; grid-template-rows: 1fr auto; }
+  .yard { height: 100%; }
+  .coaching { grid-area: 2 / 1; font-size: 0.92rem; }
+  .panel { grid-area: 1 / 2; min-height: 12.75rem; padding: 0.25rem; }
 }
 
 @keyframes pop {

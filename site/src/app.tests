@@ -126,3 +126,30 @@ test "the sound check plots a tap at its lateness" {
   mark = tab.bounding_box(css(".mark", text: "200 ms late"))
   expect (tap.x + tap.width / 2.0 - mark.x - mark.width / 2.0).abs() < 1.0
 }
+
+test "a tap's mark is drawn where it fell, once the delay is off" {
+  tab = player.open_with(`{"delay":200}`)
+  _ = listen(tab)
+  wait(usual_step * 3 + 200ms + usual_step / 4)
+  tab.press("space")
+  tick = tab.bounding_box(css(".tick"))
+  cell = tab.bounding_box(css(".yours .step:nth-child(3)"))
+  expect (tick.x + tick.width / 2.0 - cell.x - cell.width * 0.75).abs() < 1.0
+}
+
+test "the grid and the button fit on the screen together" {
+  (width, height) = each((360, 640), (390, 800), (844, 390), (1366, 680))
+  tab = open_checked()
+  tab.resize(width, height)
+  _ = listen(tab)
+  button = tab.bounding_box(css("#slap"))
+  expect button.y + button.height <= F64(height)
+  expect not tab.overflows_horizontally(css("html, .panel"))
+}
+
+test "random clicks and keys break nothing" {
+  set_time_limit(120s)
+  tab = open_checked()
+  tab.run_random_steps(40)
+  expect tab.count(css("#slap")) == 1
+}

@@ -101,6 +101,9 @@ pub fn subtitles(game: Game, now: Int) -> Subtitles {
         hers: if now < game.rests_until { none } else { lines.retort },
       }
     }
-    :ended => Subtitles {}
+    :ended => Subtitles {
+      yours: "Lovely chat. My shins are killing me.",
+      hers: "Same time tomorrow?",
+    }
   }
 }

@@ -3,6 +3,7 @@ import ../stories/stories { Story }
 import ./bar { Bar, Luck, choose_bar }
 import ./conversation { Conversation, Exchange }
 import ./delay { Delay, check_beat, check_beats, least_delay, measure_delay }
+import ./pattern { steps_per_bar }
 import ./turn { Turn, grid_for_turn }
 
 const check_lead_in = 1500
@@ -41,6 +42,14 @@ pub type Game {
 pub fn Game.new(story: Story) -> Game { Game { talk: Conversation(story) } }
 
 pub fn Game.press(edit self, time: Int, setup: Setup) {
+  // During a turn, a press plays the step that it's nearest once the delay is off, and no other.
+  claim if old @phase is :playing(earlier) {
+    @phase is :playing(later) and every step in 0..steps_per_bar {
+      later.played().has(step)
+        == (earlier.played().has(step) or earlier.grid.owns(step, time - earlier.delay))
+    }
+  }
+
   match edit @phase {
     :checking(check) => {
       if time - check.first_beat >= least_delay { check.taps.push(time - check.first_beat) }

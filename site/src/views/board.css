@@ -58,7 +58,7 @@
   animation: pop 0.15s ease-out;
 }
 
-@media (max-width: 860px) {
+@media (max-width: 860px), (max-height: 520px) {
   .lane { grid-template-columns: 6rem 1fr 2.9rem; padding: 2px 0.3rem; }
   .lane > p { flex-wrap: wrap; gap: 0 0.25rem; font-size: 0.85rem; line-height: 1.1; }
   .lane small, .note { font-size: 0.72rem; }

@@ -5,7 +5,7 @@
   gap: 0.2rem;
   width: 100%;
   height: auto;
-  min-height: 5.5rem;
+  min-height: 5rem;
   margin-bottom: 8px;
   border: var(--outline);
   border-radius: 1.6rem;
@@ -22,6 +22,7 @@
 }
 
 .slap.idle { --rubber: #e4d9bf; }
+.slap.idle small { visibility: hidden; }
 .slap.hot { --rubber: #ff9d2e; }
 
 .slap:active {

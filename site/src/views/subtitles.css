@@ -5,7 +5,7 @@
   padding: 0.3rem 0.8rem;
   background: var(--ink);
   color: white;
-  font-size: clamp(0.95rem, 2vw, 1.35rem);
+  font-size: clamp(0.95rem, 3vmin, 1.35rem);
   line-height: 1.3;
   text-align: center;
 }
