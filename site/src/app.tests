@@ -1,7 +1,7 @@
 import test_tabs { css, open_tab, wait }
 import ./player {
-  answer, answer_by, backward, coaching, filled_in, label, lane, listen, open_checked, repeated,
-  subtitles, tap_along, usual_step,
+  answer, answer_by, backward, coaching, filled_in, label, lane, listen, open_checked, open_with,
+  repeated, subtitles, tap_along, usual_step,
 }
 
 with test_tabs
@@ -128,7 +128,7 @@ test "the sound check plots a tap at its lateness" {
 }
 
 test "a tap's mark is drawn where it fell, once the delay is off" {
-  tab = player.open_with(`{"delay":200}`)
+  tab = open_with(`{"delay":200}`)
   _ = listen(tab)
   wait(usual_step * 3 + 200ms + usual_step / 4)
   tab.press("space")
@@ -152,4 +152,15 @@ test "random clicks and keys break nothing" {
   tab = open_checked()
   tab.run_random_steps(40)
   expect tab.count(css("#slap")) == 1
+}
+
+test "the lit step is the one that a tap plays" {
+  tab = open_with(`{"delay":300}`)
+  _ = listen(tab)
+  wait(300ms)
+  for step in 0..8 {
+    wait(usual_step)
+    tab.press("space")
+    expect tab.count(css(".yours .lit.slapped:nth-child({step + 1})")) == 1
+  }
 }

@@ -1,5 +1,5 @@
 import test_tabs { css, wait }
-import ../player { answer, backward, label, listen, open_checked }
+import ../player { answer, backward, filled_in, label, listen, open_checked, open_with }
 
 with test_tabs
 
@@ -40,4 +40,23 @@ test "a whole conversation is written down, summed up, and followed by another" 
   tab.reload()
   tab.click("Stories")
   expect tab.texts(css(".found")) == ["🗳️"]
+}
+
+test "following every gesture keeps to the subject, and an ending found again counts once" {
+  set_time_limit(120s)
+  tab = open_with(`{"delay":0,"endings":[{"story":"ladder","drift":0}]}`)
+  for wanted in ["Agree", "Object", "Ask why", "Object", "Agree"] {
+    bar = listen(tab)
+    expect tab.texts(css(".bubble .title")) == ["{wanted}!"]
+    expect tab.texts(css(".picked b")) == [wanted]
+    answer(tab, match wanted {
+      "Agree" => bar
+      "Object" => filled_in(bar)
+      else => backward(bar)
+    })
+  }
+
+  tab.press("space")
+  expect tab.texts(css(".ending h2")) == ["You stuck to the ladder"]
+  expect tab.is_visible("Stories · 1 of 18 endings")
 }

@@ -1,5 +1,5 @@
 import test_tabs { css, wait }
-import ../player { answer, backward, lane, listen, open_checked, usual_step }
+import ../player { answer, backward, lane, listen, open_checked, open_with, usual_step }
 
 with test_tabs
 
@@ -13,10 +13,11 @@ test "a towel is filled in when the talk wanders, and only then" {
 }
 
 test "Mabel's hands play her bar, and then she gestures" {
-  tab = open_checked()
+  delay = each(0, 200)
+  tab = open_with("\{\"delay\":{delay}}")
   tab.set_frame_rate(60)
   tab.press("space")
-  wait(usual_step * 4 + 40ms)
+  wait(usual_step * 4 + Duration.from_ms(delay + 40))
   var seen = List<Int>()
   for step in 0..8 {
     expect tab.count(css(".bubble")) == 0
