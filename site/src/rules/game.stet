@@ -38,8 +38,43 @@ pub type Game {
   // Mabel repeats a bar until she understands a reply to it.
   unanswered: Bar? = none,
 }
+  // During a turn she has a remark to make, and gestures for the reply that it wants.
+  claim if @phase is :playing(turn) {
+    not @talk.is_over() and turn.wanted == @talk.remark().wants and @unanswered == turn.bar
+  }
+  // A verdict is on the turn that's shown with it, and is the latest thing in the transcript.
+  claim if @phase is :judged(Verdict { turn, exchange }) {
+    @talk.exchanges.last() == exchange
+      and (exchange.bar, exchange.played) == (turn.bar, turn.played())
+      and exchange.remark.wants == turn.wanted
+  }
+  claim if @phase is :ended { @talk.is_over() }
 
 pub fn Game.new(story: Story) -> Game { Game { talk: Conversation(story) } }
+
+// Whether a press would begin whatever comes next.
+spec fn Game.is_ready(self, time: Int) -> Bool {
+  match @phase {
+    :waiting => true
+    :checking(_) | :playing(_) => false
+    :checked(_, _) | :judged(_) | :ended => time >= @rests_until
+  }
+}
+
+// What comes next is the ending, or else a turn, or a sound check if there's no delay for one.
+spec fn Game.has_begun(self, time: Int, setup: Setup) -> Bool {
+  if @talk.is_over() { return @phase is :ended and @rests_until == time + rest }
+  if setup.delay is none { return @has_begun_check(time) }
+  @phase is :playing(turn)
+    and turn.taps.is_empty()
+    and setup.delay == turn.delay
+    and turn.grid.step_length == setup.step_length
+    and turn.grid.start == time + 20 * setup.step_length
+}
+
+spec fn Game.has_begun_check(self, time: Int) -> Bool {
+  @phase is :checking(check) and check.taps.is_empty() and check.first_beat == time + check_lead_in
+}
 
 pub fn Game.press(edit self, time: Int, setup: Setup) {
   // During a turn, a press plays the step that it's nearest once the delay is off, and no other.
@@ -48,6 +83,36 @@ pub fn Game.press(edit self, time: Int, setup: Setup) {
       later.played().has(step)
         == (earlier.played().has(step) or earlier.grid.owns(step, time - earlier.delay))
     }
+  }
+
+  // It changes nothing else: not the bar, its timing or its delay, and not the story.
+  claim if old @phase is :playing(earlier) {
+    @phase is :playing(later) and identical(self, Game {
+      ..old self,
+      phase: :playing(Turn { ..earlier, taps: later.taps }),
+    })
+  }
+
+  // A sound check keeps each tap from 150 ms ahead of its first beat, and nothing else changes.
+  claim if old @phase is :checking(Check { first_beat, taps }) {
+    @phase is :checking(later)
+      and later.first_beat == first_beat
+      and later.taps == (if time >= first_beat - 150 { taps + [time - first_beat] } else { taps })
+      and identical(self, Game { ..old self, phase: @phase })
+  }
+
+  // At any other time it begins what comes next, unless the button is resting.
+  claim if old @is_ready(time) {
+    @has_begun(time, setup)
+  } else if old @phase is not (:playing(_) | :checking(_)) {
+    identical(self, old self)
+  }
+
+  // A press never speaks for you, and only leaves a story once its ending has been shown.
+  claim if old @phase is :ended and old @is_ready(time) {
+    identical(@talk, Conversation(old @talk.story.next()))
+  } else {
+    identical(@talk, old @talk) and (old @unanswered is none or @unanswered == old @unanswered)
   }
 
   match edit @phase {
@@ -85,6 +150,8 @@ fn Game.go_on(edit self, time: Int, setup: Setup) {
 }
 
 pub fn Game.start_check(edit self, time: Int) {
+  claim @has_begun_check(time) and identical(self, Game { ..old self, phase: @phase })
+
   @phase = :checking(Check { first_beat: time + check_lead_in })
 }
 
@@ -105,6 +172,7 @@ pub fn Game.tick(edit self, now: Int) -> News? {
 }
 
 fn Game.judge(edit self, take turn: Turn, now: Int) {
+  proved require @phase == :playing(turn)
   claim @phase is :judged(verdict)
     and @talk.exchanges.last() == verdict.exchange
     and (verdict.exchange.bar, verdict.exchange.played) == (turn.bar, turn.played())
@@ -118,7 +186,8 @@ fn Game.judge(edit self, take turn: Turn, now: Int) {
 
 // Drops a turn or a sound check that's under way, without judging it.
 pub fn Game.interrupt(edit self) {
-  claim identical(@talk, old @talk)
+  claim @phase == if old @phase is :playing(_) | :checking(_) { :waiting } else { old @phase }
+  claim identical(self, Game { ..old self, phase: @phase })
 
   if @phase is :playing(_) | :checking(_) { @phase = :waiting }
 }
