@@ -30,6 +30,14 @@ const dithers = [
 ]
 
 pub fn Exchange.subtitles(self) -> Lines {
+  // The lines go by the reply that was played, whichever one she wanted.
+  claim match read_reply(@bar, @played) {
+    :understood(:agree) => result == @remark.agree
+    :understood(:object) => result == @remark.object
+    :understood(:ask) => result == @remark.ask
+    :tie | :distant => true
+  }
+
   match @reading() {
     :understood(reply) => @remark.lines_for(reply)
     :tie => dithers[Int(@played.bits) % dithers.size]
@@ -60,16 +68,24 @@ pub fn Conversation.remark(self) -> Remark {
   @topic().remarks[@line]
 }
 
+// Whether this is where a conversation gets to when Mabel hears one more pattern.
+pub spec fn Conversation.follows(self, earlier: Conversation, bar: Bar, played: Pattern) -> Bool {
+  require not earlier.is_over()
+
+  Conversation { story, drift, line, answered, exchanges } = earlier
+  remark = earlier.remark()
+  @story == story
+    and @exchanges == exchanges + [Exchange { remark, bar, played }]
+    and (@answered, @drift, @line) == match read_reply(bar, played) {
+      :understood(reply) if reply == remark.wants => (answered + 1, drift, line + 1)
+      :understood(_) => (answered + 1, drift + 1, 0)
+      :tie | :distant => (answered, drift, line)
+    }
+}
+
 pub fn Conversation.hear(edit self, bar: Bar, played: Pattern) {
   require not @is_over()
-  claim @story == old @story
-  claim @exchanges == old @exchanges + [Exchange { remark: old @remark(), bar, played }]
-  claim match read_reply(bar, played) {
-    :understood(reply) if reply == old @remark().wants =>
-      (@answered, @drift, @line) == (old @answered + 1, old @drift, old @line + 1)
-    :understood(_) => (@answered, @drift, @line) == (old @answered + 1, old @drift + 1, 0)
-    :tie | :distant => (@answered, @drift, @line) == (old @answered, old @drift, old @line)
-  }
+  claim @follows(old self, bar, played)
 
   remark = @remark()
   @exchanges.push(Exchange { remark, bar, played })

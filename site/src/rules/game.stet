@@ -4,6 +4,7 @@ import ./bar { Bar, Luck, choose_bar }
 import ./conversation { Conversation, Exchange }
 import ./delay { Delay, check_beat, check_beats, least_delay, measure_delay }
 import ./pattern { steps_per_bar }
+import ./reading { read_reply }
 import ./turn { Turn, grid_for_turn }
 
 const check_lead_in = 1500
@@ -155,7 +156,49 @@ pub fn Game.start_check(edit self, time: Int) {
   @phase = :checking(Check { first_beat: time + check_lead_in })
 }
 
+// Mabel has heard what was played, and keeps her bar for next time only if she shrugged.
+spec fn Game.has_judged(self, earlier: Game, turn: Turn, now: Int) -> Bool {
+  require not earlier.talk.is_over()
+
+  reading = read_reply(turn.bar, turn.played())
+  @phase is :judged(verdict)
+    and verdict.turn == turn
+    and verdict.exchange.reading() == reading
+    and @talk.follows(earlier.talk, turn.bar, turn.played())
+    and @unanswered == (if reading is :understood(_) { none } else { turn.bar })
+    and @rests_until == now + rest
+}
+
 pub fn Game.tick(edit self, now: Int) -> News? {
+  // Your bar ends seven and a half steps after its first. At any pace, it's judged one step later,
+  // once the delay is off, and on the taps that it had.
+  claim if old @phase is :playing(turn) {
+    if 2 * (now - turn.delay - turn.grid.start) < 17 * turn.grid.step_length {
+      result is none and identical(self, old self)
+    } else {
+      @has_judged(old self, turn, now)
+        and result == if @talk.is_over() { :reached_ending } else { none }
+    }
+  }
+
+  // A sound check lasts for twelve beats, and then reports just what its taps measure.
+  claim if old @phase is :checking(check) {
+    if now < check.first_beat + 12 * 750 {
+      result is none and identical(self, old self)
+    } else {
+      measured = measure_delay(check.taps)
+      identical(self, Game {
+        ..old self,
+        phase: :checked(check, measured),
+        rests_until: now + rest,
+      }) and result == if measured is some(delay) { :measured(delay) } else { none }
+    }
+  }
+
+  claim if old @phase is not (:playing(_) | :checking(_)) {
+    result is none and identical(self, old self)
+  }
+
   match @phase {
     :checking(check) if now >= check.first_beat + check_beats * check_beat => {
       measured = measure_delay(check.taps)
