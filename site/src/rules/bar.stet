@@ -64,5 +64,7 @@ pub type Luck = Int where 0 <= it < bars_per_level
 
 // The level goes by the reply that's wanted, since that's the rhythm which the player has to tap.
 pub fn choose_bar(wanted: Reply, level: Level, luck: Luck) -> Bar {
+  claim never panics
+
   bars.sorted_by(bar => difficulty(wanted.to(bar)))[level * level_stride + luck]
 }

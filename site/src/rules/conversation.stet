@@ -1,11 +1,9 @@
 // Where a conversation has got to, and how each reply moves it.
-import ../stories/script { Lines, Remark, Topic, lines }
+import ../stories/script { Lines, Remark, Topic, lines, replies_per_story }
 import ../stories/stories { Story }
 import ./bar { Bar }
 import ./pattern { Pattern, silence }
 import ./reading { Reading, read_reply }
-
-pub const replies_per_story = 5
 
 pub data Exchange { remark: Remark, bar: Bar, played: Pattern }
 
@@ -64,6 +62,7 @@ pub fn Conversation.topic(self) -> Topic { @story.topic(@drift) }
 
 pub fn Conversation.remark(self) -> Remark {
   require not @is_over()
+  claim never panics
 
   @topic().remarks[@line]
 }

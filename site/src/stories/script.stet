@@ -3,6 +3,8 @@
 // to bring that topic up.
 import ../rules/bar { Reply }
 
+pub const replies_per_story = 5
+
 pub data Lines { yours: Text, retort: Text }
 
 pub data Remark { says: Text, wants: Reply, agree: Lines, object: Lines, ask: Lines }

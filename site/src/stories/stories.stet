@@ -1,7 +1,7 @@
 import json { Json }
 import ./ladder
 import ./rain
-import ./script { Topic }
+import ./script { Topic, replies_per_story }
 import ./soup
 
 pub table Story | title: Str {
@@ -14,6 +14,12 @@ pub Story is Json
 
 // A story's topics are numbered by how far they are from the one that it began with.
 pub fn Story.topic(self, drift: Int) -> Topic {
+  require 0 <= drift <= replies_per_story
+  claim never panics
+
+  // Each change of topic uses up a reply, and a topic needs a remark for each reply that's left.
+  claim result.remarks.size >= replies_per_story - drift
+
   match self {
     :ladder => ladder.topics[drift]
     :soup => soup.topics[drift]

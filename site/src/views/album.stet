@@ -1,8 +1,8 @@
 // The stories to choose from, and the endings that have been found in each.
 import widgets/dialog
 import ../play
-import ../rules/conversation { replies_per_story }
 import ../saved
+import ../stories/script { replies_per_story }
 import ../stories/stories { Story }
 
 pub const ending_count = Story.all.size * (replies_per_story + 1)

@@ -1,7 +1,7 @@
 import icons { Icon }
 import ../play
-import ../rules/conversation { replies_per_story }
 import ../saved
+import ../stories/script { replies_per_story }
 import ./album { Album, ending_count }
 import ./settings { Settings }
 

@@ -1,5 +1,5 @@
 // The washing line has a towel for each topic, which stays blank until the talk wanders that far.
-import ../rules/conversation { replies_per_story }
+import ../stories/script { replies_per_story }
 import ../stories/stories { Story }
 
 pub view WashingLine(story: Story, drift: Int) {
