@@ -1,3 +1,6 @@
+// No index, sum or `require` anywhere in the page may be left to fail at run time.
+must only panic explicitly
+
 import ./play
 import ./saved
 import ./sound/speaker { Speaker, WebSpeaker }

@@ -1,6 +1,7 @@
 // The game that's on the screen, and the clock that moves it.
 import ./rules/bar { bars_per_level }
 import ./rules/game { Game, Setup }
+import ./rules/time { Stamp }
 import ./saved
 import ./sound/score { lookahead }
 import ./sound/speaker { Speaker }
@@ -11,15 +12,16 @@ import ./yard/acting { Slap }
 pub var current = Game(:ladder)
 
 // This is in milliseconds, on the clock that stamps frames and events.
-pub var now = 0
+pub var now: Stamp = 0
 
 pub var last_slap: Slap? = none
 var cued_until = 0
 
 pub live is_resting = @now < @current.rests_until
 
-fn whole_ms(stamp: F64) -> Int {
-  stamp.round().to_int() else panic("a time stamp isn't finite")
+fn whole_ms(stamp: F64) -> Stamp {
+  ms = stamp.round().to_int() else panic("a time stamp isn't finite")
+  Stamp.of(ms) else panic("a time stamp is thousands of years out")
 }
 
 // A press counts from when it happened, and not from when its handler got to run.

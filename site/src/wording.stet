@@ -5,9 +5,10 @@ import ./rules/delay { Delay }
 import ./rules/game { Game }
 import ./rules/pattern { silence }
 import ./rules/reading { slips }
+import ./rules/time { Stamp }
 import ./rules/turn { Turn }
 
-pub fn button_label(game: Game, now: Int, known: Delay?) -> Str {
+pub fn button_label(game: Game, now: Stamp, known: Delay?) -> Str {
   match game.phase {
     :waiting => if game.talk.exchanges.is_empty() { "Say hello" } else { "Carry on" }
     :checking(_) => "Tap along"
@@ -28,7 +29,7 @@ pub fn button_label(game: Game, now: Int, known: Delay?) -> Str {
 }
 
 // One sentence on what to do now, or on what has just happened.
-pub fn coaching(game: Game, now: Int, known: Delay?) -> Text {
+pub fn coaching(game: Game, now: Stamp, known: Delay?) -> Text {
   match game.phase {
     :waiting => "Mabel slaps a bar. You answer by changing it, in one of three ways."
     :checking(_) => "Sound check: tap with each slap that you hear."
@@ -43,11 +44,11 @@ pub fn coaching(game: Game, now: Int, known: Delay?) -> Text {
   }
 }
 
-pub fn describe_delay(delay: Int) -> Text {
+pub fn describe_delay(delay: Delay) -> Text {
   if delay < 0 { "{-delay} ms early" } else { "{delay} ms late" }
 }
 
-fn coach_turn(turn: Turn, now: Int) -> Text {
+fn coach_turn(turn: Turn, now: Stamp) -> Text {
   if turn.part(now) is :settling | :hers(_) { return "Listen to Mabel's bar." }
   "She wants you to {turn.wanted.label.lower_ascii()}: {turn.wanted.recipe}. Or don't."
 }
@@ -87,7 +88,7 @@ fn timing_advice(exchange: Exchange) -> Text {
 
 pub data Subtitles { yours: Text? = none, hers: Text? = none }
 
-pub fn subtitles(game: Game, now: Int) -> Subtitles {
+pub fn subtitles(game: Game, now: Stamp) -> Subtitles {
   match game.phase {
     :waiting => Subtitles { hers: "Can't hear a thing over this tractor. Use your boots!" }
     :checking(_) => Subtitles { hers: "Hello. Hello. Hello. Hello." }

@@ -1,5 +1,6 @@
 // The sound check. Mabel slaps a steady beat, you tap along, and however late your taps arrive is
 // taken to be the device's delay. All times are in milliseconds.
+import ./time { Time }
 
 pub const check_beat = 750
 pub const check_beats = 12
@@ -14,14 +15,14 @@ pub const fewest_taps = 6
 const wobble = 80
 
 // How long after its beat a tap came. Taps are timed from the first beat.
-pub fn lateness(tap: Int) -> Delay {
+pub fn lateness(tap: Time) -> Delay {
   claim (tap - result) % check_beat == 0
 
   (tap - least_delay).floor_mod(check_beat) + least_delay
 }
 
 // Takes the median, which a fumbled tap or two can't drag far. It's none unless most taps agree.
-pub fn measure_delay(taps: [Int]) -> Delay? {
+pub fn measure_delay(taps: [Time]) -> Delay? {
   claim if result is some(delay) { is_steady(taps, delay) }
   claim if result is some(delay) { taps.any(tap => lateness(tap) == delay) }
 
@@ -30,17 +31,17 @@ pub fn measure_delay(taps: [Int]) -> Delay? {
   if is_steady(taps, median) { median } else { none }
 }
 
-fn is_steady(taps: [Int], delay: Delay) -> Bool {
+fn is_steady(taps: [Time], delay: Delay) -> Bool {
   agreeing = taps.count(tap => (lateness(tap) - delay).abs() <= wobble)
   agreeing >= fewest_taps and 3 * agreeing >= 2 * taps.size
 }
 
-pub proof fn lateness_is_exact(beat: u8, delay: Delay, tap: Int) {
+pub proof fn lateness_is_exact(beat: u8, delay: Delay, tap: Time) {
   claim if tap == Int(beat) * check_beat + delay { lateness(tap) == delay }
 }
 
 // With `low == high`, this says that a perfectly steady delay is measured exactly.
-pub proof fn a_steady_delay_is_found(taps: [Int], low: Delay, high: Delay) {
+pub proof fn a_steady_delay_is_found(taps: [Time], low: Delay, high: Delay) {
   require taps.size >= 6 and high - low <= 80
   require every tap in taps { low <= lateness(tap) <= high }
   claim measure_delay(taps) is some(delay) and low <= delay <= high

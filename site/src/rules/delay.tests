@@ -1,4 +1,4 @@
-fn late_by(delays: [Int]) -> List<Int> {
+fn late_by(delays: [Int]) -> List<Time> {
   List.filled_by(delays.size, beat => beat * 750 + delays[beat])
 }
 

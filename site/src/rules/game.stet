@@ -5,6 +5,7 @@ import ./conversation { Conversation, Exchange }
 import ./delay { Delay, check_beat, check_beats, least_delay, measure_delay }
 import ./pattern { steps_per_bar }
 import ./reading { read_reply }
+import ./time { Planned, Stamp, StepLength, Time }
 import ./turn { Turn, grid_for_turn }
 
 const check_lead_in = 1500
@@ -13,7 +14,7 @@ const check_lead_in = 1500
 pub const rest = 1200
 
 // Its taps are timed from its first beat.
-pub data Check { first_beat: Int, taps: List<Int> = [] }
+pub data Check { first_beat: Planned, taps: List<Time> = [] }
 
 pub data Verdict { turn: Turn, exchange: Exchange }
 
@@ -26,7 +27,7 @@ pub type Phase =
   | ended
 
 // What a turn needs to know from outside. The delay is none until a sound check has measured it.
-pub data Setup { delay: Delay?, step_length: Int, luck: Luck }
+pub data Setup { delay: Delay?, step_length: StepLength, luck: Luck }
 
 // What's worth saving.
 pub type News = measured(Delay) | reached_ending
@@ -34,7 +35,7 @@ pub type News = measured(Delay) | reached_ending
 pub type Game {
   pub readonly talk: Conversation,
   pub readonly phase: Phase = :waiting,
-  pub readonly rests_until: Int = 0,
+  pub readonly rests_until: Planned = 0,
 
   // Mabel repeats a bar until she understands a reply to it.
   unanswered: Bar? = none,
@@ -54,7 +55,7 @@ pub type Game {
 pub fn Game.new(story: Story) -> Game { Game { talk: Conversation(story) } }
 
 // Whether a press would begin whatever comes next.
-spec fn Game.is_ready(self, time: Int) -> Bool {
+spec fn Game.is_ready(self, time: Stamp) -> Bool {
   match @phase {
     :waiting => true
     :checking(_) | :playing(_) => false
@@ -63,7 +64,7 @@ spec fn Game.is_ready(self, time: Int) -> Bool {
 }
 
 // What comes next is the ending, or else a turn, or a sound check if there's no delay for one.
-spec fn Game.has_begun(self, time: Int, setup: Setup) -> Bool {
+spec fn Game.has_begun(self, time: Stamp, setup: Setup) -> Bool {
   if @talk.is_over() { return @phase is :ended and @rests_until == time + rest }
   if setup.delay is none { return @has_begun_check(time) }
   @phase is :playing(turn)
@@ -73,11 +74,11 @@ spec fn Game.has_begun(self, time: Int, setup: Setup) -> Bool {
     and turn.grid.start == time + 20 * setup.step_length
 }
 
-spec fn Game.has_begun_check(self, time: Int) -> Bool {
+spec fn Game.has_begun_check(self, time: Stamp) -> Bool {
   @phase is :checking(check) and check.taps.is_empty() and check.first_beat == time + check_lead_in
 }
 
-pub fn Game.press(edit self, time: Int, setup: Setup) {
+pub fn Game.press(edit self, time: Stamp, setup: Setup) {
   // During a turn, a press plays the step that it's nearest once the delay is off, and no other.
   claim if old @phase is :playing(earlier) {
     @phase is :playing(later) and every step in 0..steps_per_bar {
@@ -133,7 +134,7 @@ pub fn Game.press(edit self, time: Int, setup: Setup) {
   @go_on(time, setup)
 }
 
-fn Game.go_on(edit self, time: Int, setup: Setup) {
+fn Game.go_on(edit self, time: Stamp, setup: Setup) {
   // No turn is played until there's a delay to correct it by.
   claim if @phase is :playing(turn) { setup.delay == turn.delay }
 
@@ -150,14 +151,14 @@ fn Game.go_on(edit self, time: Int, setup: Setup) {
   @phase = :playing(Turn { bar, wanted, grid: grid_for_turn(time, setup.step_length), delay })
 }
 
-pub fn Game.start_check(edit self, time: Int) {
+pub fn Game.start_check(edit self, time: Stamp) {
   claim @has_begun_check(time) and identical(self, Game { ..old self, phase: @phase })
 
   @phase = :checking(Check { first_beat: time + check_lead_in })
 }
 
 // Mabel has heard what was played, and keeps her bar for next time only if she shrugged.
-spec fn Game.has_judged(self, earlier: Game, turn: Turn, now: Int) -> Bool {
+spec fn Game.has_judged(self, earlier: Game, turn: Turn, now: Stamp) -> Bool {
   require not earlier.talk.is_over()
 
   reading = read_reply(turn.bar, turn.played())
@@ -169,7 +170,7 @@ spec fn Game.has_judged(self, earlier: Game, turn: Turn, now: Int) -> Bool {
     and @rests_until == now + rest
 }
 
-pub fn Game.tick(edit self, now: Int) -> News? {
+pub fn Game.tick(edit self, now: Stamp) -> News? {
   // Your bar ends seven and a half steps after its first. At any pace, it's judged one step later,
   // once the delay is off, and on the taps that it had.
   claim if old @phase is :playing(turn) {
@@ -214,7 +215,7 @@ pub fn Game.tick(edit self, now: Int) -> News? {
   }
 }
 
-fn Game.judge(edit self, take turn: Turn, now: Int) {
+fn Game.judge(edit self, take turn: Turn, now: Stamp) {
   proved require @phase == :playing(turn)
   claim @phase is :judged(verdict)
     and @talk.exchanges.last() == verdict.exchange

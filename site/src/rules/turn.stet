@@ -4,6 +4,7 @@ import ./delay { Delay }
 import ./grid { Grid }
 import ./pattern { Pattern, Step, steps_per_bar }
 import ./reading { read_reply }
+import ./time { Stamp, StepLength }
 
 // A turn's steps are numbered from the start of your bar, so the earlier parts are negative.
 pub const count_in_step = -steps_per_bar
@@ -15,14 +16,14 @@ const judging_step = steps_per_bar + 1
 
 pub type Part = settling | hers(Step) | count_in(beats_left: Int) | yours(Step) | judging
 
-pub data Turn { bar: Bar, wanted: Reply, grid: Grid, delay: Delay, taps: List<Int> = [] }
+pub data Turn { bar: Bar, wanted: Reply, grid: Grid, delay: Delay, taps: List<Stamp> = [] }
 
-pub fn grid_for_turn(start: Int, step_length: Int) -> Grid {
+pub fn grid_for_turn(start: Stamp, step_length: StepLength) -> Grid {
   Grid { start: start - first_step * step_length, step_length }
 }
 
 // The picture is held back by the delay too, so the step that's lit is the one a tap would play.
-pub fn Turn.part(self, now: Int) -> Part {
+pub fn Turn.part(self, now: Stamp) -> Part {
   claim every step: Step { (result == :yours(step)) == @grid.owns(step, now - @delay) }
 
   step = @grid.nearest(now - @delay)
@@ -32,7 +33,7 @@ pub fn Turn.part(self, now: Int) -> Part {
   if step < steps_per_bar { :yours(step) } else { :judging }
 }
 
-pub fn Turn.is_over(self, now: Int) -> Bool {
+pub fn Turn.is_over(self, now: Stamp) -> Bool {
   // However slow the device is, your bar is never cut short.
   claim if result {
     now - @delay > @grid.start + steps_per_bar * @grid.step_length

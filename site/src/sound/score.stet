@@ -2,32 +2,35 @@
 import ../rules/delay { check_beat, check_beats }
 import ../rules/game { Check, Game, Verdict, rest }
 import ../rules/pattern { steps_per_bar }
+import ../rules/time { Planned, Time }
 import ../rules/turn { Turn, count_in_step, first_step, her_first_step }
 import ./synth { Sound }
 
-pub data Cue { time: Int, sound: Sound }
+pub data Cue { time: Time, sound: Sound }
 
 // Sounds are handed over this many milliseconds early, so that a slow frame can't make one late.
 pub const lookahead = 200
 
 const patter_step = 130
 
+// The moments just after a phase begins were handed over before it did, so a cue there is lost.
+fn time_for_result(rests_until: Planned) -> Time { rests_until - rest + lookahead + 50 }
+
 pub fn cues(game: Game) -> List<Cue> {
-  // The moments just after a phase begins were handed over before it did, so a cue there is lost.
-  result_time = game.rests_until - rest + lookahead + 50
+  result_time = time_for_result(game.rests_until)
   match game.phase {
     :waiting => []
     :checking(check) => check_cues(check)
     :checked(_, some(_)) => [Cue { time: result_time, sound: :chime }]
     :checked(_, none) => [Cue { time: result_time, sound: :puzzled_horn }]
     :playing(turn) => turn_cues(turn)
-    :judged(verdict) => verdict_cues(verdict, result_time)
+    :judged(verdict) => verdict_cues(verdict, game.rests_until)
     :ended => [Cue { time: result_time, sound: :fanfare }]
   }
 }
 
 // She slaps one boot on the beats, and the other between them.
-fn her_slap(step: Int, time: Int) -> Cue {
+fn her_slap(step: Int, time: Time) -> Cue {
   Cue { time, sound: if step % 2 == 0 { :her_thump } else { :her_smack } }
 }
 
@@ -51,7 +54,8 @@ fn turn_cues(turn: Turn) -> List<Cue> {
 }
 
 // Her retort is a quick patter of the reply that she took yours to be.
-fn verdict_cues(verdict: Verdict, time: Int) -> List<Cue> {
+fn verdict_cues(verdict: Verdict, rests_until: Planned) -> List<Cue> {
+  time = time_for_result(rests_until)
   :understood(reply) = verdict.exchange.reading() else return [Cue { time, sound: :puzzled_horn }]
   patter = reply.to(verdict.turn.bar).slaps()
   var due = patter.map(step => her_slap(step, time + rest + step * patter_step))

@@ -48,7 +48,8 @@ fn play_buffer(sound: Sound, time: Int) {
 
   // Sounds given to a suspended context would all come out together when it resumed.
   if context.state != :running { return }
-  source = AudioBufferSourceNode(context, buffer: @buffers[Int(sound)])
+  buffer = @buffers.get(Int(sound)) else panic("each sound is rendered as the context is made")
+  source = AudioBufferSourceNode(context, buffer: buffer)
   panner = StereoPannerNode(context, pan: sound.pan)
   source.connect(panner)
   panner.connect(context.destination)

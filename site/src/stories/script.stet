@@ -5,6 +5,9 @@ import ../rules/bar { Reply }
 
 pub const replies_per_story = 5
 
+// How many times the topic has changed.
+pub type Drift = Int where 0 <= it <= replies_per_story
+
 pub data Lines { yours: Text, retort: Text }
 
 pub data Remark { says: Text, wants: Reply, agree: Lines, object: Lines, ask: Lines }

@@ -1,7 +1,7 @@
 import json { Json }
 import ./ladder
 import ./rain
-import ./script { Topic, replies_per_story }
+import ./script { Drift, Topic, replies_per_story }
 import ./soup
 
 pub table Story | title: Str {
@@ -13,8 +13,7 @@ pub table Story | title: Str {
 pub Story is Json
 
 // A story's topics are numbered by how far they are from the one that it began with.
-pub fn Story.topic(self, drift: Int) -> Topic {
-  require 0 <= drift <= replies_per_story
+pub fn Story.topic(self, drift: Drift) -> Topic {
   claim never panics
 
   // Each change of topic uses up a reply, and a topic needs a remark for each reply that's left.

@@ -2,7 +2,7 @@
 import widgets/dialog
 import ../play
 import ../saved
-import ../stories/script { replies_per_story }
+import ../stories/script { Drift, replies_per_story }
 import ../stories/stories { Story }
 
 pub const ending_count = Story.all.size * (replies_per_story + 1)
@@ -34,7 +34,7 @@ pub view Album(on.close) {
   </dialog.Dialog>
 }
 
-view Keepsake(story: Story, drift: Int) {
+view Keepsake(story: Story, drift: Drift) {
   if saved.has_ending(story, drift) {
     topic = story.topic(drift)
     <li class="found" title={topic.ending}>

@@ -5,6 +5,7 @@ import ../rules/bar { Bar, Reply }
 import ../rules/conversation { Exchange }
 import ../rules/pattern { Pattern, Step, silence, steps_per_bar }
 import ../rules/reading { slips }
+import ../rules/time { Stamp }
 import ../rules/turn { Part, Turn }
 import ../saved
 
@@ -114,7 +115,7 @@ view YourLane(turn: Turn, part: Part) {
 }
 
 // Where a tap really fell, once the delay is off. Each step's time is at the middle of its cell.
-fn percent_across(turn: Turn, tap: Int) -> F64 {
+fn percent_across(turn: Turn, tap: Stamp) -> F64 {
   steps = F64(tap - turn.delay - turn.grid.start) / F64(turn.grid.step_length)
   (steps + 0.5) / F64(steps_per_bar) * 100.0
 }

@@ -1,6 +1,6 @@
 import widgets/dialog
 import ../play
-import ../rules/delay { check_beat, least_delay }
+import ../rules/delay { Delay, check_beat, least_delay }
 import ../saved { Hints, Pace }
 import ../wording { describe_delay }
 
@@ -56,7 +56,7 @@ view DelayField() {
       min={least_delay}
       max={least_delay + check_beat - 1}
       value={Int(@delay else 0)}
-      on.input={saved.set_delay(value)}
+      on.input={saved.set_delay(Delay.of(value) else panic("the slider stops at each end"))}
     />
     <small>
       "This is taken off every tap. Run a sound check if you change speakers or headphones."

@@ -1,7 +1,8 @@
 // Plots each tap of a sound check by how late it came.
 import ../rules/delay { Delay, check_beat, lateness, least_delay }
+import ../rules/time { Time }
 
-pub view SoundCheck(taps: [Int], measured: Delay?) {
+pub view SoundCheck(taps: [Time], measured: Delay?) {
   <section class="check" aria-label="Sound check">
     <p>
       "Speakers and screens all run a little late, so go by your ears. "
@@ -27,4 +28,4 @@ pub view SoundCheck(taps: [Int], measured: Delay?) {
   </section>
 }
 
-fn percent_across(delay: Int) -> F64 { F64(delay - least_delay) / F64(check_beat) * 100.0 }
+fn percent_across(delay: Delay) -> F64 { F64(delay - least_delay) / F64(check_beat) * 100.0 }
