@@ -1,0 +1,82 @@
+// What a player can count on, over a whole sound check or a whole turn. Each function here plays
+// one through a Game, and claims how it comes out. The page never calls them.
+import ./bar { Reply }
+import ./delay { Delay, a_steady_delay_is_found, lateness }
+import ./game { Game, News, Setup }
+import ./pattern { steps_per_bar }
+import ./time { Stamp }
+import ./turn { Turn, a_reply_in_time_is_understood }
+
+// A tap, and a frame that the game was given just before it. Either may have the later time, since
+// a busy browser can draw a frame before it reports a tap.
+pub data Tap { time: Stamp, after_frame: Stamp }
+
+// Someone taps along with the first six beats or more, each time from `low` to `high` late.
+pub fn tap_along(
+  take game: Game,
+  setup: Setup,
+  start: Stamp,
+  taps: [Tap],
+  low: Delay,
+  high: Delay,
+  last_frame: Stamp,
+) -> News? {
+  spec first_beat = start + 1500
+  spec end = first_beat + 12 * 750
+  proved require 6 <= taps.size <= 12 and high - low <= 80 and last_frame >= end
+  proved require every beat, tap in taps {
+    low <= tap.time - (first_beat + beat * 750) <= high and tap.after_frame < end
+  }
+
+  claim result is some(:measured(delay)) and low <= delay <= high
+
+  game.start_check(start)
+  for beat, tap in taps {
+    invariant game.phase is :checking(check)
+      and check.first_beat == first_beat
+      and check.taps.size == beat
+      and every kept in check.taps { low <= lateness(kept) <= high }
+
+    _ = game.tick(tap.after_frame)
+    game.press(tap.time, setup)
+  }
+
+  proof if game.phase is :checking(check) { a_steady_delay_is_found(check.taps, low, high) }
+  game.tick(last_frame)
+}
+
+// Someone plays a reply, with each tap nearest its own step once the delay is off. Their taps may
+// be reported in any order, until a whole step after the bar's end.
+pub fn play_reply(
+  edit game: Game,
+  setup: Setup,
+  turn: Turn,
+  meant: Reply,
+  taps: [Tap],
+  last_frame: Stamp,
+) {
+  spec twice_deadline = 2 * (turn.grid.start + turn.delay) + 17 * turn.grid.step_length
+  proved require game.phase == :playing(turn) and turn.taps.is_empty()
+  proved require every step in 0..steps_per_bar {
+    meant.to(turn.bar).has(step) == any tap in taps { turn.grid.owns(step, tap.time - turn.delay) }
+  }
+
+  proved require every tap in taps { 2 * tap.after_frame < twice_deadline }
+  proved require 2 * last_frame >= twice_deadline
+  claim game.phase is :judged(verdict) and verdict.exchange.reading() == :understood(meant)
+
+  for done, tap in taps {
+    invariant game.phase is :playing(later)
+      and later == Turn { ..turn, taps: later.taps }
+      and every step in 0..steps_per_bar {
+        later.played().has(step)
+          == any made in taps[..done] { turn.grid.owns(step, made.time - turn.delay) }
+      }
+
+    _ = game.tick(tap.after_frame)
+    game.press(tap.time, setup)
+  }
+
+  proof if game.phase is :playing(later) { a_reply_in_time_is_understood(later, meant) }
+  _ = game.tick(last_frame)
+}

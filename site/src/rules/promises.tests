@@ -1,0 +1,25 @@
+// These show that the promises' conditions can be met, at their very edges.
+
+test "a sound check of just six taps finds the earliest delay, and the latest" {
+  delay: Delay = each(-150, -1, 599)
+  taps = List.filled_by(6, beat => Tap { time: 1500 + beat * 750 + delay, after_frame: 10_499 })
+  setup = Setup { delay: none, step_length: 360, luck: 0 }
+  expect tap_along(Game(:ladder), setup, 0, taps, delay, delay, 10_500) == :measured(delay)
+}
+
+test "a reply that drags, and is reported at the last moment, is understood" (meant: Reply) {
+  step_length = each(460, 360, 250)
+  delay: Delay = each(-150, 0, 599)
+  setup = Setup { delay, step_length, luck: 0 }
+  var game = Game(:ladder)
+  game.press(0, setup)
+  :playing(turn) = copy game.phase else panic("the press began a turn")
+  end_of_first_step = 20 * step_length + step_length / 2 + delay
+  deadline = end_of_first_step + 8 * step_length
+  taps = meant.to(turn.bar).slaps().map(step => {
+    Tap { time: end_of_first_step + step * step_length - 1, after_frame: deadline - 1 }
+  })
+
+  play_reply(edit game, setup, turn, meant, taps, deadline)
+  expect game.talk.exchanges.map(exchange => exchange.played) == [meant.to(turn.bar)]
+}
