@@ -23,12 +23,22 @@ pub fn lateness(tap: Time) -> Delay {
 
 // Takes the median, which a fumbled tap or two can't drag far. It's none unless most taps agree.
 pub fn measure_delay(taps: [Time]) -> Delay? {
-  claim if result is some(delay) { is_steady(taps, delay) }
+  claim if result is some(delay) {
+    agreeing = taps.count(tap => delay - 80 <= lateness(tap) <= delay + 80)
+    agreeing >= 6 and 3 * agreeing >= 2 * taps.size
+  }
+
   claim if result is some(delay) { taps.any(tap => lateness(tap) == delay) }
 
   if taps.is_empty() { return none }
-  median = lateness(taps.sorted_by(lateness)[taps.size / 2])
+  median = lateness(by_lateness(taps)[taps.size / 2])
   if is_steady(taps, median) { median } else { none }
+}
+
+fn by_lateness(taps: [Time]) -> List<Time> {
+  claim is_permutation(result, taps)
+
+  taps.sorted_by(lateness)
 }
 
 fn is_steady(taps: [Time], delay: Delay) -> Bool {
@@ -45,4 +55,36 @@ pub proof fn a_steady_delay_is_found(taps: [Time], low: Delay, high: Delay) {
   require taps.size >= 6 and high - low <= 80
   require every tap in taps { low <= lateness(tap) <= high }
   claim measure_delay(taps) is some(delay) and low <= delay <= high
+}
+
+// However wild the fumbled taps are, up to a third of them can't hide the delay or drag it away.
+pub proof fn fumbles_are_outvoted(taps: [Time], low: Delay, high: Delay) {
+  spec steady = taps.count(tap => low <= lateness(tap) <= high)
+
+  require high - low <= 80 and steady >= 6 and 3 * steady >= 2 * taps.size
+
+  claim measure_delay(taps) is some(delay) and low <= delay <= high
+
+  sorted = by_lateness(taps)
+  prove sorted.count(tap => low <= lateness(tap) <= high) == steady
+  a_majority_holds_the_median(sorted, low, high)
+  median = lateness(sorted[taps.size / 2])
+  prove taps.count(tap => (lateness(tap) - median).abs() <= wobble) >= steady
+}
+
+// If the middle tap were out of range, so would all those on one side of it be.
+proof fn a_majority_holds_the_median(sorted: [Time], low: Delay, high: Delay) {
+  require every later in 0..sorted.size {
+    every earlier in 0..later { lateness(sorted[earlier]) <= lateness(sorted[later]) }
+  }
+
+  require 2 * sorted.count(tap => low <= lateness(tap) <= high) > sorted.size
+  claim low <= lateness(sorted[sorted.size / 2]) <= high
+
+  middle = sorted.size / 2
+  cut = if lateness(sorted[middle]) < low { middle + 1 } else { middle }
+  prove sorted == sorted[..cut] + sorted[cut..]
+  count_join(sorted[..cut], sorted[cut..], tap => low <= lateness(tap) <= high)
+  count_range(sorted[..cut], tap => low <= lateness(tap) <= high)
+  count_range(sorted[cut..], tap => low <= lateness(tap) <= high)
 }

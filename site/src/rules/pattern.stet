@@ -46,6 +46,8 @@ pub fn Pattern.distance(self, other: Pattern) -> Int {
 
 // The steps that have a slap, in order.
 pub fn Pattern.slaps(self) -> List<Step> {
+  claim result == range_list(0, steps_per_bar).filter(step => @has(step))
+
   var steps = List<Step>()
   for step in 0..steps_per_bar {
     if @has(step) { steps.push(step) }

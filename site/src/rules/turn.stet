@@ -25,6 +25,9 @@ pub fn grid_for_turn(start: Stamp, step_length: StepLength) -> Grid {
 // The picture is held back by the delay too, so the step that's lit is the one a tap would play.
 pub fn Turn.part(self, now: Stamp) -> Part {
   claim every step: Step { (result == :yours(step)) == @grid.owns(step, now - @delay) }
+  claim every step: Step {
+    (result == :hers(step)) == @grid.owns(step - 16, now - @delay)
+  }
 
   step = @grid.nearest(now - @delay)
   if step < her_first_step { return :settling }
@@ -39,10 +42,19 @@ pub fn Turn.is_over(self, now: Stamp) -> Bool {
     now - @delay > @grid.start + steps_per_bar * @grid.step_length
   }
 
+  // Nor are you kept waiting for more than the spare step.
+  claim result == (2 * (now - @delay - @grid.start) >= 17 * @grid.step_length)
+
   @grid.nearest(now - @delay) >= judging_step
 }
 
-pub fn Turn.played(self) -> Pattern { @grid.snap(@taps, @delay) }
+pub fn Turn.played(self) -> Pattern {
+  claim every step in 0..steps_per_bar {
+    result.has(step) == any tap in @taps { @grid.owns(step, tap - @delay) }
+  }
+
+  @grid.snap(@taps, @delay)
+}
 
 // This is the whole way from taps to meaning, at any pace and with any delay.
 pub proof fn a_reply_in_time_is_understood(turn: Turn, meant: Reply) {

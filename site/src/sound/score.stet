@@ -16,7 +16,21 @@ const patter_step = 130
 // The moments just after a phase begins were handed over before it did, so a cue there is lost.
 fn time_for_result(rests_until: Planned) -> Time { rests_until - rest + lookahead + 50 }
 
+spec fn slap_times(due: [Cue]) -> [Int] {
+  due.filter(cue => cue.sound is :her_thump | :her_smack).map(cue => cue.time)
+}
+
 pub fn cues(game: Game) -> List<Cue> {
+  // The slaps that you hear are the bar that you're judged against, two bars ahead of yours.
+  claim if game.phase is :playing(Turn { bar, grid, .. }) {
+    slap_times(result) == bar.slaps().map(step => grid.start + (step - 16) * grid.step_length)
+  }
+
+  // In a sound check, they're the beats that your taps are timed from.
+  claim if game.phase is :checking(check) {
+    slap_times(result) == range_list(0, 12).map(beat => check.first_beat + beat * 750)
+  }
+
   result_time = time_for_result(game.rests_until)
   match game.phase {
     :waiting => []
@@ -39,13 +53,21 @@ fn check_cues(check: Check) -> List<Cue> {
 }
 
 fn turn_cues(turn: Turn) -> List<Cue> {
+  claim slap_times(result)
+    == turn.bar.slaps().map(step => turn.grid.start + (step - 16) * turn.grid.step_length)
+
   var due = turn.bar.slaps().map(step => her_slap(step, turn.grid.time_of(her_first_step + step)))
+  spec hers = slap_times(due)
   for step in count_in_step..0 by 2 {
+    invariant slap_times(due) == hers
+
     due.push(Cue { time: turn.grid.time_of(step), sound: :cowbell })
   }
 
   // The press that started the turn was its first beat.
   for step in first_step + 2..steps_per_bar by 2 {
+    invariant slap_times(due) == hers
+
     sound: Sound = if step % 4 == 0 { :low_chug } else { :high_chug }
     due.push(Cue { time: turn.grid.time_of(step), sound })
   }
