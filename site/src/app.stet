@@ -2,6 +2,7 @@
 must only panic explicitly
 
 import ./play
+import ./rules/game { Game }
 import ./saved
 import ./sound/speaker { Speaker, WebSpeaker }
 import ./views/board { ExampleBoard, TurnBoard, VerdictBoard }
@@ -15,6 +16,14 @@ import ./wording
 import ./yard/yard { Yard }
 
 with Speaker = WebSpeaker {}
+
+// Whatever handler is added later, a press reaches the rules only by way of play.press.
+claim never uses Game.press except [play.press]
+
+// The rules' clock is never put ahead, which would cut a bar short.
+claim before Game.tick(_, now) {
+  any Window.next_frame returned stamp { play.is_time_of(now, stamp) }
+}
 
 view Page() {
   <div class="page light" on.keydown={press_by_key(event)}>

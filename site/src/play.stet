@@ -24,8 +24,19 @@ fn whole_ms(stamp: F64) -> Stamp {
   Stamp.of(ms) else panic("a time stamp is thousands of years out")
 }
 
+pub spec fn is_time_of(time: Int, stamp: F64) -> Bool { stamp.round().to_int() == time }
+
 // A press counts from when it happened, and not from when its handler got to run.
 pub fn press(stamp: F64) {
+  claim Game.press.calls.size == 1
+  claim before Game.press(_, given, _) { is_time_of(given, stamp) }
+
+  // It's given the delay and the pace that are saved.
+  claim before Game.press(_, _, chosen) {
+    chosen.delay == old saved.profile.delay
+      and chosen.step_length == old saved.profile.pace.step_length
+  }
+
   setup = Setup {
     delay: saved.profile.delay,
     step_length: saved.profile.pace.step_length,

@@ -58,6 +58,8 @@ pub fn Conversation.new(story: Story) -> Conversation { Conversation { story } }
 
 pub fn Conversation.is_over(self) -> Bool { @answered == replies_per_story }
 
+pub fn Conversation.shrugs(self) -> Int { @exchanges.size - @answered }
+
 pub fn Conversation.topic(self) -> Topic { @story.topic(@drift) }
 
 pub fn Conversation.remark(self) -> Remark {

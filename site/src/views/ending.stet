@@ -1,7 +1,7 @@
 import ../rules/conversation { Conversation }
 
 pub view Ending(talk: Conversation) {
-  live shrugs = talk.exchanges.size - talk.answered
+  live shrugs = talk.shrugs()
   live flawless = talk.exchanges.count(exchange => exchange.is_flawless())
 
   <section class="ending" aria-label="The ending">
