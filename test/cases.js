@@ -1,0 +1,81 @@
+// built_page.py runs these in the built page, with the helpers in rig.js.
+
+const allSteps = [0, 1, 2, 3, 4, 5, 6, 7];
+const lane = (name) => allSteps.filter((step) => document.querySelector(`.lane.${name} .slapped:nth-child(${step + 1})`));
+const coaching = () => document.querySelector(".coaching").textContent;
+const checkBeats = (start) => Array.from({ length: 12 }, (_, beat) => start + 1500 + beat * 750);
+
+const pressPointer = (time) => report("#slap", PointerEvent, "pointerdown", time);
+
+// Starts a turn, and waits until Mabel has played. `timeOf` counts steps from the start of your bar.
+async function listen(stepLength) {
+  const start = now;
+  const timeOf = (step) => start + (20 + step) * stepLength;
+  await pressPointer(start);
+  await runUntil(timeOf(-2));
+  expectSame(lane("hers").length, 4);
+  return { start, bar: lane("hers"), timeOf };
+}
+
+async function tapAt(times) {
+  for (const time of times) {
+    await runUntil(time);
+    await pressPointer(time);
+  }
+}
+
+test("the sound check's twelve slaps are heard on their beats", {}, async () => {
+  const start = now;
+  await pressPointer(start);
+  await runUntil(start + 10_500);
+  expectSame(slapsIn(await recording()), { hers: checkBeats(start), yours: [start] });
+});
+
+// The device adds the delay itself, so the page mustn't add it to the sound too.
+for (const [pace, stepLength] of [["amble", 460], ["trot", 360], ["gallop", 250]]) {
+  test(`at ${pace}, her bar is heard as it's drawn, and yours as it's tapped`, { pace, delay: 120 }, async () => {
+    const { start, bar, timeOf } = await listen(stepLength);
+    const taps = bar.map((step) => timeOf(step) + 120);
+    await tapAt(taps);
+    await runUntil(timeOf(8));
+    expectSame(slapsIn(await recording()), { hers: bar.map((step) => timeOf(step - 16)), yours: [start, ...taps] });
+  });
+}
+
+test("slaps that fall due while the page is stalled aren't played afterward", {}, async () => {
+  const beats = checkBeats(now);
+  await pressPointer(now);
+  await runUntil(beats[2]);
+  await frameAt(beats[6] + 300);
+  await runUntil(beats[11] + 500);
+  expectSame(slapsIn(await recording()).hers, [...beats.slice(0, 3), ...beats.slice(7)]);
+});
+
+test("a phone's sound begins as the finger lifts, with nothing saved up", {}, async () => {
+  const start = now;
+  device.allowsSound = false;
+  await pressPointer(start);
+  await runUntil(start + 400);
+  device.allowsSound = true;
+  await report("#slap", PointerEvent, "pointerup", now);
+  await runUntil(start + 10_500);
+  expectSame(slapsIn(await recording()), { hers: checkBeats(start), yours: [] });
+});
+
+const silentBrowsers = {
+  "refuses sound": () => (device.allowsSound = false),
+  "has no Web Audio": () => delete window.AudioContext,
+};
+
+for (const [fault, arrange] of Object.entries(silentBrowsers)) {
+  test(`the game can be played by eye in a browser that ${fault}`, { delay: 0 }, async () => {
+    arrange();
+    const { bar, timeOf } = await listen(360);
+    await tapAt(bar.map(timeOf));
+    await runUntil(timeOf(9));
+    expectSame(coaching(), "She heard “Agree”, loud and clear.");
+    expectSame(device.startedAt, null);
+  });
+}
+
+runCases();

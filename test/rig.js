@@ -1,0 +1,130 @@
+// This loads ahead of the page. It takes over the clock, the frames and the audio device, so that no
+// case depends on the machine's speed. All times are in milliseconds.
+
+// The clock starts well after zero, so that the page can't confuse it with the audio clock.
+let now = 100_000;
+const frameRequests = new Map();
+let requestCount = 0;
+
+performance.now = () => now;
+window.cancelAnimationFrame = (id) => frameRequests.delete(id);
+window.requestAnimationFrame = (draw) => {
+  frameRequests.set(++requestCount, draw);
+  return requestCount;
+};
+
+const settle = () => scheduler.postTask(() => {});
+
+// Frames come unevenly, as they do on a busy machine.
+const frameGaps = [17, 180, 33, 90];
+let frameCount = 0;
+
+async function runUntil(time) {
+  while (now < time) await frameAt(Math.min(time, now + frameGaps[frameCount++ % frameGaps.length]));
+}
+
+async function frameAt(time) {
+  now = time;
+  const due = [...frameRequests.values()];
+  frameRequests.clear();
+  for (const draw of due) draw(now);
+  await settle();
+}
+
+// Gives the page an event now, which happened at `time`.
+async function report(target, Kind, name, time, details = {}) {
+  const event = new Kind(name, { bubbles: true, cancelable: true, ...details });
+  Object.defineProperty(event, "timeStamp", { value: time });
+  document.querySelector(target).dispatchEvent(event);
+  await settle();
+}
+
+// The page's nodes are the browser's own, but they play into a recording.
+const device = { context: null, startedAt: null, allowsSound: true };
+const samplesPerMs = 48;
+
+window.AudioContext = class extends OfflineAudioContext {
+  constructor() {
+    super(2, 60_000 * samplesPerMs, 1000 * samplesPerMs);
+    device.context = this;
+    if (device.allowsSound) device.startedAt = now;
+  }
+
+  get state() {
+    return device.startedAt === null ? "suspended" : "running";
+  }
+
+  get currentTime() {
+    return (now - (device.startedAt ?? now)) / 1000;
+  }
+
+  async resume() {
+    if (!device.allowsSound) throw new DOMException("No sound yet.", "NotAllowedError");
+    device.startedAt ??= now;
+  }
+};
+
+// A recording could start a sound in the past, but a real device can't.
+const startSource = AudioBufferSourceNode.prototype.start;
+AudioBufferSourceNode.prototype.start = function (when = 0, ...rest) {
+  startSource.call(this, Math.max(when, this.context.currentTime), ...rest);
+};
+
+// All that has come out of the speakers so far. A case can ask for this only once.
+async function recording() {
+  const sound = await device.context.startRendering();
+  const sampleAt = (time) => (time - device.startedAt) * samplesPerMs;
+  const [left, right] = [0, 1].map((side) => sound.getChannelData(side).subarray(0, sampleAt(now)));
+  return { left, right, sampleAt };
+}
+
+const loudness = (samples) => Math.sqrt(samples.reduce((sum, level) => sum + level ** 2, 0) / samples.length);
+
+// When each slap began. Mabel is on the right and you're on the left, while the tractor and the count
+// are in the middle, so taking one side from the other leaves just the slaps.
+function slapsIn({ left, right }) {
+  const slaps = { hers: [], yours: [] };
+  let lastLoud = -Infinity;
+  for (let i = 0; i < left.length; i++) {
+    if (Math.abs(right[i] - left[i]) < 0.02) continue;
+    if (i - lastLoud > 40 * samplesPerMs) {
+      const crack = (side) => loudness(side.subarray(i, i + 5 * samplesPerMs));
+      slaps[crack(right) > crack(left) ? "hers" : "yours"].push(device.startedAt + Math.round(i / samplesPerMs));
+    }
+    lastLoud = i;
+  }
+  return slaps;
+}
+
+const cases = [];
+const problems = [];
+
+function test(title, profile, play) {
+  cases.push({ title, profile, play });
+}
+
+function expectSame(actual, wanted) {
+  const [got, expected] = [JSON.stringify(actual), JSON.stringify(wanted)];
+  if (got !== expected) problems.push(`got ${got}, but expected ${expected}`);
+}
+
+// The page logs a panic, and carries on.
+console.error = (...parts) => problems.push(parts.join(" "));
+addEventListener("error", (event) => problems.push(event.message));
+addEventListener("unhandledrejection", (event) => problems.push(`${event.reason}`));
+
+// Each case gets a fresh page, with its own saved profile.
+function runCases() {
+  const index = Number(location.search.slice(1));
+  const { title, profile, play } = cases[index];
+  const isLast = index === cases.length - 1;
+  localStorage.clear();
+  localStorage.setItem("profile", JSON.stringify(profile));
+  addEventListener("load", async () => {
+    while (!document.querySelector("#slap")) await settle();
+    await runUntil(now + 500);
+    await play().catch((error) => problems.push(error.stack));
+    await fetch("/report", { method: "POST", body: JSON.stringify({ title, problems, isLast }) });
+    if (!isLast) location.search = index + 1;
+  });
+}
