@@ -30,7 +30,11 @@ html, body, .page { background: var(--paper); color: var(--ink); }
   margin: 0 auto;
   padding: 0 1rem 1rem;
   outline: none;
+  isolation: isolate;
 }
+
+/* A click in the margin lands on this, so that the page keeps the focus. */
+.page::before { content: ""; position: fixed; inset: 0; z-index: -1; }
 
 .masthead { display: flex; align-items: center; gap: 0.25rem; height: 3.25rem; }
 .masthead hgroup { display: flex; flex: 1; flex-flow: row wrap; align-items: baseline; gap: 0 1rem; }

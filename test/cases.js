@@ -17,10 +17,10 @@ async function listen(stepLength) {
   return { start, bar: lane("hers"), timeOf };
 }
 
-async function tapAt(times) {
+async function tapAt(times, press = pressPointer, reportedAfter = 0) {
   for (const time of times) {
-    await runUntil(time);
-    await pressPointer(time);
+    await runUntil(time + reportedAfter);
+    await press(time);
   }
 }
 
@@ -75,6 +75,36 @@ for (const [fault, arrange] of Object.entries(silentBrowsers)) {
     await runUntil(timeOf(9));
     expectSame(coaching(), "She heard “Agree”, loud and clear.");
     expectSame(device.startedAt, null);
+  });
+}
+
+// This is where a browser sends a key.
+const focused = ":focus, body:not(:focus-within)";
+
+const waysToPress = {
+  "a pointer": pressPointer,
+  "a click with no pointer": (time) => report("#slap", PointerEvent, "click", time),
+  "Enter on the button": (time) => report("#slap", KeyboardEvent, "keydown", time, { key: "Enter" }),
+  "Space on a fresh page": (time) => report(focused, KeyboardEvent, "keydown", time, { key: " " }),
+};
+
+// Each tap is reported 300 ms after it happened, which is most of a step, and several frames.
+for (const [way, press] of Object.entries(waysToPress)) {
+  test(`${way} counts from when it happened, in a turn`, { delay: 50 }, async () => {
+    const { bar, timeOf } = await listen(360);
+    await tapAt(bar.map((step) => timeOf(step) + 50), press, 300);
+    await runUntil(timeOf(9));
+    expectSame(lane("yours"), bar);
+    expectSame(coaching(), "She heard “Agree”, loud and clear.");
+  });
+
+  test(`${way} counts from when it happened, in a sound check`, {}, async () => {
+    const start = now;
+    await press(start);
+    await tapAt(checkBeats(start).map((beat) => beat + 100), press, 300);
+    await runUntil(start + 10_500);
+    expectSame(coaching(), "Your taps arrive 100 ms late. That's now corrected.");
+    expectSame(JSON.parse(localStorage.getItem("profile")).delay, 100);
   });
 }
 

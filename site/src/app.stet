@@ -25,8 +25,10 @@ claim before Game.tick(_, now) {
   any Window.next_frame returned stamp { play.is_time_of(now, stamp) }
 }
 
+// The page keeps the focus. With nothing focused, its handler would be given a copy of each key's
+// event, whose time stamp says when it was copied and not when the key went down.
 view Page() {
-  <div class="page light" on.keydown={press_by_key(event)}>
+  <div class="page light" tabindex="-1" autofocus on.keydown={press_by_key(event)}>
     <Masthead/>
     <main>
       <section class="stage" aria-label="The yard"><Yard/><Subtitles/></section>

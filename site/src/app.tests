@@ -117,6 +117,31 @@ test "a held key is one tap, and taps during the count are ignored" {
   expect lane(tab, "yours") == [0]
 }
 
+test "the page has the focus from the start, and after a click on the yard or in the margin" {
+  (x, y) = each((640.0, 200.0), (5.0, 300.0))
+  tab = open_checked()
+  expect tab.is_focused(css(".page"))
+  tab.focus("Settings")
+  tab.point_at(css("body"), x, y)
+  tab.pointer_down()
+  tab.pointer_up()
+  expect tab.is_focused(css(".page"))
+  tab.press("space")
+  expect label(tab) == "Listen"
+}
+
+test "a shortcut, a letter, a right click and a key on another control aren't presses" {
+  tab = open_checked()
+  for key in ["ctrl+space", "alt+enter", "meta+space", "a"] { tab.press(key) }
+  tab.right_click(css("#slap"))
+  expect label(tab) == "Say hello"
+  tab.press_in("Settings", "space")
+  tab.press_in("Sound", "space")
+  expect not tab.is_checked("Sound")
+  tab.press("escape")
+  expect label(tab) == "Say hello"
+}
+
 test "the sound check plots a tap at its lateness" {
   tab = open_tab("/")
   tab.press("space")
