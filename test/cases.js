@@ -108,4 +108,24 @@ for (const [way, press] of Object.entries(waysToPress)) {
   });
 }
 
+// This is its loudness once your slaps have died away, when nothing else is sounding.
+const oneFanfare = 0.055;
+
+for (const lateness of [0, 300]) {
+  test(`the fanfare plays once, if its press is reported ${lateness} ms late`, { delay: 0, pace: "gallop" }, async () => {
+    for (let reply = 0; reply < 5; reply++) {
+      const { bar, timeOf } = await listen(250);
+      await tapAt(bar.map(timeOf));
+      await runUntil(timeOf(9) + 3000);
+    }
+
+    const pressed = now;
+    await tapAt([pressed, pressed + 100], pressPointer, lateness);
+    await runUntil(pressed + 2000);
+    const { left, sampleAt } = await recording();
+    const heard = loudness(left.subarray(sampleAt(pressed + 650), sampleAt(pressed + 1650)));
+    expectSame(Math.round(heard / oneFanfare), 1);
+  });
+}
+
 runCases();

@@ -44,7 +44,11 @@ pub fn press(stamp: F64) {
   }
 
   time = whole_ms(stamp)
+  had_ended = @current.phase is :ended
   @current.press(time, setup)
+
+  // If this press was reported late, its fanfare falls in a stretch that has been cued already.
+  if @current.phase is :ended and not had_ended { @cued_until = time }
   @last_slap = Slap { time, is_right: not (@last_slap?.is_right else false) }
   Speaker.wake()
   sound(:your_slap, time)

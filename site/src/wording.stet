@@ -75,15 +75,17 @@ fn explain(exchange: Exchange) -> Text {
 // A whole reply that's out by one step suggests that the delay has changed since it was measured.
 fn timing_advice(exchange: Exchange) -> Text {
   if exchange.is_flawless() { return "" }
-  for reply in Reply.all {
-    bits = reply.to(exchange.bar).bits
-    if exchange.played.bits == bits >> 1 { return " A step late? Try the sound check in Settings." }
-    if exchange.played.bits == bits <<% 1 {
-      return " A step early? Try the sound check in Settings."
-    }
+  replies = Reply.all.map(reply => reply.to(exchange.bar).bits)
+  is_early = replies.any(bits => exchange.played.bits == bits <<% 1)
+  is_late = replies.any(bits => exchange.played.bits == bits >> 1)
+  way = match (is_early, is_late) {
+    (true, true) => "early or late"
+    (true, false) => "early"
+    (false, true) => "late"
+    (false, false) => return ""
   }
 
-  ""
+  " A step {way}? Try the sound check in Settings."
 }
 
 pub data Subtitles { yours: Text? = none, hers: Text? = none }

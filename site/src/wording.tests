@@ -11,3 +11,27 @@ test "a sound check is suggested only for a reply that's out by a step" {
   expect advice_for(0b0101_1000) == " A step early? Try the sound check in Settings."
   expect advice_for(each(0, 0b1010_1100, 0b1010_1000)) == ""
 }
+
+// The steps of a pattern that's played this many steps late. Those outside the bar are lost.
+fn moved(pattern: Pattern, shift: Int) -> List<Int> {
+  pattern.slaps().map(step => step + shift).filter(step => 0 <= step < 8)
+}
+
+test "the advice is right for every bar and every pattern" {
+  remark = Conversation(:ladder).remark()
+  patterns = List.filled_by(256, bits => Pattern { bits: u8(bits) })
+  for bar in patterns.filter_map(pattern => bar.Bar.of(pattern)) {
+    for played in patterns {
+      shifts = [-1, 0, 1].filter(shift => {
+        Reply.all.any(reply => moved(reply.to(bar), shift) == moved(played, 0))
+      })
+
+      expect timing_advice(Exchange { remark, bar, played }) == match shifts {
+        [-1] => " A step early? Try the sound check in Settings."
+        [1] => " A step late? Try the sound check in Settings."
+        [-1, 1] => " A step early or late? Try the sound check in Settings."
+        else => ""
+      }
+    }
+  }
+}
