@@ -42,6 +42,14 @@ for (const [pace, stepLength] of [["amble", 460], ["trot", 360], ["gallop", 250]
   });
 }
 
+test("the cowbell is heard on the four beats of the count, and on no other", { delay: 0 }, async () => {
+  const { timeOf } = await listen(360);
+  await runUntil(timeOf(8));
+  const sound = await recording();
+  const steps = [...allSteps.map((step) => step - 8), ...allSteps];
+  expectSame(steps.filter((step) => strengthOf(845, timeOf(step), sound) > 0.01), [-8, -6, -4, -2]);
+});
+
 test("slaps that fall due while the page is stalled aren't played afterward", {}, async () => {
   const beats = checkBeats(now);
   await pressPointer(now);

@@ -80,6 +80,14 @@ async function recording() {
 
 const loudness = (samples) => Math.sqrt(samples.reduce((sum, level) => sum + level ** 2, 0) / samples.length);
 
+// How strong one pitch is, in the 50 ms from `time`.
+function strengthOf(hertz, time, { left, sampleAt }) {
+  const samples = left.subarray(sampleAt(time), sampleAt(time + 50));
+  const turn = (2 * Math.PI * hertz) / (1000 * samplesPerMs);
+  const along = (wave) => samples.reduce((sum, level, i) => sum + level * wave(turn * i), 0);
+  return (2 * Math.hypot(along(Math.sin), along(Math.cos))) / samples.length;
+}
+
 // When each slap began. Mabel is on the right and you're on the left, while the tractor and the count
 // are in the middle, so taking one side from the other leaves just the slaps.
 function slapsIn({ left, right }) {

@@ -37,6 +37,19 @@ test "a turn is dropped, and not judged, if the tab is hidden" {
   expect label(tab) == "Say hello"
 }
 
+test "her retort follows your line, and a turn that's dropped after it can be carried on" {
+  tab = open_checked()
+  bar = listen(tab)
+  wait(usual_step * 10)
+  expect subtitles(tab) == ["You: …"]
+  wait(1300ms)
+  expect subtitles(tab).size == 2
+  tab.press("space")
+  tab.hide()
+  tab.show()
+  expect label(tab) == "Carry on" and listen(tab) == bar
+}
+
 test "the board shows the three replies to Mabel's bar, and the one that she wants" {
   tab = open_checked()
   bar = listen(tab)
@@ -61,6 +74,7 @@ test "Mabel responds to a reply that she didn't ask for" {
     "You: Never seen that ladder in my life.",
     "Mabel: Then the goat's been moving things again.",
   ]
+  expect tab.texts(css(".transcript .yours b")) == ["You, objecting:"]
 }
 
 test "a dropped slap is forgiven" {
@@ -75,6 +89,8 @@ test "a tie, mashing and silence each get a shrug, and then the same bar" {
   answer(tab, bar.filter(step => backward(bar).has(step)))
   expect tab.texts(css(".note")) == ["2 slips", "6 slips", "2 slips"]
   expect coaching(tab) == "She shrugs. That was halfway between two replies."
+  expect tab.count(css(".friend-mabel.shrugging")) == 1
+  expect tab.texts(css(".transcript .yours b")) == ["You, dithering:"]
   expect listen(tab) == bar
   answer(tab, bar + filled_in(bar))
   expect coaching(tab) == "She shrugs. That wasn't close to any reply."

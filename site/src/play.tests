@@ -1,5 +1,5 @@
-import test_tabs { open_tab, wait }
-import ./player { answer, filled_in, listen, open_checked }
+import test_tabs { css, open_tab, wait }
+import ./player { answer, coaching, filled_in, lane, listen, open_checked, open_with, tap_along }
 import ./sound/synth { Sound }
 
 type Listener {}
@@ -42,4 +42,89 @@ test "nothing is played with the sound off" with test_tabs, Speaker = Listener {
   tab.press("escape")
   answer(tab, listen(tab))
   expect Speaker.play.calls.is_empty()
+}
+
+test "a verdict has its own sound, and her retort patters the reply that she heard"
+    with test_tabs, Speaker = Listener {} {
+  verdict = each(Sound.chime, Sound.slide_whistle, Sound.puzzled_horn)
+  tab = open_checked()
+  bar = listen(tab)
+  played: List<Int> = match verdict {
+    :chime => bar
+    :slide_whistle => filled_in(bar)
+    else => []
+  }
+
+  answer(tab, played)
+  wait(2s)
+  heard = Speaker.play.calls.map(call => (call.args.sound, call.args.time))
+  [judged] = times(heard, [:chime, :slide_whistle, :puzzled_horn]) else panic("one verdict sounds")
+  expect times(heard, [verdict]) == [judged]
+  expect times(heard, [:her_thump, :her_smack])[4..]
+    == played.map(step => judged + 1200 + step * 130)
+}
+
+test "a story that's begun again doesn't always have the same bar"
+    with test_tabs, Speaker = Listener {} {
+  tab = open_checked()
+  var seen = Set<List<Int>>()
+  for _ in 0..4 {
+    _ = seen.add(listen(tab))
+    tab.click("Stories")
+    tab.click("Start The Borrowed Ladder")
+  }
+
+  expect seen.size > 1
+}
+
+test "the earliest and latest delays are measured, kept and corrected, at each pace"
+    with test_tabs, Speaker = Listener {} {
+  (pace, step_time) = each(("amble", 460ms), ("trot", 360ms), ("gallop", 250ms))
+  (delay, words) = each((-150ms, "150 ms early"), (599ms, "599 ms late"))
+  tab = open_with("\{\"pace\":\"{pace}\"}")
+  tab.press("space")
+  tap_along(tab, delay)
+  expect coaching(tab) == "Your taps arrive {words}. That's now corrected."
+  expect tab.count(css(".tap")) == 12
+  tab.reload()
+  tab.press("space")
+  wait(step_time * 19 + delay)
+
+  // One of these replies has the last step, which a turn that was judged too soon would lose.
+  bar = lane(tab, "hers")
+  played = if bar.has(7) { bar } else { filled_in(bar) }
+  answer(tab, played, step_time)
+  expect lane(tab, "yours") == played and tab.has_text(css(".coaching"), "loud and clear")
+}
+
+test "a delay and a pace that are set in another tab wait for the next turn"
+    with test_tabs, Speaker = Listener {} {
+  tab = open_checked()
+  other = open_tab("/")
+  other.set_frame_rate(1)
+  other.click("Settings")
+  bar = listen(tab)
+  other.type("Device delay", "400")
+  other.type("Pace", "Gallop")
+  answer(tab, bar)
+  expect coaching(tab) == "She heard “Agree”, loud and clear."
+  next_bar = listen(tab, 250ms)
+  wait(400ms)
+  answer(tab, filled_in(next_bar), 250ms)
+  expect coaching(tab) == "She heard “Object”, loud and clear."
+}
+
+test "two tabs that tell different stories at once each keep their ending"
+    with test_tabs, Speaker = Listener {} {
+  tabs = [open_checked(), open_checked()]
+  tabs[1].click("Stories")
+  tabs[1].click("Start Last Night's Soup")
+  for _ in 0..5 {
+    for tab in tabs { answer(tab, listen(tab)) }
+  }
+
+  endings = tabs.map(tab => tab.texts(css(".towel.current"))[0])
+  tabs[0].reload()
+  tabs[0].click("Stories")
+  expect tabs[0].texts(css(".found")) == endings
 }

@@ -33,7 +33,8 @@ pub fn Exchange.subtitles(self) -> Lines {
     :understood(:agree) => result == @remark.agree
     :understood(:object) => result == @remark.object
     :understood(:ask) => result == @remark.ask
-    :tie | :distant => true
+    :tie => dithers.has(result)
+    :distant => if @played == silence { result.yours == "…" } else { mumbles.has(result) }
   }
 
   match @reading() {

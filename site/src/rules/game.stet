@@ -110,6 +110,11 @@ pub fn Game.press(edit self, time: Stamp, setup: Setup) {
     identical(self, old self)
   }
 
+  // A new bar is as hard as the story has got, and is drawn by the luck that was given.
+  claim if old @unanswered is none and @phase is :playing(turn) {
+    turn.bar == choose_bar(turn.wanted, @talk.answered, setup.luck)
+  }
+
   // A press never speaks for you, and only leaves a story once its ending has been shown.
   claim if old @phase is :ended and old @is_ready(time) {
     identical(@talk, Conversation(old @talk.story.next()))

@@ -29,6 +29,10 @@ pub fn Turn.part(self, now: Stamp) -> Part {
     (result == :hers(step)) == @grid.owns(step - 16, now - @delay)
   }
 
+  claim every step: Step {
+    if @grid.owns(step - 8, now - @delay) { result == :count_in(4 - step / 2) }
+  }
+
   step = @grid.nearest(now - @delay)
   if step < her_first_step { return :settling }
   if step < count_in_step { return :hers(step - her_first_step) }

@@ -27,3 +27,5 @@ pub fn Story.topic(self, drift: Drift) -> Topic {
 }
 
 pub fn Story.next(self) -> Story { Story.all[(Int(self) + 1) % Story.all.size] }
+
+expect Story.all.map(story => story.next()) == [:soup, :rain, :ladder]

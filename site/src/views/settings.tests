@@ -69,3 +69,25 @@ test "the game can be played when nothing can be saved, or what's saved is nonse
   answer(tab, listen(tab))
   expect coaching(tab) == "She heard “Agree”, loud and clear."
 }
+
+test "each setting is kept, and leaves the others and the endings alone" {
+  tab = open_with(`{"endings":[{"story":"rain","drift":1}]}`)
+  tab.click("Settings")
+  tab.click("Sound")
+  tab.type("Hints", "Only Mabel's bar")
+  tab.type("Pace", "Amble")
+  tab.type("Device delay", "599")
+  tab.reload()
+  expect tab.is_visible("Stories · 1 of 18 endings")
+  tab.click("Settings")
+  expect ["Hints", "Pace", "Device delay"].map(name => tab.value(name))
+    == ["her_bar", "amble", "599"]
+  expect not tab.is_checked("Sound")
+}
+
+test "the slider offers just the delays that can be corrected" {
+  tab = open_tab("/")
+  tab.click("Settings")
+  expect tab.attribute("Device delay", "min") == "-150"
+  expect tab.attribute("Device delay", "max") == "599"
+}
