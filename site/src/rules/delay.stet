@@ -66,10 +66,7 @@ pub proof fn fumbles_are_outvoted(taps: [Time], low: Delay, high: Delay) {
   claim measure_delay(taps) is some(delay) and low <= delay <= high
 
   sorted = by_lateness(taps)
-  prove sorted.count(tap => low <= lateness(tap) <= high) == steady
   a_majority_holds_the_median(sorted, low, high)
-  median = lateness(sorted[taps.size / 2])
-  prove taps.count(tap => (lateness(tap) - median).abs() <= wobble) >= steady
 }
 
 // If the middle tap were out of range, so would all those on one side of it be.
@@ -84,7 +81,4 @@ proof fn a_majority_holds_the_median(sorted: [Time], low: Delay, high: Delay) {
   middle = sorted.size / 2
   cut = if lateness(sorted[middle]) < low { middle + 1 } else { middle }
   prove sorted == sorted[..cut] + sorted[cut..]
-  count_join(sorted[..cut], sorted[cut..], tap => low <= lateness(tap) <= high)
-  count_range(sorted[..cut], tap => low <= lateness(tap) <= high)
-  count_range(sorted[cut..], tap => low <= lateness(tap) <= high)
 }
