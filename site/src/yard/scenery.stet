@@ -15,12 +15,16 @@ pub view Scenery(drift: Int) {
   </g>
 }
 
+data Star { x: Int, y: Int, radius: Int }
+
+const stars = List.filled_by(30, i => {
+  Star { x: i * 337 % 1000, y: i * i * 53 % 140, radius: 1 + i % 2 }
+})
+
 view Sky() {
   <rect class="sky" width="1000" height="320"/>
   <g class="stars" fill="#fff6d0">
-    for star in 0..30 {
-      <circle cx={star * 337 % 1000} cy={star * star * 53 % 140} r={1 + star % 2}/>
-    }
+    for i, star in stars key i { <circle cx={star.x} cy={star.y} r={star.radius}/> }
   </g>
   <circle class="sun" cx="165" cy="70" r="34"/>
   <g class="clouds" fill="white">
