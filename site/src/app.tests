@@ -109,6 +109,19 @@ test "a delay of more than a step is measured, and corrected before judging" {
   expect coaching(tab) == "She heard “Agree”, loud and clear."
 }
 
+test "a delay of most of a beat, or of several, is measured and corrected too" {
+  delay = each(620ms, 2s)
+  tab = open_with(`{}`)
+  tab.press("space")
+  tap_along(tab, delay)
+  expect coaching(tab) == "Your taps arrive {delay.ms()} ms late. That's now corrected."
+  tab.reload()
+  _ = listen(tab)
+  wait(delay)
+  answer(tab, lane(tab, "hers"))
+  expect coaching(tab) == "She heard “Agree”, loud and clear."
+}
+
 test "a click, a finger and a key on the button each count as one tap" {
   set_time_limit(120s)
   tab = open_checked()

@@ -1,5 +1,7 @@
 // Steps that the page tests share.
 import test_tabs { BrowserTab, css, open_blank_tab, wait }
+import ./rules/game { Game }
+import ./sound/score
 
 const all_steps = [0, 1, 2, 3, 4, 5, 6, 7]
 pub const usual_step = 360ms
@@ -49,13 +51,23 @@ pub fn answer_by(steps: [Int], step_time: Duration, slap: fn()) {
   wait(2500ms)
 }
 
+// When Mabel slaps in a sound check, counting from the press that starts it.
+pub fn check_slap_times() -> List<Int> {
+  var checking = Game(:ladder)
+  checking.start_check(0)
+  score.cues(checking).map(cue => cue.time)
+}
+
 // Taps along with a sound check that has just started, and waits for its result.
 pub fn tap_along(tab: BrowserTab, late: Duration) {
-  wait(1500ms + late)
-  for _ in 0..12 {
+  var waited = 0ms
+  for time in check_slap_times() {
+    due = Duration.from_ms(time) + late
+    wait(due - waited)
+    waited = due
     tab.press("space")
-    wait(750ms)
   }
 
+  while label(tab) == "Tap along" { wait(500ms) }
   wait(1500ms)
 }
