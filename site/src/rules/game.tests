@@ -1,3 +1,4 @@
+import ../player { check_slap_times }
 import ./bar { Reply }
 
 const usual = Setup { delay: 0, step_length: 300, luck: 0 }
@@ -38,6 +39,31 @@ test "with no delay known, the first press starts a sound check" {
   for beat in 0..8 { game.press(1500 + beat * 750 + 230, setup) }
   expect game.tick(10_499) is none
   expect game.tick(10_500) == :measured(230)
+}
+
+// Someone taps with each of Mabel's slaps, up to `wobble` either side of it, on a slow device.
+fn check_device(delay: Int, wobble: Int) -> News? {
+  var game = Game(:ladder)
+  game.start_check(0)
+  for slap, time in check_slap_times() {
+    tap = time + delay + wobble * [-2, 1, 0, 2, -1][slap % 5] / 2
+    expect game.tick(tap) is none
+    game.press(tap, usual)
+  }
+
+  game.tick(60_000)
+}
+
+// The limits here come from players and devices, and not from Delay. A network speaker takes 2 s.
+test "a sound check finds any device's delay, and never reports a wrong one" {
+  wobble = each(40, 10, 0)
+  for delay in -400..=2700 by 5 {
+    if check_device(delay, wobble) is some(:measured(found)) {
+      expect delay - wobble <= found <= delay + wobble
+    } else {
+      expect delay - wobble < -150 or delay + wobble > 2500
+    }
+  }
 }
 
 test "a shrug brings the same bar back, but not until Mabel has had her say" {
