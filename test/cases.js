@@ -3,7 +3,7 @@
 const allSteps = [0, 1, 2, 3, 4, 5, 6, 7];
 const lane = (name) => allSteps.filter((step) => document.querySelector(`.lane.${name} .slapped:nth-child(${step + 1})`));
 const coaching = () => document.querySelector(".coaching").textContent;
-const checkBeats = (start) => Array.from({ length: 12 }, (_, beat) => start + 1500 + beat * 750);
+const checkBeats = (start) => [0, 1, 2, 4, 5, 6, 8, 9, 10, 12, 13, 14].map((beat) => start + 1500 + beat * 750);
 
 const pressPointer = (time) => report("#slap", PointerEvent, "pointerdown", time);
 
@@ -27,7 +27,7 @@ async function tapAt(times, press = pressPointer, reportedAfter = 0) {
 test("the sound check's twelve slaps are heard on their beats", {}, async () => {
   const start = now;
   await pressPointer(start);
-  await runUntil(start + 10_500);
+  await runUntil(start + 15_000);
   expectSame(slapsIn(await recording()), { hers: checkBeats(start), yours: [start] });
 });
 
@@ -66,7 +66,7 @@ test("a phone's sound begins as the finger lifts, with nothing saved up", {}, as
   await runUntil(start + 400);
   device.allowsSound = true;
   await report("#slap", PointerEvent, "pointerup", now);
-  await runUntil(start + 10_500);
+  await runUntil(start + 15_000);
   expectSame(slapsIn(await recording()), { hers: checkBeats(start), yours: [] });
 });
 
@@ -110,7 +110,7 @@ for (const [way, press] of Object.entries(waysToPress)) {
     const start = now;
     await press(start);
     await tapAt(checkBeats(start).map((beat) => beat + 100), press, 300);
-    await runUntil(start + 10_500);
+    await runUntil(start + 15_000);
     expectSame(coaching(), "Your taps arrive 100 ms late. That's now corrected.");
     expectSame(JSON.parse(localStorage.getItem("profile")).delay, 100);
   });

@@ -20,7 +20,7 @@ test "the first visit begins with a sound check, and the next one doesn't" {
 test "a sound check with no taps is offered again" {
   tab = open_tab("/")
   tab.press("space")
-  wait(12s)
+  wait(17s)
   expect label(tab) == "Try again"
   tab.press("space")
   expect label(tab) == "Tap along"
@@ -110,11 +110,12 @@ test "a delay of more than a step is measured, and corrected before judging" {
 }
 
 test "a delay of most of a beat, or of several, is measured and corrected too" {
-  delay = each(620ms, 2s)
+  (delay, first_mark) = each((620ms, "750 ms late"), (2s, "1500 ms late"))
   tab = open_with(`{}`)
   tab.press("space")
   tap_along(tab, delay)
   expect coaching(tab) == "Your taps arrive {delay.ms()} ms late. That's now corrected."
+  expect tab.texts(css(".mark"))[0] == first_mark
   tab.reload()
   _ = listen(tab)
   wait(delay)

@@ -21,12 +21,14 @@ test "Mabel plays the bar that's drawn, and the count leads into yours"
   expect times(heard, [:slide_whistle]).size == 1 and times(heard, [:chime]).is_empty()
 }
 
-test "the sound check is twelve even slaps" with test_tabs, Speaker = Listener {} {
+test "the sound check is four bars of three slaps and a rest"
+    with test_tabs, Speaker = Listener {} {
   tab = open_tab("/")
   tab.press("space")
-  wait(12s)
+  wait(17s)
   heard = Speaker.play.calls.map(call => (call.args.sound, call.args.time))
-  expect times(heard, [:her_thump, :her_smack]) == List.filled_by(12, beat => 1500 + beat * 750)
+  expect times(heard, [:her_thump, :her_smack])
+    == [0, 1, 2, 4, 5, 6, 8, 9, 10, 12, 13, 14].map(beat => 1500 + beat * 750)
   expect times(heard, [:puzzled_horn]).size == 1
 }
 
@@ -79,8 +81,9 @@ test "a story that's begun again doesn't always have the same bar"
 
 test "the earliest and latest delays are measured, kept and corrected, at each pace"
     with test_tabs, Speaker = Listener {} {
+  set_time_limit(120s)
   (pace, step_time) = each(("amble", 460ms), ("trot", 360ms), ("gallop", 250ms))
-  (delay, words) = each((-150ms, "150 ms early"), (599ms, "599 ms late"))
+  (delay, words) = each((-150ms, "150 ms early"), (599ms, "599 ms late"), (2500ms, "2500 ms late"))
   tab = open_with("\{\"pace\":\"{pace}\"}")
   tab.press("space")
   tap_along(tab, delay)

@@ -32,7 +32,7 @@ pub fn button_label(game: Game, now: Stamp, known: Delay?) -> Str {
 pub fn coaching(game: Game, now: Stamp, known: Delay?) -> Text {
   match game.phase {
     :waiting => "Mabel slaps a bar. You answer by changing it, in one of three ways."
-    :checking(_) => "Sound check: tap with each slap that you hear."
+    :checking(_) => "Sound check: tap with her three slaps, and rest when she rests."
     :checked(_, some(delay)) => "Your taps arrive {describe_delay(delay)}. That's now corrected."
     :checked(_, none) => match known {
       some(delay) => "That needs six steady taps. The delay stays at {describe_delay(delay)}."
@@ -93,8 +93,8 @@ pub data Subtitles { yours: Text? = none, hers: Text? = none }
 pub fn subtitles(game: Game, now: Stamp) -> Subtitles {
   match game.phase {
     :waiting => Subtitles { hers: "Can't hear a thing over this tractor. Use your boots!" }
-    :checking(_) => Subtitles { hers: "Hello. Hello. Hello. Hello." }
-    :checked(_, some(_)) => Subtitles { yours: "Hello. Hello. Hello.", hers: "There you are!" }
+    :checking(_) => Subtitles { hers: "Are you there? Are you there?" }
+    :checked(_, some(_)) => Subtitles { yours: "Here I am. Here I am.", hers: "There you are!" }
     :checked(_, none) => Subtitles { hers: "Hello? Are those boots switched on?" }
     :playing(_) => Subtitles { hers: game.talk.remark().says }
     :judged(verdict) => {

@@ -2,7 +2,7 @@
 import ../stories/stories { Story }
 import ./bar { Bar, Luck, choose_bar }
 import ./conversation { Conversation, Exchange }
-import ./delay { Delay, check_beat, check_beats, least_delay, measure_delay }
+import ./delay { Delay, check_length, least_delay, measure_delay }
 import ./pattern { steps_per_bar }
 import ./reading { read_reply }
 import ./time { Planned, Stamp, StepLength, Time }
@@ -187,9 +187,9 @@ pub fn Game.tick(edit self, now: Stamp) -> News? {
     }
   }
 
-  // A sound check lasts for twelve beats, and then reports just what its taps measure.
+  // A sound check lasts for eighteen beats, and then reports just what its taps measure.
   claim if old @phase is :checking(check) {
-    if now < check.first_beat + 12 * 750 {
+    if now < check.first_beat + 18 * 750 {
       result is none and identical(self, old self)
     } else {
       measured = measure_delay(check.taps)
@@ -206,7 +206,7 @@ pub fn Game.tick(edit self, now: Stamp) -> News? {
   }
 
   match @phase {
-    :checking(check) if now >= check.first_beat + check_beats * check_beat => {
+    :checking(check) if now >= check.first_beat + check_length => {
       measured = measure_delay(check.taps)
       @phase = :checked(check, measured)
       @rests_until = now + rest

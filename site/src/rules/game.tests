@@ -18,7 +18,7 @@ test "a wobbly reply on a slow device is understood" (reply: Reply, delay: Delay
     game.press(time, setup)
   }
 
-  _ = game.tick(10_000)
+  _ = game.tick(9000 + delay)
   expect game.talk.exchanges.map(exchange => exchange.reading()) == [:understood(reply)]
 }
 
@@ -37,8 +37,8 @@ test "with no delay known, the first press starts a sound check" {
   var game = Game(:ladder)
   game.press(0, setup)
   for beat in 0..8 { game.press(1500 + beat * 750 + 230, setup) }
-  expect game.tick(10_499) is none
-  expect game.tick(10_500) == :measured(230)
+  expect game.tick(14_999) is none
+  expect game.tick(15_000) == :measured(230)
 }
 
 // Someone taps with each of Mabel's slaps, up to `wobble` either side of it, on a slow device.

@@ -1,7 +1,7 @@
 // What a player can count on, over a whole sound check or a whole turn. Each function here plays
 // one through a Game, and claims how it comes out. The page never calls them.
 import ./bar { Reply }
-import ./delay { Delay, a_steady_delay_is_found, lateness }
+import ./delay { fumbles_are_outvoted, is_on_beat, taps_on }
 import ./game { Game, News, Setup }
 import ./pattern { steps_per_bar }
 import ./time { Stamp }
@@ -11,37 +11,42 @@ import ./turn { Turn, a_reply_in_time_is_understood }
 // a busy browser can draw a frame before it reports a tap.
 pub data Tap { time: Stamp, after_frame: Stamp }
 
-// Someone taps along with the first six beats or more, each time from `low` to `high` late.
+// Someone taps along with the first six slaps or more, each time from `low` to `high` late.
 pub fn tap_along(
   take game: Game,
   setup: Setup,
   start: Stamp,
   taps: [Tap],
-  low: Delay,
-  high: Delay,
+  low: Int,
+  high: Int,
   last_frame: Stamp,
 ) -> News? {
   spec first_beat = start + 1500
-  spec end = first_beat + 12 * 750
+  spec end = first_beat + 18 * 750
+  proved require -150 <= low <= high <= 2500
   proved require 6 <= taps.size <= 12 and high - low <= 80 and last_frame >= end
-  proved require every beat, tap in taps {
-    low <= tap.time - (first_beat + beat * 750) <= high and tap.after_frame < end
+  proved require every slap, tap in taps {
+    low <= tap.time - (first_beat + (slap + slap / 3) * 750) <= high and tap.after_frame < end
   }
 
   claim result is some(:measured(delay)) and low <= delay <= high
 
   game.start_check(start)
-  for beat, tap in taps {
+  for slap, tap in taps {
     invariant game.phase is :checking(check)
       and check.first_beat == first_beat
-      and check.taps.size == beat
-      and every kept in check.taps { low <= lateness(kept) <= high }
+      and check.taps.size == slap
+      and every kept in check.taps { is_on_beat(kept, low, high) }
+      and taps_on(check.taps, 0, low, high) == (slap + 2) / 3
+      and taps_on(check.taps, 1, low, high) == (slap + 1) / 3
+      and taps_on(check.taps, 2, low, high) == slap / 3
+      and taps_on(check.taps, 3, low - 375, high + 375) == 0
 
     _ = game.tick(tap.after_frame)
     game.press(tap.time, setup)
   }
 
-  proof if game.phase is :checking(check) { a_steady_delay_is_found(check.taps, low, high) }
+  proof if game.phase is :checking(check) { fumbles_are_outvoted(check.taps, low, high) }
   game.tick(last_frame)
 }
 

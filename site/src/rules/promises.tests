@@ -1,15 +1,18 @@
+import ./delay { Delay }
+
 // These show that the promises' conditions can be met, at their very edges.
 
 test "a sound check of just six taps finds the earliest delay, and the latest" {
-  delay: Delay = each(-150, -1, 599)
-  taps = List.filled_by(6, beat => Tap { time: 1500 + beat * 750 + delay, after_frame: 10_499 })
+  delay: Delay = each(-150, -1, 599, 600, 2500)
+  taps =
+    [0, 1, 2, 4, 5, 6].map(beat => Tap { time: 1500 + beat * 750 + delay, after_frame: 14_999 })
   setup = Setup { delay: none, step_length: 360, luck: 0 }
-  expect tap_along(Game(:ladder), setup, 0, taps, delay, delay, 10_500) == :measured(delay)
+  expect tap_along(Game(:ladder), setup, 0, taps, delay, delay, 15_000) == :measured(delay)
 }
 
 test "a reply that drags, and is reported at the last moment, is understood" (meant: Reply) {
   step_length = each(460, 360, 250)
-  delay: Delay = each(-150, 0, 599)
+  delay: Delay = each(-150, 0, 599, 2500)
   setup = Setup { delay, step_length, luck: 0 }
   var game = Game(:ladder)
   game.press(0, setup)

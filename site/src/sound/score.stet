@@ -1,5 +1,5 @@
 // Says which sounds belong to the game's present phase, and when each is due.
-import ../rules/delay { check_beat, check_beats }
+import ../rules/delay { check_slap_time, check_slaps }
 import ../rules/game { Check, Game, Verdict, rest }
 import ../rules/pattern { steps_per_bar }
 import ../rules/time { Planned, Time }
@@ -26,9 +26,10 @@ pub fn cues(game: Game) -> List<Cue> {
     slap_times(result) == bar.slaps().map(step => grid.start + (step - 16) * grid.step_length)
   }
 
-  // In a sound check, they're the beats that your taps are timed from.
+  // In a sound check, they're four bars of three slaps and a rest, from the time that taps count
+  // from.
   claim if game.phase is :checking(check) {
-    slap_times(result) == range_list(0, 12).map(beat => check.first_beat + beat * 750)
+    slap_times(result) == range_list(0, 12).map(slap => check.first_beat + (slap + slap / 3) * 750)
   }
 
   result_time = time_for_result(game.rests_until)
@@ -49,7 +50,7 @@ fn her_slap(step: Int, time: Time) -> Cue {
 }
 
 fn check_cues(check: Check) -> List<Cue> {
-  List.filled_by(check_beats, beat => her_slap(beat, check.first_beat + beat * check_beat))
+  List.filled_by(check_slaps, slap => her_slap(slap % 3, check.first_beat + check_slap_time(slap)))
 }
 
 fn turn_cues(turn: Turn) -> List<Cue> {

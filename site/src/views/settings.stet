@@ -1,6 +1,6 @@
 import widgets/dialog
 import ../play
-import ../rules/delay { Delay, check_beat, least_delay }
+import ../rules/delay { Delay, least_delay, most_delay }
 import ../saved { Hints, Pace }
 import ../wording { describe_delay }
 
@@ -54,7 +54,7 @@ view DelayField() {
       type="range"
       aria-label="Device delay"
       min={least_delay}
-      max={least_delay + check_beat - 1}
+      max={most_delay}
       value={Int(@delay else 0)}
       on.input={saved.set_delay(Delay.of(value) else panic("the slider stops at each end"))}
     />

@@ -56,7 +56,7 @@ test "a second sound check that fails keeps the first one's delay" {
   tab = open_with(`{"delay":120}`)
   tab.click("Settings")
   tab.click("Run a sound check")
-  wait(12s)
+  wait(17s)
   expect coaching(tab) == "That needs six steady taps. The delay stays at 120 ms late."
   expect label(tab) == "Carry on"
 }
@@ -89,5 +89,5 @@ test "the slider offers just the delays that can be corrected" {
   tab = open_tab("/")
   tab.click("Settings")
   expect tab.attribute("Device delay", "min") == "-150"
-  expect tab.attribute("Device delay", "max") == "599"
+  expect tab.attribute("Device delay", "max") == "2500"
 }

@@ -1,8 +1,11 @@
 // Plots each tap of a sound check by how late it came.
-import ../rules/delay { Delay, check_beat, lateness, least_delay }
+import ../rules/delay { Delay, Lateness, check_beat, lateness, least_delay }
 import ../rules/time { Time }
 
 pub view SoundCheck(taps: [Time], measured: Delay?) {
+  // The plot is one beat wide, and which beat that is can't be told until the check is over.
+  live whole_beats = measured.map(delay => delay - lateness(delay)) else 0
+
   <section class="check" aria-label="Sound check">
     <p>
       "Speakers and screens all run a little late, so go by your ears. "
@@ -11,11 +14,12 @@ pub view SoundCheck(taps: [Time], measured: Delay?) {
     <div class="plot" role="img" aria-label={taps.size.with_noun("tap", "taps")}>
       for mark in [0, 200, 400] {
         <span class="mark" style.left="{percent_across(mark)}%">
-          if mark == 0 { "on time" } else { "{mark} ms late" }
+          late = @whole_beats + mark
+          if late == 0 { "on time" } else { "{late} ms late" }
         </span>
       }
       if measured is some(delay) {
-        <span class="measured" style.left="{percent_across(delay)}%"></span>
+        <span class="measured" style.left="{percent_across(lateness(delay))}%"></span>
       }
       for i, tap in taps key i {
         <span
@@ -28,4 +32,4 @@ pub view SoundCheck(taps: [Time], measured: Delay?) {
   </section>
 }
 
-fn percent_across(delay: Delay) -> F64 { F64(delay - least_delay) / F64(check_beat) * 100.0 }
+fn percent_across(late: Lateness) -> F64 { F64(late - least_delay) / F64(check_beat) * 100.0 }
