@@ -123,6 +123,20 @@ test "a delay of most of a beat, or of several, is measured and corrected too" {
   expect coaching(tab) == "She heard “Agree”, loud and clear."
 }
 
+test "with the sound off, a slow screen's delay is corrected" {
+  tab = open_with(`{"has_sound":false}`)
+  tab.press("space")
+  tap_along(tab, 300ms)
+  tab.press("space")
+  while tab.count(css(".yours .lit")) == 0 { wait(100ms) }
+
+  // The screen shows each step 300 ms from now, and the player taps in the middle of it.
+  bar = lane(tab, "hers")
+  wait(300ms + usual_step / 2 - usual_step)
+  answer(tab, bar)
+  expect coaching(tab) == "She heard “Agree”, loud and clear."
+}
+
 test "a click, a finger and a key on the button each count as one tap" {
   set_time_limit(120s)
   tab = open_checked()
