@@ -86,6 +86,75 @@ for (const [fault, arrange] of Object.entries(silentBrowsers)) {
   });
 }
 
+// Presses once, and then taps `after` each time that the page draws `cue`, until there's a result.
+async function playByEye(cue, after) {
+  const due = [];
+  let seen = null;
+  await pressPointer(now);
+  while (/^(Tap along|Listen|Ready|Slap)/.test(document.querySelector("#slap").textContent)) {
+    await frameAt(now + 20);
+    const drawn = document.querySelector(cue);
+    if (drawn && drawn !== seen) due.push(now + after);
+    seen = drawn;
+    if (due[0] <= now) await pressPointer(due.shift());
+  }
+  await runUntil(now + 3000);
+}
+
+const herHand = ".friend-mabel .smack";
+
+async function expectUnderstoodByEye(stepLength, screenDelay) {
+  for (const [cue, steps] of [[herHand, 16], [".reply-agree .slapped.lit", 0.5]]) {
+    await playByEye(cue, steps * stepLength + screenDelay);
+    expectSame(lane("yours"), lane("hers"));
+    expectSame(coaching().split(".")[0], "She heard “Agree”, loud and clear");
+  }
+}
+
+async function inSettings(change) {
+  await report("[aria-label=Settings]", PointerEvent, "click", now);
+  await runUntil(now + 100);
+  await change();
+  await report("dialog .primary", PointerEvent, "click", now);
+  await runUntil(now + 100);
+}
+
+const switchSound = () => inSettings(() => report("[role=switch]", PointerEvent, "click", now));
+
+const waysToSetDelay = {
+  measured: (delay) => playByEye(herHand, delay),
+  "set by hand": (delay) =>
+    inSettings(() => {
+      document.querySelector("[type=range]").value = delay;
+      return report("[type=range]", Event, "input", now);
+    }),
+};
+
+for (const [fault, arrange] of Object.entries({ ...silentBrowsers, "has the sound off": switchSound })) {
+  for (const [way, setDelay] of Object.entries(waysToSetDelay)) {
+    for (const [pace, stepLength, delay] of [["gallop", 250, 180], ["amble", 460, 900]]) {
+      test(`a screen's ${delay} ms, ${way}, is corrected in a browser that ${fault}`, { pace }, async () => {
+        await arrange();
+
+        // The page only finds that sound is refused once it has asked.
+        await playByEye(".nothing", 0);
+        await setDelay(delay);
+        await expectUnderstoodByEye(stepLength, delay);
+      });
+    }
+  }
+}
+
+test("a slow speaker's delay doesn't throw someone who watches, even once it's muted", {}, async () => {
+  const start = now;
+  await pressPointer(start);
+  await tapAt(checkBeats(start).map((beat) => beat + 400));
+  await runUntil(start + 17_000);
+  await expectUnderstoodByEye(360, 0);
+  await switchSound();
+  await expectUnderstoodByEye(360, 0);
+});
+
 // This is where a browser sends a key.
 const focused = ":focus, body:not(:focus-within)";
 
