@@ -135,9 +135,6 @@ for (const [fault, arrange] of Object.entries({ ...silentBrowsers, "has the soun
     for (const [pace, stepLength, delay] of [["gallop", 250, 180], ["amble", 460, 900]]) {
       test(`a screen's ${delay} ms, ${way}, is corrected in a browser that ${fault}`, { pace }, async () => {
         await arrange();
-
-        // The page only finds that sound is refused once it has asked.
-        await playByEye(".nothing", 0);
         await setDelay(delay);
         await expectUnderstoodByEye(stepLength, delay);
       });

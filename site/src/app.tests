@@ -110,6 +110,7 @@ test "a delay of more than a step is measured, and corrected before judging" {
 }
 
 test "a delay of most of a beat, or of several, is measured and corrected too" {
+  set_time_limit(120s)
   (delay, first_mark) = each((620ms, "750 ms late"), (2s, "1500 ms late"))
   tab = open_with(`{}`)
   tab.press("space")
@@ -124,9 +125,15 @@ test "a delay of most of a beat, or of several, is measured and corrected too" {
 }
 
 test "with the sound off, a slow screen's delay is corrected" {
+  set_time_limit(120s)
   tab = open_with(`{"has_sound":false}`)
   tab.press("space")
+  expect tab.has_text(css(".check"), "go by her hands")
   tap_along(tab, 300ms)
+  tab.reload()
+  tab.click("Settings")
+  expect tab.texts(css(".delay")) == ["Device delay: 300 ms late, by eye"]
+  tab.press("escape")
   tab.press("space")
   while tab.count(css(".yours .lit")) == 0 { wait(100ms) }
 

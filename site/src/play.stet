@@ -1,5 +1,6 @@
 // The game that's on the screen, and the clock that moves it.
 import ./rules/bar { bars_per_level }
+import ./rules/delay { Delay }
 import ./rules/game { Game, Setup }
 import ./rules/time { Stamp }
 import ./saved
@@ -34,11 +35,13 @@ pub fn press(stamp: F64) {
   // It's given the delay and the pace that are saved.
   claim before Game.press(_, _, chosen) {
     chosen.delay == old saved.profile.delay
+      and chosen.is_delay_by_eye == old saved.profile.is_delay_by_eye
       and chosen.step_length == old saved.profile.pace.step_length
   }
 
   setup = Setup {
     delay: saved.profile.delay,
+    is_delay_by_eye: saved.profile.is_delay_by_eye,
     step_length: saved.profile.pace.step_length,
     luck: Random.below(bars_per_level),
   }
@@ -63,6 +66,11 @@ pub fn start_check(stamp: F64) {
   @current.start_check(whole_ms(stamp))
 }
 
+pub fn set_delay(delay: Delay) {
+  can_be_heard = saved.profile.has_sound and Speaker.is_awake()
+  saved.set_delay(delay, not can_be_heard)
+}
+
 fn sound(which: Sound, time: Int) {
   if saved.profile.has_sound { Speaker.play(which, time) }
 }
@@ -81,7 +89,7 @@ task keep_time {
   loop {
     @now = whole_ms(await Window.next_frame())
     match @current.tick(@now) {
-      some(:measured(delay)) => saved.set_delay(delay)
+      some(:measured(delay)) => set_delay(delay)
       some(:reached_ending) => saved.add_ending(@current.talk.story, @current.talk.drift)
       none => {}
     }

@@ -6,6 +6,7 @@ type Listener {}
 
 Listener is Speaker {
   fn wake(self) {}
+  fn is_awake(self) -> Bool { true }
   fn play(self, _sound: Sound, _time: Int) {}
 }
 

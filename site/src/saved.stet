@@ -26,6 +26,9 @@ Ending is Json
 
 pub data Profile {
   delay: Delay? = none,
+
+  // A delay that was set with no sound playing is in the screen or the button, and not the speaker.
+  is_delay_by_eye: Bool = false,
   pace: Pace = :trot,
   hints: Hints = :replies,
   has_sound: Bool = true,
@@ -37,7 +40,13 @@ Profile is Json
 live slot = storage.slot("profile", Profile {})
 pub live profile = @slot.value
 
-pub fn set_delay(delay: Delay) { @slot.change(it => it.delay = delay) }
+pub fn set_delay(delay: Delay, is_by_eye: Bool) {
+  @slot.change(it => {
+    it.delay = delay
+    it.is_delay_by_eye = is_by_eye
+  })
+}
+
 pub fn set_pace(pace: Pace) { @slot.change(it => it.pace = pace) }
 pub fn set_hints(hints: Hints) { @slot.change(it => it.hints = hints) }
 pub fn set_sound(has_sound: Bool) { @slot.change(it => it.has_sound = has_sound) }

@@ -27,7 +27,7 @@ pub type Phase =
   | ended
 
 // What a turn needs to know from outside. The delay is none until a sound check has measured it.
-pub data Setup { delay: Delay?, step_length: StepLength, luck: Luck }
+pub data Setup { delay: Delay?, step_length: StepLength, luck: Luck, is_delay_by_eye: Bool = false }
 
 // What's worth saving.
 pub type News = measured(Delay) | reached_ending
@@ -66,10 +66,14 @@ spec fn Game.is_ready(self, time: Stamp) -> Bool {
 // What comes next is the ending, or else a turn, or a sound check if there's no delay for one.
 spec fn Game.has_begun(self, time: Stamp, setup: Setup) -> Bool {
   if @talk.is_over() { return @phase is :ended and @rests_until == time + rest }
-  if setup.delay is none { return @has_begun_check(time) }
+  delay = setup.delay else return @has_begun_check(time)
+
+  // Someone who follows the picture is late by just the delay that's taken off.
+  screen_delay = if setup.is_delay_by_eye { delay } else { 0 }
   @phase is :playing(turn)
     and turn.taps.is_empty()
-    and setup.delay == turn.delay
+    and turn.delay == delay
+    and turn.picture_delay + screen_delay == turn.delay
     and turn.grid.step_length == setup.step_length
     and turn.grid.start == time + 20 * setup.step_length
 }
@@ -128,7 +132,7 @@ pub fn Game.press(edit self, time: Stamp, setup: Setup) {
       return
     }
     :playing(turn) => {
-      if turn.part(time) is :yours(_) { turn.taps.push(time) }
+      if turn.grid.step_at(time - turn.delay) is not none { turn.taps.push(time) }
       return
     }
     :checked(_, _) | :judged(_) | :ended => if time < @rests_until { return }
@@ -153,7 +157,9 @@ fn Game.go_on(edit self, time: Stamp, setup: Setup) {
   wanted = @talk.remark().wants
   bar = @unanswered else choose_bar(wanted, @talk.answered, setup.luck)
   @unanswered = bar
-  @phase = :playing(Turn { bar, wanted, grid: grid_for_turn(time, setup.step_length), delay })
+  grid = grid_for_turn(time, setup.step_length)
+  picture_delay = if setup.is_delay_by_eye { 0 } else { delay }
+  @phase = :playing(Turn { bar, wanted, grid, delay, picture_delay })
 }
 
 pub fn Game.start_check(edit self, time: Stamp) {

@@ -16,24 +16,36 @@ const judging_step = steps_per_bar + 1
 
 pub type Part = settling | hers(Step) | count_in(beats_left: Int) | yours(Step) | judging
 
-pub data Turn { bar: Bar, wanted: Reply, grid: Grid, delay: Delay, taps: List<Stamp> = [] }
+pub data Turn {
+  bar: Bar,
+  wanted: Reply,
+  grid: Grid,
+  delay: Delay,
+
+  // How long the picture is held back, so that it keeps in step with a slow speaker.
+  picture_delay: Delay,
+  taps: List<Stamp> = [],
+}
 
 pub fn grid_for_turn(start: Stamp, step_length: StepLength) -> Grid {
   Grid { start: start - first_step * step_length, step_length }
 }
 
-// The picture is held back by the delay too, so the step that's lit is the one a tap would play.
+// The part of the turn that's drawn.
 pub fn Turn.part(self, now: Stamp) -> Part {
-  claim every step: Step { (result == :yours(step)) == @grid.owns(step, now - @delay) }
   claim every step: Step {
-    (result == :hers(step)) == @grid.owns(step - 16, now - @delay)
+    (result == :yours(step)) == @grid.owns(step, now - @picture_delay)
   }
 
   claim every step: Step {
-    if @grid.owns(step - 8, now - @delay) { result == :count_in(4 - step / 2) }
+    (result == :hers(step)) == @grid.owns(step - 16, now - @picture_delay)
   }
 
-  step = @grid.nearest(now - @delay)
+  claim every step: Step {
+    if @grid.owns(step - 8, now - @picture_delay) { result == :count_in(4 - step / 2) }
+  }
+
+  step = @grid.nearest(now - @picture_delay)
   if step < her_first_step { return :settling }
   if step < count_in_step { return :hers(step - her_first_step) }
   if step < 0 { return :count_in((1 - step) / 2) }

@@ -5,6 +5,7 @@ import ./synth { Sound, sample_rate }
 pub port Speaker {
   // A browser allows sound only after a click or a key press, so this is called at each of them.
   wake()
+  is_awake() -> Bool
 
   // The time is in milliseconds, on the clock that stamps frames and events.
   play(sound: Sound, time: Int)
@@ -17,6 +18,7 @@ pub data WebSpeaker {}
 
 pub WebSpeaker is Speaker {
   fn wake(self) { start_audio() }
+  fn is_awake(self) -> Bool { is_running() }
   fn play(self, sound: Sound, time: Int) { play_buffer(sound, time) }
 }
 
@@ -36,6 +38,8 @@ action start_audio() {
   }
 }
 
+fn is_running() -> Bool { @audio is some(context) and context.state == :running }
+
 fn render(sound: Sound) -> AudioBuffer {
   samples = sound.samples()
   buffer = AudioBuffer(length: samples.size, sample_rate: sample_rate)
@@ -47,7 +51,7 @@ fn play_buffer(sound: Sound, time: Int) {
   context = @audio else return
 
   // Sounds given to a suspended context would all come out together when it resumed.
-  if context.state != :running { return }
+  if not is_running() { return }
   buffer = @buffers.get(Int(sound)) else panic("each sound is rendered as the context is made")
   source = AudioBufferSourceNode(context, buffer: buffer)
   panner = StereoPannerNode(context, pan: sound.pan)

@@ -1,6 +1,7 @@
 import icons { Icon }
 import ../play
 import ../saved
+import ../sound/speaker { Speaker }
 import ../stories/script { replies_per_story }
 import ./album { Album, ending_count }
 import ./settings { Settings }
@@ -10,6 +11,8 @@ type Popup = album | settings
 var popup: Popup? = none
 
 fn open(chosen: Popup) {
+  // A delay that's set by hand depends on whether sound is allowed, so this finds out.
+  if chosen == :settings { Speaker.wake() }
   play.interrupt()
   @popup = chosen
 }

@@ -49,6 +49,7 @@ view DelayField() {
   <label>
     <span class="delay">
       "Device delay: {@delay.map(known => describe_delay(known)) else "not measured yet"}"
+      if saved.profile.is_delay_by_eye { ", by eye" }
     </span>
     <input
       type="range"
@@ -56,7 +57,7 @@ view DelayField() {
       min={least_delay}
       max={most_delay}
       value={Int(@delay else 0)}
-      on.input={saved.set_delay(Delay.of(value) else panic("the slider stops at each end"))}
+      on.input={play.set_delay(Delay.of(value) else panic("the slider stops at each end"))}
     />
     <small>
       "This is taken off every tap. Run a sound check if you change speakers or headphones."

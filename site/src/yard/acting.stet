@@ -27,7 +27,7 @@ pub fn her_act(game: Game, now: Stamp) -> Act {
   slaps = score.cues(game)
     .filter(cue => cue.sound is :her_thump | :her_smack)
     .map(cue => Slap { time: cue.time, is_right: cue.sound == :her_thump })
-  delay = if game.phase is :playing(turn) { turn.delay } else { 0 }
+  delay = if game.phase is :playing(turn) { turn.picture_delay } else { 0 }
   perform(her_stance(game, now), slaps, now - delay)
 }
 
