@@ -59,6 +59,15 @@ test("slaps that fall due while the page is stalled aren't played afterward", {}
   expectSame(slapsIn(await recording()).hers, [...beats.slice(0, 3), ...beats.slice(7)]);
 });
 
+test("a slap that's held up by a short stall isn't played on the next step", { delay: 0, pace: "gallop" }, async () => {
+  const firstSlap = now + 4 * 250;
+  await pressPointer(now);
+  await runUntil(firstSlap - 210);
+  await frameAt(firstSlap + 190);
+  await runUntil(firstSlap + 240);
+  expectSame(slapsIn(await recording()).hers, []);
+});
+
 test("a phone's sound begins as the finger lifts, with nothing saved up", {}, async () => {
   const start = now;
   device.allowsSound = false;
