@@ -23,11 +23,12 @@ async function runUntil(time) {
   while (now < time) await frameAt(Math.min(time, now + frameGaps[frameCount++ % frameGaps.length]));
 }
 
-async function frameAt(time) {
+// A frame's stamp is earlier than the clock if the page was held up after the frame began.
+async function frameAt(time, stamp = time) {
   now = time;
   const due = [...frameRequests.values()];
   frameRequests.clear();
-  for (const draw of due) draw(now);
+  for (const draw of due) draw(stamp);
   await settle();
 }
 
