@@ -11,6 +11,9 @@ pub port Speaker {
   play(sound: Sound, time: Int)
 }
 
+// A sound that keeps time is left out if it's more than this many milliseconds overdue.
+const most_overdue = 40.0
+
 var audio: AudioContext? = none
 var buffers: List<AudioBuffer> = []
 
@@ -52,11 +55,12 @@ fn play_buffer(sound: Sound, time: Int) {
 
   // Sounds given to a suspended context would all come out together when it resumed.
   if not is_running() { return }
+  ms_ahead = F64(time) - window.performance.now()
+  if sound.keeps_time and ms_ahead < -most_overdue { return }
   buffer = @buffers.get(Int(sound)) else panic("each sound is rendered as the context is made")
   source = AudioBufferSourceNode(context, buffer: buffer)
   panner = StereoPannerNode(context, pan: sound.pan)
   source.connect(panner)
   panner.connect(context.destination)
-  seconds_ahead = max(0.0, F64(time) - window.performance.now()) / 1000.0
-  source.start(context.current_time + seconds_ahead)
+  source.start(context.current_time + max(0.0, ms_ahead) / 1000.0)
 }

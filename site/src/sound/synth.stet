@@ -5,17 +5,17 @@ import random
 pub const sample_rate = 32_000
 
 // `pan` runs from -1 on your side of the yard to 1 on Mabel's.
-pub table Sound | seconds: F64 | pan: F64 {
-  her_thump     | 0.25         | 0.4
-  her_smack     | 0.25         | 0.4
-  your_slap     | 0.25         | -0.4
-  low_chug      | 0.3          | 0.0
-  high_chug     | 0.3          | 0.0
-  cowbell       | 0.2          | 0.0
-  chime         | 0.7          | 0.0
-  slide_whistle | 0.6          | 0.0
-  puzzled_horn  | 0.8          | 0.2
-  fanfare       | 1.6          | 0.0
+pub table Sound | seconds: F64 | pan: F64 | keeps_time: Bool {
+  her_thump     | 0.25         | 0.4      | true
+  her_smack     | 0.25         | 0.4      | true
+  your_slap     | 0.25         | -0.4     | false
+  low_chug      | 0.3          | 0.0      | true
+  high_chug     | 0.3          | 0.0      | true
+  cowbell       | 0.2          | 0.0      | true
+  chime         | 0.7          | 0.0      | false
+  slide_whistle | 0.6          | 0.0      | false
+  puzzled_horn  | 0.8          | 0.2      | false
+  fanfare       | 1.6          | 0.0      | false
 }
 
 pub fn Sound.samples(self) -> List<F32> {
