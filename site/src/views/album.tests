@@ -1,4 +1,4 @@
-import test_tabs { css, wait }
+import test_tabs { BrowserTab, css, wait }
 import ../player { label, open_checked, open_with, subtitles }
 
 with test_tabs
@@ -25,4 +25,23 @@ test "a turn isn't judged behind a dialog" {
   wait(15s)
   tab.press("escape")
   expect label(tab) == "Say hello"
+}
+
+// Tabs through the open dialog, with Enter on each keepsake, and returns all the prose that it saw.
+fn read_by_keyboard(tab: BrowserTab) -> List<Text> {
+  var seen = List<Text>()
+  for _ in 0..tab.count(css("dialog button")) {
+    tab.press("shift+tab")
+    if tab.count(css(".story ol:focus-within")) == 1 { tab.press("enter") }
+    seen += tab.texts(css(".story p"))
+  }
+
+  seen
+}
+
+test "an ending that was found can be read again without a mouse" {
+  tab = open_with(`{"endings":[{"story":"soup","drift":3}]}`)
+  tab.press_in("Stories", "enter")
+  expect read_by_keyboard(tab)
+    .has("The police never find the diamonds. The hen retires to Monaco, and doesn't write.")
 }
