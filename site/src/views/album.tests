@@ -1,3 +1,4 @@
+import json
 import test_tabs { BrowserTab, css, wait }
 import ../player { label, open_checked, open_with, subtitles }
 
@@ -44,4 +45,23 @@ test "an ending that was found can be read again without a mouse" {
   tab.press_in("Stories", "enter")
   expect read_by_keyboard(tab)
     .has("The police never find the diamonds. The hen retires to Monaco, and doesn't write.")
+}
+
+test "the keyboard reaches every ending that was found, and no other" {
+  parity = each(0, 1)
+  endings =
+    Story.all.flat_map(story => [0, 2, 4].map(even => saved.Ending { story, drift: even + parity }))
+  tab = open_with(json.encode(saved.Profile { endings }))
+  tab.press_in("Stories", "enter")
+  expect Set.of(read_by_keyboard(tab))
+    == Set.of(endings.map(found => found.story.topic(found.drift).ending))
+}
+
+test "no words are kept where only a mouse can find them" {
+  tab = open_with(`{"delay":0,"endings":[{"story":"soup","drift":3}]}`)
+  for name in ["Stories", "Settings"] {
+    tab.click(name)
+    expect tab.count(css("body [title], body title")) == 0
+    tab.press("escape")
+  }
 }
