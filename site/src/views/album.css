@@ -13,4 +13,8 @@ li {
   font-size: 1.2rem;
 }
 
-.found { border: 2px solid; background: #ffe48f; color: var(--ink); font-size: 1.7rem; }
+.found { place-content: stretch; border: 2px solid; background: #ffe48f; color: var(--ink); font-size: 1.7rem; }
+.found button { padding: 0; border-radius: 0.45rem; font: inherit; text-align: center; cursor: pointer; }
+.found [aria-expanded="true"] { background: #ff9d2e; }
+.words { grid-column: 1 / -1; }
+.words p { margin: 0; }

@@ -23,9 +23,7 @@ pub view Album(on.close) {
         >
           "Start"
         </button>
-        <ol>
-          for drift in 0..=replies_per_story { <Keepsake story={story} drift={drift}/> }
-        </ol>
+        <Keepsakes story={story}/>
       </section>
     }
     <footer>
@@ -34,13 +32,30 @@ pub view Album(on.close) {
   </dialog.Dialog>
 }
 
-view Keepsake(story: Story, drift: Drift) {
-  if saved.has_ending(story, drift) {
-    topic = story.topic(drift)
-    <li class="found" title={topic.ending}>
-      <span role="img" aria-label={topic.name}>{topic.emoji}</span>
-    </li>
-  } else {
-    <li><span role="img" aria-label="Not found yet">"?"</span></li>
-  }
+// Pressing an ending that has been found shows its words.
+view Keepsakes(story: Story) {
+  var shown: Drift? = none
+
+  <ol>
+    for drift in 0..=replies_per_story {
+      if saved.has_ending(story, drift) {
+        topic = story.topic(drift)
+        <li class="found">
+          <button
+            class="plain"
+            aria-label={topic.name}
+            aria-expanded={@shown == drift}
+            on.click={@shown = if @shown == drift { none } else { drift }}
+          >
+            {topic.emoji}
+          </button>
+        </li>
+      } else {
+        <li><span role="img" aria-label="Not found yet">"?"</span></li>
+      }
+    }
+  </ol>
+  <div class="words" aria-live="polite">
+    if @shown is some(drift) { <p>{story.topic(drift).ending}</p> }
+  </div>
 }
