@@ -1,4 +1,4 @@
-import ../player { check_slap_times }
+import ../sound/score
 import ./bar { Reply }
 
 const usual = Setup { delay: 0, step_length: 300, luck: 0 }
@@ -45,8 +45,8 @@ test "with no delay known, the first press starts a sound check" {
 fn check_device(delay: Int, wobble: Int) -> News? {
   var game = Game(:ladder)
   game.start_check(0)
-  for slap, time in check_slap_times() {
-    tap = time + delay + wobble * [-2, 1, 0, 2, -1][slap % 5] / 2
+  for slap, cue in score.cues(game) {
+    tap = cue.time + delay + wobble * [-2, 1, 0, 2, -1][slap % 5] / 2
     expect game.tick(tap) is none
     game.press(tap, usual)
   }
