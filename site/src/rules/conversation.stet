@@ -75,7 +75,7 @@ pub spec fn Conversation.follows(self, earlier: Conversation, bar: Bar, played: 
   require not earlier.is_over()
 
   Conversation { story, drift, line, answered, exchanges } = earlier
-  remark = earlier.remark()
+  remark = story.topic(drift).remarks[line]
   @story == story
     and @exchanges == exchanges + [Exchange { remark, bar, played }]
     and (@answered, @drift, @line) == match read_reply(bar, played) {
