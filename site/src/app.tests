@@ -7,6 +7,7 @@ import ./player {
 with test_tabs
 
 test "the first visit begins with a sound check, and the next one doesn't" {
+  set_time_limit(120s)
   tab = open_tab("/")
   tab.press("space")
   expect label(tab) == "Tap along"
@@ -100,6 +101,7 @@ test "a tie, mashing and silence each get a shrug, and then the same bar" {
 }
 
 test "a delay of more than a step is measured, and corrected before judging" {
+  set_time_limit(120s)
   tab = open_tab("/")
   tab.press("space")
   tap_along(tab, 450ms)

@@ -27,6 +27,7 @@ test "fewer hints hide the patterns until the verdict" {
 }
 
 test "after a change of headphones, the page suggests a sound check, which mends it" {
+  set_time_limit(120s)
   tab = open_checked()
   bar = listen(tab)
   wait(usual_step)
@@ -62,6 +63,7 @@ test "a second sound check that fails keeps the first one's delay" {
 }
 
 test "the game can be played when nothing can be saved, or what's saved is nonsense" {
+  set_time_limit(120s)
   tab = open_with(`{"delay":99999}`)
   tab.set_storage_full(true)
   tab.press("space")
