@@ -59,9 +59,11 @@ pub fn check_slap_times() -> List<Int> {
 }
 
 // Taps along with a sound check that has just started, and waits for its result.
-pub fn tap_along(tab: BrowserTab, late: Duration) {
+pub fn tap_along(tab: BrowserTab, late: Duration) { tap_after(tab, check_slap_times(), late) }
+
+pub fn tap_after(tab: BrowserTab, times: [Int], late: Duration) {
   var waited = 0ms
-  for time in check_slap_times() {
+  for time in times {
     due = Duration.from_ms(time) + late
     wait(due - waited)
     waited = due
@@ -70,4 +72,12 @@ pub fn tap_along(tab: BrowserTab, late: Duration) {
 
   while label(tab) == "Tap along" { wait(500ms) }
   wait(1500ms)
+}
+
+// The delay that Settings shows.
+pub fn saved_delay(tab: BrowserTab) -> Text {
+  tab.click("Settings")
+  shown = tab.texts(css(".delay")).join("")
+  tab.press("escape")
+  shown.replace("Device delay: ", "")
 }
