@@ -1,5 +1,6 @@
 // What a player can count on, over a whole sound check or a whole turn. Each function here plays
 // one through a Game, and claims how it comes out. The page never calls them.
+import ../stories/stories { Story }
 import ./bar { Reply }
 import ./delay { fumbles_are_outvoted, is_on_beat, taps_on }
 import ./game { Game, News, Setup }
@@ -48,6 +49,46 @@ pub fn tap_along(
 
   proof if game.phase is :checking(check) { fumbles_are_outvoted(check.taps, low, high) }
   game.tick(last_frame)
+}
+
+// On a device that's under 600 ms late, six of someone's taps and two thirds of them are from `low`
+// to `high` after a beat. The others fall anywhere at all.
+pub fn fumble_along(
+  story: Story,
+  setup: Setup,
+  start: Stamp,
+  taps: [Tap],
+  low: Int,
+  high: Int,
+  last_frame: Stamp,
+) -> News? {
+  spec first_beat = start + 1500
+  spec end = first_beat + 18 * 750
+  spec steady = taps.count(tap => is_steady(tap.time - first_beat, low, high))
+  proved require -150 <= low <= high < 600 and high - low <= 80
+  proved require steady >= 6 and 3 * steady >= 2 * taps.size
+  proved require last_frame >= end and every tap in taps { tap.after_frame < end }
+
+  claim if result is some(:measured(delay)) { low <= delay <= high }
+
+  var game = Game(story)
+  game.start_check(start)
+  for done, tap in taps {
+    invariant game.phase is :checking(check)
+      and check.first_beat == first_beat
+      and check.taps.size <= done
+      and check.taps.count(kept => is_on_beat(kept, low, high))
+        == taps[..done].count(made => is_steady(made.time - first_beat, low, high))
+
+    _ = game.tick(tap.after_frame)
+    game.press(tap.time, setup)
+  }
+
+  game.tick(last_frame)
+}
+
+spec fn is_steady(tap: Int, low: Int, high: Int) -> Bool {
+  tap >= low and is_on_beat(tap, low, high)
 }
 
 // Someone plays a reply, with each tap nearest its own step once the delay is off. Their taps may

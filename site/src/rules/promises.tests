@@ -10,6 +10,20 @@ test "a sound check of just six taps finds the earliest delay, and the latest" {
   expect tap_along(Game(:ladder), setup, 0, taps, delay, delay, 15_000) == :measured(delay)
 }
 
+// This tries every choice of slaps and rests to tap on, with two thirds of the taps on slaps.
+test "wherever the stray taps fall, one sound check saves a short delay rightly or not at all" {
+  delay: Delay = each(-150, 40, 599)
+  setup = Setup { delay: none, step_length: 360, luck: 0 }
+  for chosen in 0..1 << 16 {
+    beats = List.filled_by(16, beat => beat).filter(beat => (chosen >> beat) % 2 == 1)
+    on_slaps = beats.count(beat => beat % 4 != 3)
+    if on_slaps < 6 or 3 * on_slaps < 2 * beats.size { continue }
+    taps = beats.map(beat => Tap { time: 1500 + beat * 750 + delay, after_frame: 0 })
+    news = fumble_along(:ladder, setup, 0, taps, delay, delay, 15_000)
+    expect news is none or news == :measured(delay)
+  }
+}
+
 test "a reply that drags, and is reported at the last moment, is understood" (meant: Reply) {
   step_length = each(460, 360, 250)
   delay: Delay = each(-150, 0, 599, 2500)
