@@ -156,7 +156,10 @@ async function inSettings(change) {
 const switchSound = () => inSettings(() => report("[role=switch]", PointerEvent, "click", now));
 
 const waysToSetDelay = {
-  measured: (delay) => playByEye(herHand, delay),
+  measured: async (delay) => {
+    await playByEye(herHand, delay);
+    if (delay >= 600) await playByEye(herHand, delay);
+  },
   "set by hand": (delay) =>
     inSettings(() => {
       document.querySelector("[type=range]").value = delay;

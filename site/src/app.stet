@@ -47,6 +47,7 @@ view Panel() {
     :waiting => <ExampleBoard/>
     :checking(check) => <SoundCheck taps={check.taps} measured={none}/>
     :checked(check, measured) => <SoundCheck taps={check.taps} measured={measured}/>
+    :unconfirmed(check, measured) => <SoundCheck taps={check.taps} measured={measured}/>
     :playing(turn) => <TurnBoard turn={turn}/>
     :judged(verdict) => <VerdictBoard turn={verdict.turn} exchange={verdict.exchange}/>
     :ended => <Ending talk={play.current.talk}/>

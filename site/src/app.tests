@@ -117,6 +117,8 @@ test "a delay of most of a beat, or of several, is measured and corrected too" {
   tab = open_with(`{}`)
   tab.press("space")
   tap_along(tab, delay)
+  tab.press("space")
+  tap_along(tab, delay)
   expect coaching(tab) == "Your taps arrive {delay.ms()} ms late. That's now corrected."
   expect tab.texts(css(".mark"))[0] == first_mark
   tab.reload()

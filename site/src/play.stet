@@ -57,7 +57,7 @@ pub fn press(stamp: F64) {
   sound(:your_slap, time)
 }
 
-pub fn start_story(story: Story) { @current = Game(story) }
+pub fn start_story(story: Story) { @current.start_story(story) }
 
 pub fn interrupt() { @current.interrupt() }
 
@@ -66,7 +66,13 @@ pub fn start_check(stamp: F64) {
   @current.start_check(whole_ms(stamp))
 }
 
-pub fn set_delay(delay: Delay) {
+// A delay that's set by hand takes the place of a sound check, even one that's being asked for.
+pub fn set_delay_by_hand(delay: Delay) {
+  @current.skip_confirming()
+  set_delay(delay)
+}
+
+fn set_delay(delay: Delay) {
   can_be_heard = saved.profile.has_sound and Speaker.is_awake()
   saved.set_delay(delay, not can_be_heard)
 }

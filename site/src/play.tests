@@ -88,6 +88,11 @@ test "the earliest and latest delays are measured, kept and corrected, at each p
   tab = open_with("\{\"pace\":\"{pace}\"}")
   tab.press("space")
   tap_along(tab, delay)
+  if delay >= 600ms {
+    tab.press("space")
+    tap_along(tab, delay)
+  }
+
   expect coaching(tab) == "Your taps arrive {words}. That's now corrected."
   expect tab.count(css(".tap")) == 12
   tab.reload()

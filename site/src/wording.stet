@@ -14,6 +14,7 @@ pub fn button_label(game: Game, now: Stamp, known: Delay?) -> Str {
     :checking(_) => "Tap along"
     :checked(_, some(_)) => "Let's talk"
     :checked(_, none) => if known is none { "Try again" } else { "Carry on" }
+    :unconfirmed(_, _) => "Check again"
     :playing(turn) => match turn.part(now) {
       :settling | :hers(_) => "Listen"
       :count_in(_) => "Ready…"
@@ -38,6 +39,8 @@ pub fn coaching(game: Game, now: Stamp, known: Delay?) -> Text {
       some(delay) => "That needs six steady taps. The delay stays at {describe_delay(delay)}."
       none => "That needs six steady taps. Try again, or set the delay by hand in Settings."
     }
+    :unconfirmed(_, delay) =>
+      "{describe_delay(delay)} is unusually long. Check again, and rest when she rests."
     :playing(turn) => coach_turn(turn, now)
     :judged(verdict) => explain(verdict.exchange) + timing_advice(verdict.exchange)
     :ended => "Other replies lead to other endings."
@@ -96,6 +99,7 @@ pub fn subtitles(game: Game, now: Stamp) -> Subtitles {
     :checking(_) => Subtitles { hers: "Are you there? Are you there?" }
     :checked(_, some(_)) => Subtitles { yours: "Here I am. Here I am.", hers: "There you are!" }
     :checked(_, none) => Subtitles { hers: "Hello? Are those boots switched on?" }
+    :unconfirmed(_, _) => Subtitles { hers: "You sound a long way off. Once more?" }
     :playing(_) => Subtitles { hers: game.talk.remark().says }
     :judged(verdict) => {
       lines = verdict.exchange.subtitles()

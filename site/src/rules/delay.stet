@@ -23,6 +23,9 @@ pub type Lateness = Int where least_delay <= it < least_delay + check_beat
 pub const fewest_taps = 6
 const wobble = 80
 
+// From here up, a delay has a whole beat in it.
+const long_delay = least_delay + check_beat
+
 pub fn check_slap_time(slap: Int) -> Time {
   require 0 <= slap < check_slaps
 
@@ -57,6 +60,14 @@ pub fn measure_delay(taps: [Time]) -> Delay? {
 
   late = try steady_lateness(taps)
   Delay.of(late + whole_beats(taps, late) * check_beat)
+}
+
+// A few stray taps can make a short delay look whole beats longer, and the taps alone can't show
+// that. So a long result counts only if the check just before it agrees.
+pub fn is_believed(measured: Delay, previous: Delay?) -> Bool {
+  claim result == (measured < 600 or (previous is some(other) and -80 <= measured - other <= 80))
+
+  measured < long_delay or (previous is some(other) and (measured - other).abs() <= wobble)
 }
 
 // Takes the median, which a fumbled tap or two can't drag far. It's none unless most taps agree.
@@ -126,6 +137,17 @@ pub proof fn fumbles_are_outvoted(taps: [Time], low: Delay, high: Delay) {
     a_slap_is_counted(taps, low, high, late, beats, 2)
     prove whole_beats(taps, late) == beats
   }
+}
+
+// Wherever the fumbled taps fall, they can only make a short delay look like a long one.
+pub proof fn fumbles_only_add_beats(taps: [Time], low: Delay, high: Delay) {
+  spec steady = taps.count(tap => is_on_beat(tap, low, high))
+
+  require high < 600 and high - low <= 80 and steady >= 6 and 3 * steady >= 2 * taps.size
+
+  claim if measure_delay(taps) is some(delay) { low <= delay <= high or delay >= low + 750 }
+
+  the_beat_is_found(taps, low, high)
 }
 
 // With any other number of beats, one of her three slaps would have to be the rest.

@@ -2,7 +2,7 @@
 import ../stories/stories { Story }
 import ./bar { Bar, Luck, choose_bar }
 import ./conversation { Conversation, Exchange }
-import ./delay { Delay, check_length, least_delay, measure_delay }
+import ./delay { Delay, check_length, is_believed, least_delay, measure_delay }
 import ./pattern { steps_per_bar }
 import ./reading { read_reply }
 import ./time { Planned, Stamp, StepLength, Time }
@@ -13,8 +13,8 @@ const check_lead_in = 1500
 // After a result, the button rests for this long, so that a straggling tap can't skip it.
 pub const rest = 1200
 
-// Its taps are timed from its first beat.
-pub data Check { first_beat: Planned, taps: List<Time> = [] }
+// Its taps are timed from its first beat. `previous` is what the check just before it measured.
+pub data Check { first_beat: Planned, previous: Delay?, taps: List<Time> = [] }
 
 pub data Verdict { turn: Turn, exchange: Exchange }
 
@@ -22,6 +22,7 @@ pub type Phase =
   | waiting
   | checking(Check)
   | checked(Check, Delay?)
+  | unconfirmed(Check, Delay)
   | playing(Turn)
   | judged(Verdict)
   | ended
@@ -39,7 +40,12 @@ pub type Game {
 
   // Mabel repeats a bar until she understands a reply to it.
   unanswered: Bar? = none,
+
+  // The next sound check takes this with it, so it's forgotten if that one is dropped.
+  pub readonly last_measured: Delay? = none,
 }
+  claim if @phase is :checking(_) { @last_measured is none }
+  claim if @phase is :unconfirmed(_, delay) { @last_measured == delay }
   // During a turn she has a remark to make, and gestures for the reply that it wants.
   claim if @phase is :playing(turn) {
     not @talk.is_over() and turn.wanted == @talk.remark().wants and @unanswered == turn.bar
@@ -54,12 +60,18 @@ pub type Game {
 
 pub fn Game.new(story: Story) -> Game { Game { talk: Conversation(story) } }
 
+pub fn Game.start_story(edit self, story: Story) {
+  claim identical(self, Game { ..Game(story), last_measured: old @last_measured })
+
+  self = Game { talk: Conversation(story), last_measured: @last_measured }
+}
+
 // Whether a press would begin whatever comes next.
 spec fn Game.is_ready(self, time: Stamp) -> Bool {
   match @phase {
     :waiting => true
     :checking(_) | :playing(_) => false
-    :checked(_, _) | :judged(_) | :ended => time >= @rests_until
+    :checked(_, _) | :unconfirmed(_, _) | :judged(_) | :ended => time >= @rests_until
   }
 }
 
@@ -100,18 +112,24 @@ pub fn Game.press(edit self, time: Stamp, setup: Setup) {
   }
 
   // A sound check keeps each tap from 150 ms ahead of its first beat, and nothing else changes.
-  claim if old @phase is :checking(Check { first_beat, taps }) {
+  claim if old @phase is :checking(Check { first_beat, previous, taps }) {
     @phase is :checking(later)
-      and later.first_beat == first_beat
+      and (later.first_beat, later.previous) == (first_beat, previous)
       and later.taps == (if time >= first_beat - 150 { taps + [time - first_beat] } else { taps })
       and identical(self, Game { ..old self, phase: @phase })
   }
 
-  // At any other time it begins what comes next, unless the button is resting.
+  // At any other time it begins what comes next, unless the button is resting. After a result
+  // that's unconfirmed, that's always another sound check.
   claim if old @is_ready(time) {
-    @has_begun(time, setup)
+    if old @phase is :unconfirmed(_, _) { @has_begun_check(time) } else { @has_begun(time, setup) }
   } else if old @phase is not (:playing(_) | :checking(_)) {
     identical(self, old self)
+  }
+
+  // What was last measured is kept for the next sound check, whatever is played in between.
+  claim if old @phase is not :checking(_) {
+    old @last_measured == if @phase is :checking(check) { check.previous } else { @last_measured }
   }
 
   // A new bar is as hard as the story has got, and is drawn by the luck that was given.
@@ -135,11 +153,12 @@ pub fn Game.press(edit self, time: Stamp, setup: Setup) {
       if turn.grid.step_at(time - turn.delay) is not none { turn.taps.push(time) }
       return
     }
-    :checked(_, _) | :judged(_) | :ended => if time < @rests_until { return }
+    :checked(_, _) | :unconfirmed(_, _) | :judged(_) | :ended => if time < @rests_until { return }
     :waiting => {}
   }
 
-  if @phase is :ended { self = Game(@talk.story.next()) }
+  if @phase is :unconfirmed(_, _) { return @start_check(time) }
+  if @phase is :ended { @start_story(@talk.story.next()) }
   @go_on(time, setup)
 }
 
@@ -163,9 +182,20 @@ fn Game.go_on(edit self, time: Stamp, setup: Setup) {
 }
 
 pub fn Game.start_check(edit self, time: Stamp) {
-  claim @has_begun_check(time) and identical(self, Game { ..old self, phase: @phase })
+  claim @has_begun_check(time)
+  claim @phase is :checking(check) and check.previous == old @last_measured
+  claim identical(self, Game { ..old self, phase: @phase, last_measured: none })
 
-  @phase = :checking(Check { first_beat: time + check_lead_in })
+  previous = @last_measured.take()
+  @phase = :checking(Check { first_beat: time + check_lead_in, previous })
+}
+
+// Stops asking for another sound check, so that the button goes on with the story.
+pub fn Game.skip_confirming(edit self) {
+  claim @phase == if old @phase is :unconfirmed(_, _) { :waiting } else { old @phase }
+  claim identical(self, Game { ..old self, phase: @phase })
+
+  if @phase is :unconfirmed(_, _) { @phase = :waiting }
 }
 
 // Mabel has heard what was played, and keeps her bar for next time only if she shrugged.
@@ -179,6 +209,7 @@ spec fn Game.has_judged(self, earlier: Game, turn: Turn, now: Stamp) -> Bool {
     and @talk.follows(earlier.talk, turn.bar, turn.played())
     and @unanswered == (if reading is :understood(_) { none } else { turn.bar })
     and @rests_until == now + rest
+    and @last_measured == earlier.last_measured
 }
 
 pub fn Game.tick(edit self, now: Stamp) -> News? {
@@ -193,7 +224,8 @@ pub fn Game.tick(edit self, now: Stamp) -> News? {
     }
   }
 
-  // A sound check lasts for eighteen beats, and then reports just what its taps measure.
+  // A sound check lasts for eighteen beats, and then reports just what its taps measure, unless
+  // that's a long delay which the check before it doesn't confirm.
   claim if old @phase is :checking(check) {
     if now < check.first_beat + 18 * 750 {
       result is none and identical(self, old self)
@@ -201,9 +233,16 @@ pub fn Game.tick(edit self, now: Stamp) -> News? {
       measured = measure_delay(check.taps)
       identical(self, Game {
         ..old self,
-        phase: :checked(check, measured),
+        phase: @phase,
         rests_until: now + rest,
-      }) and result == if measured is some(delay) { :measured(delay) } else { none }
+        last_measured: measured,
+      })
+        and match measured {
+          none => @phase == :checked(check, none) and result is none
+          some(delay) if is_believed(delay, check.previous) =>
+            @phase == :checked(check, delay) and result == :measured(delay)
+          some(delay) => @phase == :unconfirmed(check, delay) and result is none
+        }
     }
   }
 
@@ -214,8 +253,14 @@ pub fn Game.tick(edit self, now: Stamp) -> News? {
   match @phase {
     :checking(check) if now >= check.first_beat + check_length => {
       measured = measure_delay(check.taps)
-      @phase = :checked(check, measured)
+      @last_measured = measured
       @rests_until = now + rest
+      if measured is some(delay) and not is_believed(delay, check.previous) {
+        @phase = :unconfirmed(check, delay)
+        return none
+      }
+
+      @phase = :checked(check, measured)
       :measured(try measured)
     }
     :playing(turn) if turn.is_over(now) => {

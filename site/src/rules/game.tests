@@ -42,8 +42,7 @@ test "with no delay known, the first press starts a sound check" {
 }
 
 // Someone taps with each of Mabel's slaps, up to `wobble` either side of it, on a slow device.
-fn check_device(delay: Int, wobble: Int) -> News? {
-  var game = Game(:ladder)
+fn check_device(edit game: Game, delay: Int, wobble: Int) -> News? {
   game.start_check(0)
   for slap, cue in score.cues(game) {
     tap = cue.time + delay + wobble * [-2, 1, 0, 2, -1][slap % 5] / 2
@@ -55,15 +54,44 @@ fn check_device(delay: Int, wobble: Int) -> News? {
 }
 
 // The limits here come from players and devices, and not from Delay. A network speaker takes 2 s.
-test "a sound check finds any device's delay, and never reports a wrong one" {
+test "two sound checks at most find any device's delay, and never report a wrong one" {
   wobble = each(40, 10, 0)
   for delay in -400..=2700 by 5 {
-    if check_device(delay, wobble) is some(:measured(found)) {
+    var game = Game(:ladder)
+    var news = check_device(edit game, delay, wobble)
+    if news is none and delay + wobble >= 600 { news = check_device(edit game, delay, wobble) }
+    if news is some(:measured(found)) {
       expect delay - wobble <= found <= delay + wobble
     } else {
       expect delay - wobble < -150 or delay + wobble > 2500
     }
   }
+}
+
+test "a long delay is saved if the check just before was within 80 ms, on either side" {
+  (first, second, is_saved) = each(
+    (700, 780, true),
+    (700, 781, false),
+    (700, 620, true),
+    (700, 619, false),
+    (520, 600, true),
+    (519, 600, false),
+  )
+
+  var game = Game(:ladder)
+  _ = check_device(edit game, first, 0)
+  expect check_device(edit game, second, 0) == if is_saved { :measured(second) } else { none }
+}
+
+test "a long delay is still remembered after a turn, and in another story" {
+  var game = Game(:ladder)
+  _ = check_device(edit game, 900, 0)
+  game.start_story(:soup)
+  game.press(0, usual)
+  _ = game.tick(9000)
+  game.press(20_000, usual)
+  game.interrupt()
+  expect check_device(edit game, 900, 0) == :measured(900)
 }
 
 test "a shrug brings the same bar back, but not until Mabel has had her say" {

@@ -1,8 +1,7 @@
 // What a player can count on, over a whole sound check or a whole turn. Each function here plays
 // one through a Game, and claims how it comes out. The page never calls them.
-import ../stories/stories { Story }
 import ./bar { Reply }
-import ./delay { fumbles_are_outvoted, is_on_beat, taps_on }
+import ./delay { fumbles_are_outvoted, fumbles_only_add_beats, is_on_beat, taps_on }
 import ./game { Game, News, Setup }
 import ./pattern { steps_per_bar }
 import ./time { Stamp }
@@ -14,7 +13,7 @@ pub data Tap { time: Stamp, after_frame: Stamp }
 
 // Someone taps along with the first six slaps or more, each time from `low` to `high` late.
 pub fn tap_along(
-  take game: Game,
+  edit game: Game,
   setup: Setup,
   start: Stamp,
   taps: [Tap],
@@ -24,18 +23,30 @@ pub fn tap_along(
 ) -> News? {
   spec first_beat = start + 1500
   spec end = first_beat + 18 * 750
+  spec previous = old game.last_measured
   proved require -150 <= low <= high <= 2500
   proved require 6 <= taps.size <= 12 and high - low <= 80 and last_frame >= end
   proved require every slap, tap in taps {
     low <= tap.time - (first_beat + (slap + slap / 3) * 750) <= high and tap.after_frame < end
   }
 
-  claim result is some(:measured(delay)) and low <= delay <= high
+  // It's found, and it's saved unless it's long and the check before didn't come within 80 ms.
+  claim game.last_measured is some(delay)
+    and low <= delay <= high
+    and if delay < 600 or (previous is some(other) and (delay - other).abs() <= 80) {
+      result == :measured(delay)
+    } else {
+      result is none and game.phase is :unconfirmed(_, _)
+    }
+
+  // So a second check that's tapped like the first is always saved.
+  claim if previous is some(other) and low <= other <= high { result is some(:measured(_)) }
 
   game.start_check(start)
   for slap, tap in taps {
     invariant game.phase is :checking(check)
       and check.first_beat == first_beat
+      and check.previous == previous
       and check.taps.size == slap
       and every kept in check.taps { is_on_beat(kept, low, high) }
       and taps_on(check.taps, 0, low, high) == (slap + 2) / 3
@@ -54,7 +65,7 @@ pub fn tap_along(
 // On a device that's under 600 ms late, six of someone's taps and two thirds of them are from `low`
 // to `high` after a beat. The others fall anywhere at all.
 pub fn fumble_along(
-  story: Story,
+  take game: Game,
   setup: Setup,
   start: Stamp,
   taps: [Tap],
@@ -65,17 +76,21 @@ pub fn fumble_along(
   spec first_beat = start + 1500
   spec end = first_beat + 18 * 750
   spec steady = taps.count(tap => is_steady(tap.time - first_beat, low, high))
+  spec previous = old game.last_measured
   proved require -150 <= low <= high < 600 and high - low <= 80
   proved require steady >= 6 and 3 * steady >= 2 * taps.size
   proved require last_frame >= end and every tap in taps { tap.after_frame < end }
 
-  claim if result is some(:measured(delay)) { low <= delay <= high }
+  // A wrong delay is saved only if the check before it was wrong too, and in the same way.
+  claim if result is some(:measured(delay)) and not low <= delay <= high {
+    previous is some(other) and other > high + 500 and (delay - other).abs() <= 80
+  }
 
-  var game = Game(story)
   game.start_check(start)
   for done, tap in taps {
     invariant game.phase is :checking(check)
       and check.first_beat == first_beat
+      and check.previous == previous
       and check.taps.size <= done
       and check.taps.count(kept => is_on_beat(kept, low, high))
         == taps[..done].count(made => is_steady(made.time - first_beat, low, high))
@@ -84,6 +99,7 @@ pub fn fumble_along(
     game.press(tap.time, setup)
   }
 
+  proof if game.phase is :checking(check) { fumbles_only_add_beats(check.taps, low, high) }
   game.tick(last_frame)
 }
 

@@ -7,7 +7,12 @@ test "a sound check of just six taps finds the earliest delay, and the latest" {
   taps =
     [0, 1, 2, 4, 5, 6].map(beat => Tap { time: 1500 + beat * 750 + delay, after_frame: 14_999 })
   setup = Setup { delay: none, step_length: 360, luck: 0 }
-  expect tap_along(Game(:ladder), setup, 0, taps, delay, delay, 15_000) == :measured(delay)
+  var game = Game(:ladder)
+  if delay >= 600 {
+    expect tap_along(edit game, setup, 0, taps, delay, delay, 15_000) is none
+  }
+
+  expect tap_along(edit game, setup, 0, taps, delay, delay, 15_000) == :measured(delay)
 }
 
 // This tries every choice of slaps and rests to tap on, with two thirds of the taps on slaps.
@@ -19,7 +24,7 @@ test "wherever the stray taps fall, one sound check saves a short delay rightly 
     on_slaps = beats.count(beat => beat % 4 != 3)
     if on_slaps < 6 or 3 * on_slaps < 2 * beats.size { continue }
     taps = beats.map(beat => Tap { time: 1500 + beat * 750 + delay, after_frame: 0 })
-    news = fumble_along(:ladder, setup, 0, taps, delay, delay, 15_000)
+    news = fumble_along(Game(:ladder), setup, 0, taps, delay, delay, 15_000)
     expect news is none or news == :measured(delay)
   }
 }

@@ -37,7 +37,7 @@ pub fn cues(game: Game) -> List<Cue> {
     :waiting => []
     :checking(check) => check_cues(check)
     :checked(_, some(_)) => [Cue { time: result_time, sound: :chime }]
-    :checked(_, none) => [Cue { time: result_time, sound: :puzzled_horn }]
+    :checked(_, none) | :unconfirmed(_, _) => [Cue { time: result_time, sound: :puzzled_horn }]
     :playing(turn) => turn_cues(turn)
     :judged(verdict) => verdict_cues(verdict, game.rests_until)
     :ended => [Cue { time: result_time, sound: :fanfare }]

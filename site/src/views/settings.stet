@@ -57,7 +57,7 @@ view DelayField() {
       min={least_delay}
       max={most_delay}
       value={Int(@delay else 0)}
-      on.input={play.set_delay(Delay.of(value) else panic("the slider stops at each end"))}
+      on.input={play.set_delay_by_hand(Delay.of(value) else panic("the slider stops at each end"))}
     />
     <small>
       "This is taken off every tap. Run a sound check if you change speakers or headphones."
