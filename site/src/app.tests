@@ -51,6 +51,18 @@ test "her retort follows your line, and a turn that's dropped after it can be ca
   expect label(tab) == "Carry on" and listen(tab) == bar
 }
 
+test "while the page waits, the subtitles show the last exchange, if there's been one" {
+  tab = open_checked()
+  expect subtitles(tab) == ["Mabel: Can't hear a thing over this tractor. Use your boots!"]
+  _ = listen(tab)
+  answer(tab, [])
+  answer(tab, listen(tab))
+  tab.press("space")
+  tab.hide()
+  tab.show()
+  expect subtitles(tab) == ["You: It is. Lovely ladder.", "Mabel: I thought I knew the rungs."]
+}
+
 test "the board shows the three replies to Mabel's bar, and the one that she wants" {
   tab = open_checked()
   bar = listen(tab)

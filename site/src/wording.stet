@@ -95,7 +95,10 @@ pub data Subtitles { yours: Text? = none, hers: Text? = none }
 
 pub fn subtitles(game: Game, now: Stamp) -> Subtitles {
   match game.phase {
-    :waiting => Subtitles { hers: "Can't hear a thing over this tractor. Use your boots!" }
+    :waiting => match game.talk.exchanges.last().map(exchange => exchange.subtitles()) {
+      some(lines) => Subtitles { yours: lines.yours, hers: lines.retort }
+      none => Subtitles { hers: "Can't hear a thing over this tractor. Use your boots!" }
+    }
     :checking(_) => Subtitles { hers: "Are you there? Are you there?" }
     :checked(_, some(_)) => Subtitles { yours: "Here I am. Here I am.", hers: "There you are!" }
     :checked(_, none) => Subtitles { hers: "Hello? Are those boots switched on?" }
