@@ -61,6 +61,12 @@ pub fn Conversation.is_over(self) -> Bool { @answered == replies_per_story }
 
 pub fn Conversation.shrugs(self) -> Int { @exchanges.size - @answered }
 
+// Mabel's last bar, if she shrugged at the reply to it.
+pub fn Conversation.shrugged_bar(self) -> Bar? {
+  last = try @exchanges.last()
+  if last.reading() is :understood(_) { none } else { last.bar }
+}
+
 pub fn Conversation.topic(self) -> Topic { @story.topic(@drift) }
 
 pub fn Conversation.remark(self) -> Remark {

@@ -3,6 +3,7 @@ import ../stories/stories { Story }
 import ./bar { Bar, Luck, choose_bar }
 import ./conversation { Conversation, Exchange }
 import ./delay { Delay, check_length, is_believed, least_delay, measure_delay }
+import ./keeping { KeptStory, retell }
 import ./pattern { steps_per_bar }
 import ./reading { read_reply }
 import ./time { Planned, Stamp, StepLength, Time }
@@ -59,6 +60,12 @@ pub type Game {
   claim if @phase is :ended { @talk.is_over() }
 
 pub fn Game.new(story: Story) -> Game { Game { talk: Conversation(story) } }
+
+// This is none for a story that couldn't have been played.
+pub fn Game.reopen(kept: KeptStory) -> Game? {
+  talk = try retell(kept)
+  Game { unanswered: talk.shrugged_bar(), talk }
+}
 
 pub fn Game.start_story(edit self, story: Story) {
   claim identical(self, Game { ..Game(story), last_measured: old @last_measured })

@@ -1,4 +1,5 @@
 // Rhythms on the beat grid, which has four beats of two steps each.
+import json { Json }
 
 pub const steps_per_bar = 8
 
@@ -6,6 +7,7 @@ pub type Step = Int where 0 <= it < steps_per_bar
 
 // The first step is the highest bit, so a binary literal reads in the order that it's played.
 pub data Pattern { bits: u8 }
+pub Pattern is Json
 
 pub const silence = Pattern { bits: 0 }
 
