@@ -10,7 +10,8 @@ import ./sound/synth { Sound }
 import ./stories/stories { Story }
 import ./yard/acting { Slap }
 
-pub var current = Game(:ladder)
+// The kept story is read only as the page opens, so another tab's can't replace this one.
+pub var current = Game.reopen(saved.kept_story) else Game(:ladder)
 
 // This is in milliseconds, on the clock that stamps frames and events.
 pub var now: Stamp = 0
@@ -52,12 +53,18 @@ pub fn press(stamp: F64) {
 
   // If this press was reported late, its fanfare falls in a stretch that has been cued already.
   if @current.phase is :ended and not had_ended { @cued_until = time }
+
+  // Leaving an ending starts the next story.
+  if had_ended and @current.phase is not :ended { saved.keep_story(@current.talk) }
   @last_slap = Slap { time, is_right: not (@last_slap?.is_right else false) }
   Speaker.wake()
   sound(:your_slap, time)
 }
 
-pub fn start_story(story: Story) { @current.start_story(story) }
+pub fn start_story(story: Story) {
+  @current.start_story(story)
+  saved.keep_story(@current.talk)
+}
 
 pub fn interrupt() { @current.interrupt() }
 
@@ -96,7 +103,11 @@ task keep_time {
     @now = whole_ms(await Window.next_frame())
     match @current.tick(@now) {
       some(:measured(delay)) => set_delay(delay)
-      some(:reached_ending) => saved.add_ending(@current.talk.story, @current.talk.drift)
+      some(:judged) => saved.keep_story(@current.talk)
+      some(:reached_ending) => {
+        saved.add_ending(@current.talk.story, @current.talk.drift)
+        saved.keep_story(@current.talk)
+      }
       none => {}
     }
 

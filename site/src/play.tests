@@ -1,14 +1,8 @@
 import test_tabs { css, open_tab, wait }
-import ./player { answer, coaching, filled_in, lane, listen, open_checked, open_with, tap_along }
-import ./sound/synth { Sound }
-
-type Listener {}
-
-Listener is Speaker {
-  fn wake(self) {}
-  fn is_awake(self) -> Bool { true }
-  fn play(self, _sound: Sound, _time: Int) {}
+import ./player {
+  Listener, answer, coaching, filled_in, lane, listen, open_checked, open_with, tap_along,
 }
+import ./sound/synth { Sound }
 
 test "Mabel plays the bar that's drawn, and the count leads into yours"
     with test_tabs, Speaker = Listener {} {

@@ -2,9 +2,20 @@
 import test_tabs { BrowserTab, css, open_blank_tab, wait }
 import ./rules/game { Game }
 import ./sound/score
+import ./sound/speaker { Speaker }
+import ./sound/synth { Sound }
 
 const all_steps = [0, 1, 2, 3, 4, 5, 6, 7]
 pub const usual_step = 360ms
+
+// A speaker whose calls a test can read back. A test that has it doesn't need Chromium.
+pub data Listener {}
+
+pub Listener is Speaker {
+  fn wake(self) {}
+  fn is_awake(self) -> Bool { true }
+  fn play(self, _sound: Sound, _time: Int) {}
+}
 
 pub fn open_with(profile: Str) -> BrowserTab {
   tab = open_blank_tab()
@@ -18,6 +29,8 @@ pub fn open_checked() -> BrowserTab { open_with(`{"delay":0}`) }
 
 pub fn coaching(tab: BrowserTab) -> Text { tab.texts(css(".coaching")).join("") }
 pub fn subtitles(tab: BrowserTab) -> List<Text> { tab.texts(css(".subtitles p")) }
+pub fn progress(tab: BrowserTab) -> Text { tab.texts(css(".progress")).join("") }
+pub fn transcript(tab: BrowserTab) -> List<Text> { tab.texts(css(".transcript li")) }
 pub fn label(tab: BrowserTab) -> Text { tab.texts(css("#slap strong")).join("") }
 
 // The steps that are drawn with a slap in one lane of the board.

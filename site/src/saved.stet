@@ -1,7 +1,9 @@
 // What the browser remembers between visits.
 import json { Json }
 import storage
+import ./rules/conversation { Conversation }
 import ./rules/delay { Delay }
+import ./rules/keeping { KeptStory, keep }
 import ./stories/stories { Story }
 
 // The length of a step is in milliseconds.
@@ -59,3 +61,9 @@ pub fn add_ending(story: Story, drift: Int) {
   ending = Ending { story, drift }
   @slot.change(it => if not it.endings.has(ending) { it.endings.push(ending) })
 }
+
+// The story has a slot of its own, so that damage to it can't cost a setting or an ending.
+live story_slot = storage.slot("story", KeptStory { story: :ladder, turns: [] })
+pub live kept_story = @story_slot.value
+
+pub fn keep_story(talk: Conversation) { @story_slot.set(keep(talk)) }

@@ -32,6 +32,7 @@ pub fn button_label(game: Game, now: Stamp, known: Delay?) -> Str {
 // One sentence on what to do now, or on what has just happened.
 pub fn coaching(game: Game, now: Stamp, known: Delay?) -> Text {
   match game.phase {
+    :waiting if game.talk.is_over() => "That was the last reply. Carry on to see how it ends."
     :waiting => "Mabel slaps a bar. You answer by changing it, in one of three ways."
     :checking(_) => "Sound check: tap with her three slaps, and rest when she rests."
     :checked(_, some(delay)) => "Your taps arrive {describe_delay(delay)}. That's now corrected."

@@ -32,7 +32,7 @@ pub type Phase =
 pub data Setup { delay: Delay?, step_length: StepLength, luck: Luck, is_delay_by_eye: Bool = false }
 
 // What's worth saving.
-pub type News = measured(Delay) | reached_ending
+pub type News = measured(Delay) | judged | reached_ending
 
 pub type Game {
   pub readonly talk: Conversation,
@@ -227,7 +227,7 @@ pub fn Game.tick(edit self, now: Stamp) -> News? {
       result is none and identical(self, old self)
     } else {
       @has_judged(old self, turn, now)
-        and result == if @talk.is_over() { :reached_ending } else { none }
+        and result == if @talk.is_over() { :reached_ending } else { :judged }
     }
   }
 
@@ -272,7 +272,7 @@ pub fn Game.tick(edit self, now: Stamp) -> News? {
     }
     :playing(turn) if turn.is_over(now) => {
       @judge(turn, now)
-      if @talk.is_over() { :reached_ending } else { none }
+      if @talk.is_over() { :reached_ending } else { :judged }
     }
     else => none
   }

@@ -1,18 +1,8 @@
 import test_tabs { BrowserTab, wait }
-import ../player { coaching, label, open_with, saved_delay, tap_after, tap_along }
+import ../player { Listener, coaching, label, open_with, saved_delay, tap_after, tap_along }
 import ../sound/speaker { Speaker }
-import ../sound/synth { Sound }
 
-// With no real speaker, these tests don't need Chromium.
-type Silent {}
-
-Silent is Speaker {
-  fn wake(self) {}
-  fn is_awake(self) -> Bool { true }
-  fn play(self, _sound: Sound, _time: Int) {}
-}
-
-with test_tabs, Speaker = Silent {}
+with test_tabs, Speaker = Listener {}
 
 fn check_by_button(tab: BrowserTab, late: Duration) {
   tab.press("space")
