@@ -1,6 +1,7 @@
 // No index, sum or `require` anywhere in the page may be left to fail at run time.
 must only panic explicitly
 
+import widgets/dialog
 import ./play
 import ./rules/game { Game }
 import ./saved
@@ -39,6 +40,7 @@ view Page() {
       <SlapButton/>
     </main>
     <Transcript talk={play.current.talk}/>
+    <dialog.ConfirmDialog/>
   </div>
 }
 

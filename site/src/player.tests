@@ -55,6 +55,10 @@ pub fn answer(tab: BrowserTab, steps: [Int], step_time: Duration = usual_step) {
   answer_by(steps, step_time, () => tab.press("space"))
 }
 
+pub fn agree(tab: BrowserTab, times: Int) {
+  for _ in 0..times { answer(tab, listen(tab)) }
+}
+
 pub fn answer_by(steps: [Int], step_time: Duration, slap: fn()) {
   for step in all_steps {
     wait(step_time)

@@ -1,15 +1,11 @@
-import test_tabs { BrowserTab, css, open_tab, wait }
+import test_tabs { css, open_tab, wait }
 import ./player {
-  Listener, answer, coaching, filled_in, label, listen, open_checked, open_with, progress,
+  Listener, agree, answer, coaching, filled_in, label, listen, open_checked, open_with, progress,
   saved_delay, subtitles, transcript, usual_step,
 }
 import ./sound/speaker { Speaker }
 
 with test_tabs, Speaker = Listener {}
-
-fn agree(tab: BrowserTab, times: Int) {
-  for _ in 0..times { answer(tab, listen(tab)) }
-}
 
 // What a new tab opens at.
 fn kept_progress() -> Text {

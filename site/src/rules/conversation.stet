@@ -59,6 +59,12 @@ pub fn Conversation.new(story: Story) -> Conversation { Conversation { story } }
 
 pub fn Conversation.is_over(self) -> Bool { @answered == replies_per_story }
 
+pub fn Conversation.is_half_told(self) -> Bool {
+  claim result == (@answered is 1..=4)
+
+  @answered > 0 and not @is_over()
+}
+
 pub fn Conversation.shrugs(self) -> Int { @exchanges.size - @answered }
 
 // Mabel's last bar, if she shrugged at the reply to it.

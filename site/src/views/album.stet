@@ -17,8 +17,9 @@ pub view Album(on.close) {
         <button
           aria-label="Start {story.title}"
           on.click={
+            if play.current.talk.is_half_told() and not await confirm_start(story) { return }
             play.start_story(story)
-            on.close()
+            await on.close()
           }
         >
           "Start"
@@ -30,6 +31,18 @@ pub view Album(on.close) {
       <button class="primary" autofocus on.click={on.close()}>"Back to the yard"</button>
     </footer>
   </dialog.Dialog>
+}
+
+fn confirm_start(story: Story) -> Bool {
+  talk = play.current.talk
+  await dialog.confirm(
+    "Start {story.title}?",
+    detail: "You're {talk.answered.with_noun("reply", "replies")} into {talk.story.title},"
+      + " and that conversation will be lost.",
+    accept: "Start afresh",
+    decline: "Keep talking",
+    is_destructive: true,
+  )
 }
 
 // Pressing an ending that has been found shows its words.

@@ -1,6 +1,9 @@
 import json
 import test_tabs { BrowserTab, css, wait }
-import ../player { label, open_checked, open_with, subtitles }
+import ../player {
+  Listener, agree, answer, label, listen, open_checked, open_with, progress, subtitles, transcript,
+}
+import ../sound/speaker { Speaker }
 
 with test_tabs
 
@@ -64,4 +67,81 @@ test "no words are kept where only a mouse can find them" {
     expect tab.count(css("body [title], body title")) == 0
     tab.press("escape")
   }
+}
+
+const question = "Start Last Night's Soup?"
+
+test "Start asks before it drops a half-told story, and declining changes nothing"
+    with Speaker = Listener {} {
+  tab = open_checked()
+  agree(tab, 2)
+  before = (progress(tab), transcript(tab), subtitles(tab), tab.stored(:local, "story"))
+  tab.click("Stories")
+  tab.click("Start Last Night's Soup")
+  expect tab.is_visible(question)
+  expect tab.is_visible(
+    "You're 2 replies into The Borrowed Ladder, and that conversation will be lost."
+  )
+
+  tab.click("Keep talking")
+  expect (progress(tab), transcript(tab), subtitles(tab), tab.stored(:local, "story")) == before
+  tab.click("Start Last Night's Soup")
+  tab.click("Start afresh")
+  tab.reload()
+  expect progress(tab) == "Last Night's Soup · 0 of 5 replies" and transcript(tab).is_empty()
+  for story in Story.all {
+    tab.click("Stories")
+    tab.click("Start {story.title}")
+    expect tab.count(css("dialog")) == 0 and progress(tab) == "{story.title} · 0 of 5 replies"
+  }
+}
+
+test "Start asks from one understood reply to four, even for the same story, and shrugs don't count"
+    with Speaker = Listener {} {
+  set_time_limit(120s)
+  (replies, asks) = each((0, false), (1, true), (4, true), (5, false))
+  tab = open_checked()
+  _ = listen(tab)
+  answer(tab, [])
+  agree(tab, replies)
+  tab.click("Stories")
+  tab.click("Start The Borrowed Ladder")
+  expect tab.is_visible("Start The Borrowed Ladder?") == asks
+  expect transcript(tab).size == if asks { replies + 1 } else { 0 }
+}
+
+test "the question can be answered by keyboard, and none of those keys is a slap" {
+  set_time_limit(120s)
+  key = each("enter", "space")
+  tab = open_checked()
+  agree(tab, 1)
+  tab.press_in("Stories", key)
+  tab.focus("Start Last Night's Soup")
+  for way_out in ["escape", key] {
+    tab.press(key)
+    expect tab.is_visible(question) and tab.is_focused("Keep talking")
+    tab.press(way_out)
+    expect not tab.is_visible(question) and tab.is_focused("Start Last Night's Soup")
+    expect progress(tab) == "The Borrowed Ladder · 1 of 5 replies" and label(tab) == "Carry on"
+  }
+
+  tab.press(key)
+  tab.press("tab")
+  tab.press(key)
+  expect progress(tab) == "Last Night's Soup · 0 of 5 replies" and label(tab) == "Say hello"
+  tab.press("space")
+  expect label(tab) == "Listen"
+}
+
+test "the question can be answered by a finger, on a small phone" {
+  tab = open_checked()
+  tab.resize(360, 640)
+  agree(tab, 1)
+  tab.tap("Stories")
+  tab.tap("Start Last Night's Soup")
+  tab.tap("Keep talking")
+  expect progress(tab) == "The Borrowed Ladder · 1 of 5 replies"
+  tab.tap("Start Last Night's Soup")
+  tab.tap("Start afresh")
+  expect progress(tab) == "Last Night's Soup · 0 of 5 replies" and label(tab) == "Say hello"
 }
