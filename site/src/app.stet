@@ -39,6 +39,11 @@ view Page() {
       <div class="panel"><Panel/></div>
       <SlapButton/>
     </main>
+    if saved.is_story_unsaved {
+      <p class="unsaved" role="alert">
+        "This browser couldn't save the story, so a reload may lose it."
+      </p>
+    }
     <Transcript talk={play.current.talk}/>
     <dialog.ConfirmDialog/>
   </div>

@@ -62,8 +62,12 @@ pub fn add_ending(story: Story, drift: Int) {
   @slot.change(it => if not it.endings.has(ending) { it.endings.push(ending) })
 }
 
-// The story has a slot of its own, so that damage to it can't cost a setting or an ending.
-live story_slot = storage.slot("story", KeptStory { story: :ladder, turns: [] })
+// The story has a slot of its own, so that damage to it can't cost a setting or an ending. On a
+// phone, the usual notice of a failed save would cover the button after every verdict.
+live story_slot =
+  storage.slot("story", KeptStory { story: :ladder, turns: [] }, shows_notice: false)
+
 pub live kept_story = @story_slot.value
+pub live is_story_unsaved = @story_slot.has_failed
 
 pub fn keep_story(talk: Conversation) { @story_slot.set(keep(talk)) }

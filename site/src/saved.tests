@@ -1,4 +1,4 @@
-import test_tabs { css, open_tab, wait }
+import test_tabs { css, open_tab, role, wait }
 import ./player {
   Listener, agree, answer, coaching, filled_in, label, listen, open_checked, open_with, progress,
   saved_delay, subtitles, transcript, usual_step,
@@ -146,4 +146,22 @@ test "when storage is full the story goes on, and all of it is kept once there's
   agree(tab, 1)
   tab.reload()
   expect progress(tab) == "The Borrowed Ladder · 3 of 5 replies"
+}
+
+test "a story that can't be kept says so, and leaves a phone's button clear" {
+  warning = "This browser couldn't save the story, so a reload may lose it."
+  tab = open_checked()
+  tab.resize(360, 640)
+  agree(tab, 1)
+  expect not tab.is_visible(warning)
+  tab.set_storage_full(true)
+  agree(tab, 1)
+  expect tab.texts(role(:alert)) == [warning]
+  button = tab.bounding_box(css("#slap"))
+  expect tab.bounding_box(role(:alert)).y >= button.y + button.height
+  tab.tap(css("#slap"))
+  expect label(tab) == "Listen"
+  tab.set_storage_full(false)
+  wait(12s)
+  expect not tab.is_visible(warning)
 }
