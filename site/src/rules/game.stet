@@ -3,7 +3,7 @@ import ../stories/stories { Story }
 import ./bar { Bar, Luck, choose_bar }
 import ./conversation { Conversation, Exchange }
 import ./delay { Delay, check_length, is_believed, least_delay, measure_delay }
-import ./keeping { KeptStory, retell }
+import ./keeping { KeptStory, could_come_next, keep, retell, told }
 import ./pattern { steps_per_bar }
 import ./reading { read_reply }
 import ./time { Planned, Stamp, StepLength, Time }
@@ -58,6 +58,13 @@ pub type Game {
       and exchange.remark.wants == turn.wanted
   }
   claim if @phase is :ended { @talk.is_over() }
+  // Whatever has been played can be reopened, and so can whatever is about to be.
+  claim told(@talk.story, keep(@talk).turns) == @talk
+  claim if @unanswered is some(bar) {
+    could_come_next(@talk, bar)
+  } else {
+    @talk.shrugged_bar() is none
+  }
 
 pub fn Game.new(story: Story) -> Game { Game { talk: Conversation(story) } }
 

@@ -1,6 +1,7 @@
 import ./bar { Luck, Reply }
 import ./game { Game, Setup }
 import ./pattern { silence }
+import ./promises { reload }
 
 type Answer = reply(Reply) | noise(Pattern) | interrupted
 
@@ -20,10 +21,6 @@ fn play_turn(edit game: Game, luck: Luck, answer: Answer) -> Bar {
   turn.bar
 }
 
-fn reloaded(game: Game) -> Game? {
-  Game.reopen(try json.try_decode<KeptStory>(json.encode(keep(game.talk))))
-}
-
 test "a reload after any turn changes nothing that was said, and keeps a shrug's bar" (
   story: Story,
   turns: List<(Luck, Answer)>,
@@ -38,7 +35,7 @@ test "a reload after any turn changes nothing that was said, and keeps a shrug's
       shrugged_at = if game.talk.answered == answered { bar } else { none }
     }
 
-    reopened = reloaded(game) else panic("a story that was played can be reopened")
+    reopened = reload(game) else panic("a story that was played can be reopened")
     expect reopened.talk == game.talk and reopened.phase is :waiting
     game = reopened
   }
@@ -48,7 +45,7 @@ test "a reload after any turn changes nothing that was said, and keeps a shrug's
 fn agreed(times: Int) -> Game {
   var game = Game(:soup)
   for _ in 0..times {
-    game = reloaded(after_turn(game, 0, :reply(:agree))) else panic("it reopens")
+    game = reload(after_turn(game, 0, :reply(:agree))) else panic("it reopens")
   }
 
   game
@@ -71,7 +68,7 @@ fn can_be_added(game: Game, bar: Bar, played: Pattern) -> Bool {
 test "a story reopens only with a bar that the game could have played there" {
   game = agreed(each(0..5))
   start = if each(false, true) {
-    reloaded(after_turn(game, 3, :noise(silence))) else panic("it reopens")
+    reload(after_turn(game, 3, :noise(silence))) else panic("it reopens")
   } else {
     game
   }

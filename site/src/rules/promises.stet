@@ -1,8 +1,11 @@
-// What a player can count on, over a whole sound check or a whole turn. Each function here plays
-// one through a Game, and claims how it comes out. The page never calls them.
+// What a player can count on, over a whole sound check, a whole turn or a reload. Each function
+// here plays one through a Game, and claims how it comes out. The page never calls them.
+import json
 import ./bar { Reply }
+import ./conversation { Exchange }
 import ./delay { fumbles_are_outvoted, fumbles_only_add_beats, is_on_beat, taps_on }
 import ./game { Game, News, Setup }
+import ./keeping { KeptStory, keep }
 import ./pattern { steps_per_bar }
 import ./time { Stamp }
 import ./turn { Turn, a_reply_in_time_is_understood }
@@ -141,4 +144,22 @@ pub fn play_reply(
 
   proof if game.phase is :playing(later) { a_reply_in_time_is_understood(later, meant) }
   _ = game.tick(last_frame)
+}
+
+// The story is written out as it's saved, and read back. The game may be in any state at all.
+pub fn reload(game: Game) -> Game? {
+  claim result is some(reopened) and reopened.talk == game.talk and reopened.phase is :waiting
+
+  Game.reopen(try json.try_decode<KeptStory>(json.encode(keep(game.talk))))
+}
+
+// Mabel shrugged at the last reply, and then the page is reloaded and the button is pressed.
+pub fn try_again_after_reload(game: Game, setup: Setup, time: Stamp, shrugged: Exchange) -> Game? {
+  proved require game.talk.exchanges.last() == shrugged and shrugged.reading() is :tie | :distant
+  proved require setup.delay is not none and not game.talk.is_over()
+  claim result is some(reopened) and reopened.phase is :playing(turn) and turn.bar == shrugged.bar
+
+  var reopened = try reload(game)
+  reopened.press(time, setup)
+  reopened
 }

@@ -1,3 +1,4 @@
+import ./bar { Luck }
 import ./delay { Delay }
 
 // These show that the promises' conditions can be met, at their very edges.
@@ -44,4 +45,14 @@ test "a reply that drags, and is reported at the last moment, is understood" (me
 
   play_reply(edit game, setup, turn, meant, taps, deadline)
   expect game.talk.exchanges.map(exchange => exchange.played) == [meant.to(turn.bar)]
+}
+
+test "after silence and a reload, the bar is the same whatever the luck" (luck: Luck) {
+  setup = Setup { delay: 0, step_length: 360, luck: 0 }
+  var game = Game(:rain)
+  game.press(0, setup)
+  _ = game.tick(20_000)
+  shrugged = game.talk.exchanges[0]
+  again = try_again_after_reload(game, Setup { ..setup, luck }, 0, shrugged)
+  expect again?.phase is some(:playing(turn)) and turn.bar == shrugged.bar
 }
