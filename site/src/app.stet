@@ -3,6 +3,7 @@ must only panic explicitly
 
 import widgets/dialog
 import ./play
+import ./rules/conversation { Conversation }
 import ./rules/game { Game }
 import ./saved
 import ./sound/speaker { Speaker, WebSpeaker }
@@ -24,6 +25,13 @@ claim never uses Game.press except [play.press]
 // The rules' clock is never put ahead, which would cut a bar short.
 claim before Game.tick(_, now) {
   any Window.next_frame returned stamp { play.is_time_of(now, stamp) }
+}
+
+// Nor can any handler drop a half-told story without asking.
+claim never uses Game.start_story except [play.start_story, Game.press]
+
+claim before play.start_story(_) {
+  Conversation.is_half_told returned false or dialog.confirm returned true
 }
 
 // The page keeps the focus. With nothing focused, its handler would be given a copy of each key's
