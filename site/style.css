@@ -73,7 +73,7 @@ dialog { border: var(--outline); border-radius: 1.2rem; background: var(--cream)
 @media (max-width: 640px) {
   .page { padding-inline: 0.5rem; }
   main { grid-template-columns: minmax(0, 1fr); }
-  .yard { aspect-ratio: 590 / 320; max-height: max(32vw, 100dvh - 30.5rem); }
+  .yard { aspect-ratio: 660 / 320; max-height: max(32vw, 100dvh - 30.5rem); }
   .coaching { font-size: 0.92rem; }
   .panel { min-height: 12.75rem; margin-bottom: 0.75rem; padding: 0.25rem; }
 }

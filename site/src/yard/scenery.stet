@@ -22,7 +22,7 @@ const stars = List.filled_by(30, i => {
 })
 
 view Sky() {
-  <rect class="sky" width="1000" height="320"/>
+  <rect class="sky" y="-320" width="1000" height="640"/>
   <g class="stars" fill="#fff6d0">
     for i, star in stars key i { <circle cx={star.x} cy={star.y} r={star.radius}/> }
   </g>

@@ -10,10 +10,12 @@ pub view Yard() {
   live hers = her_act(play.current, play.now)
   live yours = your_act(play.current, play.last_slap, play.now)
 
+  // The view box has the friends and the hen, and always fits. The scenery fills any room around
+  // it.
   <svg
     class="yard"
-    viewBox="0 0 1000 320"
-    preserveAspectRatio="xMidYMid slice"
+    viewBox="170 0 660 320"
+    preserveAspectRatio="xMidYMax meet"
     role="img"
     aria-label="A farmyard, where the talk is of {play.current.talk.topic().name}"
   >

@@ -1,4 +1,4 @@
-import test_tabs { css, wait }
+import test_tabs { BrowserTab, css, wait }
 import ../player { answer, backward, lane, listen, open_checked, open_with, usual_step }
 
 with test_tabs
@@ -37,4 +37,29 @@ test "she shrugs at silence, and not at a reply" {
   expect tab.count(css(".friend-mabel.shrugging")) == 1
   answer(tab, listen(tab))
   expect tab.count(css(".friend-mabel.shrugging")) == 0
+}
+
+fn expect_in_picture(tab: BrowserTab, figure: Str) {
+  (picture, box) = (tab.bounding_box(css(".yard")), tab.bounding_box(css(figure)))
+
+  // A box leaves out the figure's outline, so it needs some room.
+  expect box.x >= picture.x + 2.0 and box.x + box.width <= picture.x + picture.width - 2.0
+  expect box.y >= picture.y + 2.0 and box.y + box.height <= picture.y + picture.height - 2.0
+}
+
+test "both friends and the hen are wholly in the picture, whichever boot is slapped" {
+  set_time_limit(120s)
+  (width, height) = each((360, 640), (390, 800), (640, 1000), (641, 360), (844, 390), (1366, 680))
+  tab = open_with(`{}`)
+  tab.resize(width, height)
+  tab.set_frame_rate(30)
+  tab.press("space")
+  wait(750ms)
+  for _ in 0..2 {
+    wait(700ms)
+    tab.press("space")
+    wait(50ms)
+    expect tab.count(css(".smack")) == 2
+    for figure in [".friend-you", ".friend-mabel", ".hen"] { expect_in_picture(tab, figure) }
+  }
 }
