@@ -66,5 +66,16 @@ pub type Luck = Int where 0 <= it < bars_per_level
 pub fn choose_bar(wanted: Reply, level: Level, luck: Luck) -> Bar {
   claim never panics
 
-  bars.sorted_by(bar => difficulty(wanted.to(bar)))[level * level_stride + luck]
+  ranked(wanted)[level * level_stride + luck]
+}
+
+fn ranked(wanted: Reply) -> List<Bar> { bars.sorted_by(bar => difficulty(wanted.to(bar))) }
+
+pub proof fn a_level_has_no_bar_twice(wanted: Reply, level: Level, one: Luck, other: Luck) {
+  claim one == other or choose_bar(wanted, level, one) != choose_bar(wanted, level, other)
+
+  prove bars.all_distinct(bar => bar.bits)
+
+  permutation_distinct(ranked(wanted), bars, bar => bar.bits)
+  prove ranked(wanted).all_distinct(bar => bar.bits)
 }

@@ -3,7 +3,7 @@ import ./bar { Bar, Reply }
 import ./delay { Delay }
 import ./grid { Grid }
 import ./pattern { Pattern, Step, steps_per_bar }
-import ./reading { read_reply }
+import ./reading { read_reply, slips }
 import ./time { Stamp, StepLength }
 
 // A turn's steps are numbered from the start of your bar, so the earlier parts are negative.
@@ -16,6 +16,13 @@ const judging_step = steps_per_bar + 1
 
 pub type Part = settling | hers(Step) | count_in(beats_left: Int) | yours(Step) | judging
 
+// A lesson's stages, each of which gives less help than the last.
+pub table Stage | label: Str {
+  with_hen | "With the hen"
+  from_her_bar | "From her bar"
+  by_ear | "By ear"
+}
+
 pub data Turn {
   bar: Bar,
   wanted: Reply,
@@ -24,6 +31,9 @@ pub data Turn {
 
   // How long the picture is held back, so that it keeps in step with a slow speaker.
   picture_delay: Delay,
+
+  // A try in practice has the help of one stage. A turn in a story has none.
+  help: Stage? = none,
   taps: List<Stamp> = [],
 }
 
@@ -70,6 +80,15 @@ pub fn Turn.played(self) -> Pattern {
   }
 
   @grid.snap(@taps, @delay)
+}
+
+pub fn Turn.passes(self) -> Bool {
+  claim result == (@played().distance(@wanted.to(@bar)) <= 1)
+
+  // Practice never passes something that Mabel wouldn't take for that reply in a story.
+  claim if result { read_reply(@bar, @played()) == :understood(@wanted) }
+
+  slips(@bar, @played(), @wanted) <= 1
 }
 
 // This is the whole way from taps to meaning, at any pace and with any delay.
