@@ -63,7 +63,7 @@ view Panel() {
     :checking(check) => <SoundCheck taps={check.taps} measured={none}/>
     :checked(check, measured) => <SoundCheck taps={check.taps} measured={measured}/>
     :unconfirmed(check, measured) => <SoundCheck taps={check.taps} measured={measured}/>
-    :playing(turn) => <TurnBoard turn={turn}/>
+    :playing(turn) | :tried(turn) => <TurnBoard turn={turn}/>
     :judged(verdict) => <VerdictBoard turn={verdict.turn} exchange={verdict.exchange}/>
     :ended => <Ending talk={play.current.talk}/>
   }

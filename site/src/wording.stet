@@ -3,13 +3,22 @@ import ./rules/bar { Reply }
 import ./rules/conversation { Exchange }
 import ./rules/delay { Delay }
 import ./rules/game { Game }
-import ./rules/pattern { silence }
+import ./rules/pattern { Pattern, Step, silence }
+import ./rules/practice { Practice }
 import ./rules/reading { slips }
 import ./rules/time { Stamp }
 import ./rules/turn { Turn }
 
 pub fn button_label(game: Game, now: Stamp, known: Delay?) -> Str {
   match game.phase {
+    :waiting | :checked(_, some(_)) | :tried(_)
+      if game.practice is some(practice) and practice.is_finished() => if practice.onward()
+          is none {
+            "To the story"
+          } else {
+            "Next level"
+          }
+    :waiting | :checked(_, some(_)) if game.practice is not none => "Let's go"
     :waiting => if game.talk.exchanges.is_empty() { "Say hello" } else { "Carry on" }
     :checking(_) => "Tap along"
     :checked(_, some(_)) => "Let's talk"
@@ -25,6 +34,7 @@ pub fn button_label(game: Game, now: Stamp, known: Delay?) -> Str {
     } else {
       "Try again"
     }
+    :tried(turn) => if turn.passes() { "Carry on" } else { "Try again" }
     :ended => "Next story"
   }
 }
@@ -32,6 +42,7 @@ pub fn button_label(game: Game, now: Stamp, known: Delay?) -> Str {
 // One sentence on what to do now, or on what has just happened.
 pub fn coaching(game: Game, now: Stamp, known: Delay?) -> Text {
   match game.phase {
+    :waiting if game.practice is some(practice) => introduce(practice)
     :waiting if game.talk.is_over() => "That was the last reply. Carry on to see how it ends."
     :waiting => "Mabel slaps a bar. You answer by changing it, in one of three ways."
     :checking(_) => "Sound check: tap with her three slaps, and rest when she rests."
@@ -44,6 +55,7 @@ pub fn coaching(game: Game, now: Stamp, known: Delay?) -> Text {
       "{describe_delay(delay)} is unusually long. Check again, and rest when she rests."
     :playing(turn) => coach_turn(turn, now)
     :judged(verdict) => explain(verdict.exchange) + timing_advice(verdict.exchange)
+    :tried(turn) => explain_try(turn)
     :ended => "Other replies lead to other endings."
   }
 }
@@ -54,7 +66,41 @@ pub fn describe_delay(delay: Delay) -> Text {
 
 fn coach_turn(turn: Turn, now: Stamp) -> Text {
   if turn.part(now) is :settling | :hers(_) { return "Listen to Mabel's bar." }
-  "She wants you to {turn.wanted.label.lower_ascii()}: {turn.wanted.recipe}. Or don't."
+  task = "She wants you to {turn.wanted.label.lower_ascii()}: {turn.wanted.recipe}."
+  match turn.help {
+    none => "{task} Or don't."
+    some(:with_hen) => "{task} Copy the hen, a bar later."
+    some(_) => task
+  }
+}
+
+fn introduce(practice: Practice) -> Text {
+  if practice.is_finished() { return "That lesson is finished." }
+  match practice.help() {
+    :with_hen => "Mabel slaps a bar, the hen clucks the reply, and then you copy the hen."
+    :from_her_bar => "Work out the reply from Mabel's bar, without the hen."
+    :by_ear => "Pass three bars in a row, with no dots and no hen."
+  }
+}
+
+fn explain_try(turn: Turn) -> Text {
+  (reply, played) = (turn.wanted.to(turn.bar), turn.played())
+  faults = [
+    name_steps(reply.slaps().filter(step => not played.has(step)), "missing"),
+    name_steps(played.slaps().filter(step => not reply.has(step)), "extra"),
+  ].filter_map(fault => fault)
+
+  outcome = if turn.passes() { "A pass" } else { "A miss" }
+  heard = if turn.reading() is :understood(taken) { "heard “{taken.label}”" } else { "shrugs" }
+  clarity = if faults.is_empty() { "loud and clear" } else { "with {faults.join(" and ")}" }
+  "{outcome}. She {heard}, {clarity}."
+}
+
+fn name_steps(steps: [Step], fault: Str) -> Text? {
+  var numbers = steps.map(step => "{step + 1}")
+  last = try numbers.pop()
+  if numbers.is_empty() { return "step {last} {fault}" }
+  "steps {numbers.join(", ")} and {last} {fault}"
 }
 
 fn explain(exchange: Exchange) -> Text {
@@ -78,10 +124,13 @@ fn explain(exchange: Exchange) -> Text {
 
 // A whole reply that's out by one step suggests that the delay has changed since it was measured.
 fn timing_advice(exchange: Exchange) -> Text {
-  if exchange.is_flawless() { return "" }
-  replies = Reply.all.map(reply => reply.to(exchange.bar).bits)
-  is_early = replies.any(bits => exchange.played.bits == bits <<% 1)
-  is_late = replies.any(bits => exchange.played.bits == bits >> 1)
+  advise(exchange.played, Reply.all.map(reply => reply.to(exchange.bar)))
+}
+
+fn advise(played: Pattern, replies: [Pattern]) -> Text {
+  if replies.has(played) { return "" }
+  is_early = replies.any(reply => played.bits == reply.bits <<% 1)
+  is_late = replies.any(reply => played.bits == reply.bits >> 1)
   way = match (is_early, is_late) {
     (true, true) => "early or late"
     (true, false) => "early"
@@ -96,6 +145,9 @@ pub data Subtitles { yours: Text? = none, hers: Text? = none }
 
 pub fn subtitles(game: Game, now: Stamp) -> Subtitles {
   match game.phase {
+    :waiting | :playing(_) if game.practice is not none => Subtitles {
+      hers: "This is only practice. The story can wait.",
+    }
     :waiting => match game.talk.exchanges.last().map(exchange => exchange.subtitles()) {
       some(lines) => Subtitles { yours: lines.yours, hers: lines.retort }
       none => Subtitles { hers: "Can't hear a thing over this tractor. Use your boots!" }
@@ -112,9 +164,23 @@ pub fn subtitles(game: Game, now: Stamp) -> Subtitles {
         hers: if now < game.rests_until { none } else { lines.retort },
       }
     }
+    :tried(turn) => Subtitles { hers: comment_on_try(game, turn) }
     :ended => Subtitles {
       yours: "Lovely chat. My shins are killing me.",
       hers: "Same time tomorrow?",
     }
+  }
+}
+
+fn comment_on_try(game: Game, turn: Turn) -> Text {
+  if not turn.passes() {
+    return "Same bar again, with the hen." + advise(turn.played(), [turn.wanted.to(turn.bar)])
+  }
+
+  match game.practice {
+    some(:lesson(progress)) if progress.is_finished() => "Three in a row!"
+    some(:lesson(progress)) if progress.stage == :from_her_bar => "Good. Now without the hen."
+    some(:lesson(progress)) if progress.run.is_empty() => "Good. Now with just your ears."
+    else => "That's it. And again!"
   }
 }

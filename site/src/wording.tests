@@ -1,5 +1,5 @@
 import ./rules/conversation { Conversation }
-import ./rules/pattern { Pattern }
+import ./rules/grid { Grid }
 
 fn advice_for(bits: u8) -> Text {
   remark = Conversation(:ladder).remark()
@@ -34,4 +34,19 @@ test "the advice is right for every bar and every pattern" {
       }
     }
   }
+}
+
+fn verdict_on(bits: u8) -> Text {
+  grid = Grid { start: 0, step_length: 360 }
+  taps: List<Stamp> = Pattern { bits }.slaps().map(step => grid.time_of(step))
+  bar = Pattern { bits: 0b1010_1001 }
+  explain_try(Turn { bar, wanted: :object, grid, delay: 0, picture_delay: 0, taps })
+}
+
+test verdict_on {
+  0b0101_0110 => "A pass. She heard “Object”, loud and clear."
+  0b0101_0111 => "A pass. She heard “Object”, with step 8 extra."
+  0b0101_1010 => "A miss. She heard “Object”, with step 6 missing and step 5 extra."
+  0b1001_0101 => "A miss. She heard “Ask why”, with steps 2 and 7 missing and steps 1 and 8 extra."
+  0           => "A miss. She shrugs, with steps 2, 4, 6 and 7 missing."
 }

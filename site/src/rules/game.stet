@@ -1,10 +1,12 @@
 // What the one button does at each point, and what happens as time passes.
 import ../stories/stories { Story }
-import ./bar { Bar, Luck, choose_bar }
+import ./bar { Bar, Luck, Reply, choose_bar }
 import ./conversation { Conversation, Exchange }
 import ./delay { Delay, check_length, is_believed, least_delay, measure_delay }
 import ./keeping { KeptStory, could_come_next, keep, retell, told }
+import ./lesson { Lesson, Progress }
 import ./pattern { steps_per_bar }
+import ./practice { Practice }
 import ./reading { read_reply }
 import ./time { Planned, Stamp, StepLength, Time }
 import ./turn { Turn, grid_for_turn }
@@ -26,6 +28,7 @@ pub type Phase =
   | unconfirmed(Check, Delay)
   | playing(Turn)
   | judged(Verdict)
+  | tried(Turn)
   | ended
 
 // What a turn needs to know from outside. The delay is none until a sound check has measured it.
@@ -44,12 +47,25 @@ pub type Game {
 
   // The next sound check takes this with it, so it's forgotten if that one is dropped.
   pub readonly last_measured: Delay? = none,
+
+  // While there's practice, every turn is a try, and the story waits.
+  pub readonly practice: Practice? = none,
 }
   claim if @phase is :checking(_) { @last_measured is none }
   claim if @phase is :unconfirmed(_, delay) { @last_measured == delay }
   // During a turn she has a remark to make, and gestures for the reply that it wants.
-  claim if @phase is :playing(turn) {
-    not @talk.is_over() and turn.wanted == @talk.remark().wants and @unanswered == turn.bar
+  claim if @phase is :playing(turn) and @practice is none {
+    not @talk.is_over()
+      and turn.wanted == @talk.remark().wants
+      and @unanswered == turn.bar
+      and turn.help is none
+  }
+  // A try has the bar, the reply and the help that the practice has got to.
+  claim if @phase is :playing(turn) and @practice is some(practice) { practice.is_trying(turn) }
+  claim if @practice is none {
+    @phase is not :tried(_)
+  } else {
+    @phase is not (:judged(_) | :ended)
   }
   // A verdict is on the turn that's shown with it, and is the latest thing in the transcript.
   claim if @phase is :judged(Verdict { turn, exchange }) {
@@ -80,18 +96,55 @@ pub fn Game.start_story(edit self, story: Story) {
   self = Game { talk: Conversation(story), last_measured: @last_measured }
 }
 
+pub fn Game.start_lesson(edit self, lesson: Lesson) {
+  claim identical(self, Game { ..old self, phase: :waiting, practice: :lesson(Progress(lesson)) })
+
+  @phase = :waiting
+  @practice = :lesson(Progress(lesson))
+}
+
+// Only a bar that Mabel has just shrugged at can be rehearsed.
+pub fn Game.start_rehearsal(edit self, reply: Reply) {
+  claim if @talk.shrugged_bar() is some(bar) {
+    identical(self, Game { ..old self, phase: :waiting, practice: :rehearsal(bar, reply) })
+  } else {
+    identical(self, old self)
+  }
+
+  shrugged = @talk.shrugged_bar() else return
+  @phase = :waiting
+  @practice = :rehearsal(shrugged, reply)
+}
+
+pub fn Game.end_practice(edit self) {
+  claim identical(self, Game { ..old self, phase: :waiting, practice: none })
+
+  @phase = :waiting
+  @practice = none
+}
+
 // Whether a press would begin whatever comes next.
 spec fn Game.is_ready(self, time: Stamp) -> Bool {
   match @phase {
     :waiting => true
     :checking(_) | :playing(_) => false
-    :checked(_, _) | :unconfirmed(_, _) | :judged(_) | :ended => time >= @rests_until
+    :checked(_, _) | :unconfirmed(_, _) | :judged(_) | :tried(_) | :ended => time >= @rests_until
   }
 }
 
 // What comes next is the ending, or else a turn, or a sound check if there's no delay for one.
 spec fn Game.has_begun(self, time: Stamp, setup: Setup) -> Bool {
   if @talk.is_over() { return @phase is :ended and @rests_until == time + rest }
+  @has_begun_turn(time, setup)
+}
+
+// In practice it's a try, which is timed like any turn, unless the last level is finished.
+spec fn Game.has_begun_try(self, earlier: Practice, time: Stamp, setup: Setup) -> Bool {
+  onward = earlier.onward() else return @practice is none and @phase is :waiting
+  @practice is some(practice) and practice.has_drawn(onward) and @has_begun_turn(time, setup)
+}
+
+spec fn Game.has_begun_turn(self, time: Stamp, setup: Setup) -> Bool {
   delay = setup.delay else return @has_begun_check(time)
 
   // Someone who follows the picture is late by just the delay that's taken off.
@@ -136,7 +189,13 @@ pub fn Game.press(edit self, time: Stamp, setup: Setup) {
   // At any other time it begins what comes next, unless the button is resting. After a result
   // that's unconfirmed, that's always another sound check.
   claim if old @is_ready(time) {
-    if old @phase is :unconfirmed(_, _) { @has_begun_check(time) } else { @has_begun(time, setup) }
+    if old @phase is :unconfirmed(_, _) {
+      @has_begun_check(time) and @practice == old @practice
+    } else if old @practice is some(earlier) {
+      @has_begun_try(earlier, time, setup)
+    } else {
+      @has_begun(time, setup) and @practice is none
+    }
   } else if old @phase is not (:playing(_) | :checking(_)) {
     identical(self, old self)
   }
@@ -147,7 +206,7 @@ pub fn Game.press(edit self, time: Stamp, setup: Setup) {
   }
 
   // A new bar is as hard as the story has got, and is drawn by the luck that was given.
-  claim if old @unanswered is none and @phase is :playing(turn) {
+  claim if old @unanswered is none and @practice is none and @phase is :playing(turn) {
     turn.bar == choose_bar(turn.wanted, @talk.answered, setup.luck)
   }
 
@@ -156,6 +215,11 @@ pub fn Game.press(edit self, time: Stamp, setup: Setup) {
     identical(@talk, Conversation(old @talk.story.next()))
   } else {
     identical(@talk, old @talk) and (old @unanswered is none or @unanswered == old @unanswered)
+  }
+
+  // In practice, it leaves the story alone, and the bar that's waiting for a reply there.
+  claim if old @practice is not none {
+    identical(@talk, old @talk) and @unanswered == old @unanswered
   }
 
   match edit @phase {
@@ -167,16 +231,21 @@ pub fn Game.press(edit self, time: Stamp, setup: Setup) {
       if turn.grid.step_at(time - turn.delay) is not none { turn.taps.push(time) }
       return
     }
-    :checked(_, _) | :unconfirmed(_, _) | :judged(_) | :ended => if time < @rests_until { return }
+    :checked(_, _) | :unconfirmed(_, _) | :judged(_) | :tried(_) | :ended => {
+      if time < @rests_until { return }
+    }
     :waiting => {}
   }
 
   if @phase is :unconfirmed(_, _) { return @start_check(time) }
+  if @practice is some(practice) { return @practice_on(practice.onward(), time, setup) }
   if @phase is :ended { @start_story(@talk.story.next()) }
   @go_on(time, setup)
 }
 
 fn Game.go_on(edit self, time: Stamp, setup: Setup) {
+  proved require @practice is none
+
   // No turn is played until there's a delay to correct it by.
   claim if @phase is :playing(turn) { setup.delay == turn.delay }
 
@@ -190,9 +259,27 @@ fn Game.go_on(edit self, time: Stamp, setup: Setup) {
   wanted = @talk.remark().wants
   bar = @unanswered else choose_bar(wanted, @talk.answered, setup.luck)
   @unanswered = bar
-  grid = grid_for_turn(time, setup.step_length)
-  picture_delay = if setup.is_delay_by_eye { 0 } else { delay }
-  @phase = :playing(Turn { bar, wanted, grid, delay, picture_delay })
+  @phase = :playing(setup.turn(time, delay, bar, wanted))
+}
+
+fn Game.practice_on(edit self, take onward: Practice?, time: Stamp, setup: Setup) {
+  proved require onward is none or (onward is some(next) and not next.is_finished())
+
+  var practice = onward else return @end_practice()
+  if setup.delay is some(delay) {
+    bar = practice.draw_bar(setup.luck)
+    turn = setup.turn(time, delay, bar, practice.reply())
+    @phase = :playing(Turn { ..turn, help: practice.help() })
+  } else {
+    @start_check(time)
+  }
+
+  @practice = practice
+}
+
+fn Setup.turn(self, time: Stamp, delay: Delay, bar: Bar, wanted: Reply) -> Turn {
+  grid = grid_for_turn(time, @step_length)
+  Turn { bar, wanted, grid, delay, picture_delay: if @is_delay_by_eye { 0 } else { delay } }
 }
 
 pub fn Game.start_check(edit self, time: Stamp) {
@@ -224,6 +311,18 @@ spec fn Game.has_judged(self, earlier: Game, turn: Turn, now: Stamp) -> Bool {
     and @unanswered == (if reading is :understood(_) { none } else { turn.bar })
     and @rests_until == now + rest
     and @last_measured == earlier.last_measured
+    and @practice is none
+}
+
+// A try moves the practice on, and nothing else.
+spec fn Game.has_tried(self, earlier: Game, turn: Turn, now: Stamp) -> Bool {
+  (some(after), some(before)) = (@practice, earlier.practice) else return false
+  after.follows(before, turn) and identical(self, Game {
+    ..earlier,
+    phase: :tried(turn),
+    rests_until: now + rest,
+    practice: after,
+  })
 }
 
 pub fn Game.tick(edit self, now: Stamp) -> News? {
@@ -232,6 +331,8 @@ pub fn Game.tick(edit self, now: Stamp) -> News? {
   claim if old @phase is :playing(turn) {
     if 2 * (now - turn.delay - turn.grid.start) < 17 * turn.grid.step_length {
       result is none and identical(self, old self)
+    } else if old @practice is not none {
+      @has_tried(old self, turn, now) and result is none
     } else {
       @has_judged(old self, turn, now)
         and result == if @talk.is_over() { :reached_ending } else { :judged }
@@ -278,6 +379,13 @@ pub fn Game.tick(edit self, now: Stamp) -> News? {
       :measured(try measured)
     }
     :playing(turn) if turn.is_over(now) => {
+      if edit @practice is some(practice) {
+        practice.hear(turn)
+        @phase = :tried(turn)
+        @rests_until = now + rest
+        return none
+      }
+
       @judge(turn, now)
       if @talk.is_over() { :reached_ending } else { :judged }
     }
@@ -286,7 +394,7 @@ pub fn Game.tick(edit self, now: Stamp) -> News? {
 }
 
 fn Game.judge(edit self, take turn: Turn, now: Stamp) {
-  proved require @phase == :playing(turn)
+  proved require @phase == :playing(turn) and @practice is none
   claim @phase is :judged(verdict)
     and @talk.exchanges.last() == verdict.exchange
     and (verdict.exchange.bar, verdict.exchange.played) == (turn.bar, turn.played())

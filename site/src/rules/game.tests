@@ -1,5 +1,4 @@
 import ../sound/score
-import ./bar { Reply }
 
 const usual = Setup { delay: 0, step_length: 300, luck: 0 }
 
@@ -105,7 +104,15 @@ test "a shrug brings the same bar back, but not until Mabel has had her say" {
   expect game.turn().bar == first
 }
 
-type Move = press | wait(u16) | reply(Reply) | interrupt | check
+type Move =
+  | press
+  | wait(u16)
+  | reply(Reply)
+  | interrupt
+  | check
+  | lesson(Lesson)
+  | rehearse(Reply)
+  | leave
 
 test "no order of presses and interruptions gets the game stuck" (moves: List<Move>) {
   var game = Game(:ladder), now = 0
@@ -123,12 +130,84 @@ test "no order of presses and interruptions gets the game stuck" (moves: List<Mo
       }
       :interrupt => game.interrupt()
       :check => game.start_check(now)
+      :lesson(lesson) => game.start_lesson(lesson)
+      :rehearse(reply) => game.start_rehearsal(reply)
+      :leave => game.end_practice()
     }
 
     _ = game.tick(now)
   }
 
   _ = game.tick(now + 20_000)
+  if game.practice is some(practice) and practice.onward() is none {
+    game.press(now + 25_000, usual)
+  }
+
   game.press(now + 30_000, usual)
   expect game.phase is :playing(_) | :ended
+}
+
+// Presses the button, plays the reply that's wanted or else keeps still, and returns the turn.
+fn take_turn(edit game: Game, setup: Setup, is_played: Bool) -> Turn {
+  game.press(game.rests_until, setup)
+  turn = game.turn()
+  if is_played {
+    for step in turn.wanted.to(turn.bar).slaps() { game.press(turn.grid.time_of(step), setup) }
+  }
+
+  _ = game.tick(turn.grid.time_of(9))
+  turn
+}
+
+test "a lesson leaves the story where it was, and the bar that she shrugged at" (lesson: Lesson) {
+  var game = Game(:ladder)
+  shrugged = take_turn(edit game, usual, false).bar
+  talk = copy game.talk
+  game.start_lesson(lesson)
+  for is_played in [true, false, true, true] { _ = take_turn(edit game, usual, is_played) }
+  game.end_practice()
+  expect game.talk == talk and game.phase is :waiting
+  expect take_turn(edit game, Setup { ..usual, luck: 9 }, true).bar == shrugged
+}
+
+test "the levels follow each other, and then the story waits, even one that's over" {
+  var game = Game(:ladder)
+  for _ in 0..5 { _ = take_turn(edit game, usual, true) }
+  game.press(game.rests_until, usual)
+  game.start_lesson(Lesson { reply: :ask, level: 0 })
+  for level in 0..5 {
+    first = take_turn(edit game, usual, true)
+    expect first.bar == choose_bar(:ask, level, 0) and first.help == :with_hen
+    for _ in 0..4 { _ = take_turn(edit game, usual, true) }
+  }
+
+  game.press(game.rests_until - 1, usual)
+  expect game.phase is :tried(_)
+  game.press(game.rests_until, usual)
+  expect game.practice is none and game.phase is :waiting
+  expect game.talk.story == :ladder and game.talk.is_over()
+}
+
+test "a try that's interrupted comes again, whatever the luck" (lesson: Lesson, luck: Luck) {
+  var game = Game(:ladder)
+  game.start_lesson(lesson)
+  for _ in 0..3 { _ = take_turn(edit game, usual, true) }
+  game.press(game.rests_until, usual)
+  dropped = game.turn()
+  game.interrupt()
+  again = take_turn(edit game, Setup { ..usual, luck }, true)
+  expect again.bar == dropped.bar and again.help == :by_ear
+  expect game.practice is some(:lesson(progress)) and progress.run.size == 2
+}
+
+test "a rehearsal is always the shrugged bar, with the hen" (reply: Reply, passes: List<Bool>) {
+  var game = Game(:ladder)
+  game.start_rehearsal(reply)
+  expect game.practice is none
+  shrugged = take_turn(edit game, usual, false).bar
+  game.start_rehearsal(reply)
+  for is_played in passes {
+    turn = take_turn(edit game, Setup { ..usual, luck: 7 }, is_played)
+    expect turn.bar == shrugged and turn.wanted == reply and turn.help == :with_hen
+  }
 }

@@ -4,6 +4,12 @@ import ./turn { Stage, Turn }
 
 pub data Lesson { reply: Reply, level: Level }
 
+pub fn Lesson.next(self) -> Lesson? {
+  claim result == if @level < 4 { Lesson { reply: @reply, level: @level + 1 } } else { none }
+
+  Lesson { reply: @reply, level: try Level.of(@level + 1) }
+}
+
 // These are the bars that a story draws from, when it has got that far and Mabel wants that reply.
 pub spec fn Lesson.has(self, bar: Bar) -> Bool {
   any luck: Luck { bar == choose_bar(@reply, @level, luck) }
@@ -69,10 +75,14 @@ pub fn Progress.help(self) -> Stage {
   if @has_missed { :with_hen } else { @stage }
 }
 
+pub spec fn Progress.has_drawn(self, earlier: Progress) -> Bool {
+  identical(self, Progress { ..earlier, unpassed: @unpassed })
+    and (earlier.unpassed is none or @unpassed == earlier.unpassed)
+}
+
 pub fn Progress.draw_bar(edit self, luck: Luck) -> Bar {
   require not @is_finished()
-  claim identical(self, Progress { ..old self, unpassed: result })
-  claim if old @unpassed is some(bar) { result == bar }
+  claim @has_drawn(old self) and @unpassed == result
 
   var used = @run.map(turn => turn.bar)
   if used.is_empty() and @last_passed is some(passed) { used.push(passed) }

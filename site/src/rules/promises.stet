@@ -128,10 +128,17 @@ pub fn play_reply(
 
   proved require every tap in taps { 2 * tap.after_frame < twice_deadline }
   proved require 2 * last_frame >= twice_deadline
-  claim game.phase is :judged(verdict) and verdict.exchange.reading() == :understood(meant)
+  claim if old game.practice is none {
+    game.phase is :judged(verdict) and verdict.exchange.reading() == :understood(meant)
+  } else {
+    game.phase is :tried(tried)
+      and tried == Turn { ..turn, taps: tried.taps }
+      and tried.played() == meant.to(turn.bar)
+  }
 
   for done, tap in taps {
     invariant game.phase is :playing(later)
+      and game.practice == old game.practice
       and later == Turn { ..turn, taps: later.taps }
       and every step in 0..steps_per_bar {
         later.played().has(step)

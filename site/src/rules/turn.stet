@@ -3,7 +3,7 @@ import ./bar { Bar, Reply }
 import ./delay { Delay }
 import ./grid { Grid }
 import ./pattern { Pattern, Step, steps_per_bar }
-import ./reading { read_reply, slips }
+import ./reading { Reading, read_reply, slips }
 import ./time { Stamp, StepLength }
 
 // A turn's steps are numbered from the start of your bar, so the earlier parts are negative.
@@ -18,9 +18,9 @@ pub type Part = settling | hers(Step) | count_in(beats_left: Int) | yours(Step) 
 
 // A lesson's stages, each of which gives less help than the last.
 pub table Stage | label: Str {
-  with_hen | "With the hen"
-  from_her_bar | "From her bar"
-  by_ear | "By ear"
+  with_hen      | "With the hen"
+  from_her_bar  | "From her bar"
+  by_ear        | "By ear"
 }
 
 pub data Turn {
@@ -82,11 +82,13 @@ pub fn Turn.played(self) -> Pattern {
   @grid.snap(@taps, @delay)
 }
 
+pub fn Turn.reading(self) -> Reading { read_reply(@bar, @played()) }
+
 pub fn Turn.passes(self) -> Bool {
   claim result == (@played().distance(@wanted.to(@bar)) <= 1)
 
   // Practice never passes something that Mabel wouldn't take for that reply in a story.
-  claim if result { read_reply(@bar, @played()) == :understood(@wanted) }
+  claim if result { @reading() == :understood(@wanted) }
 
   slips(@bar, @played(), @wanted) <= 1
 }

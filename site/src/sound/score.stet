@@ -40,6 +40,7 @@ pub fn cues(game: Game) -> List<Cue> {
     :checked(_, none) | :unconfirmed(_, _) => [Cue { time: result_time, sound: :puzzled_horn }]
     :playing(turn) => turn_cues(turn)
     :judged(verdict) => verdict_cues(verdict, game.rests_until)
+    :tried(turn) => [Cue { time: result_time, sound: sound_for_try(turn) }]
     :ended => [Cue { time: result_time, sound: :fanfare }]
   }
 }
@@ -74,6 +75,11 @@ fn turn_cues(turn: Turn) -> List<Cue> {
   }
 
   due
+}
+
+fn sound_for_try(turn: Turn) -> Sound {
+  if turn.passes() { return :chime }
+  if turn.reading() is :understood(_) { :slide_whistle } else { :puzzled_horn }
 }
 
 // Her retort is a quick patter of the reply that she took yours to be.

@@ -43,6 +43,8 @@ fn her_stance(game: Game, now: Stamp) -> Stance {
       :understood(reply) => if reply == verdict.turn.wanted { :pleased } else { :startled }
       :tie | :distant => :shrugging
     }
+    :tried(turn) if turn.passes() => :pleased
+    :tried(turn) => if turn.reading() is :understood(_) { :startled } else { :shrugging }
   }
 }
 
