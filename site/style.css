@@ -66,6 +66,8 @@ main { display: grid; grid-template-columns: minmax(0, 1fr) 13.5rem; gap: 0 1rem
   background: var(--cream);
 }
 
+.practicing { display: grid; grid-template: auto 1fr / minmax(0, 1fr); gap: 0.2rem; }
+
 .unsaved { margin: 1rem 0 0; color: var(--faint); text-align: center; }
 
 dialog { border: var(--outline); border-radius: 1.2rem; background: var(--cream); color: var(--ink); }

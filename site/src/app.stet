@@ -7,11 +7,12 @@ import ./rules/conversation { Conversation }
 import ./rules/game { Game }
 import ./saved
 import ./sound/speaker { Speaker, WebSpeaker }
-import ./views/board { ExampleBoard, TurnBoard, VerdictBoard }
+import ./views/board { BlankBoard, ExampleBoard, TryBoard, TurnBoard, VerdictBoard }
 import ./views/button { SlapButton, press_by_key }
 import ./views/ending { Ending }
 import ./views/masthead { Masthead }
 import ./views/sound_check { SoundCheck }
+import ./views/standing { Standing }
 import ./views/subtitles { Subtitles }
 import ./views/transcript { Transcript }
 import ./wording
@@ -44,7 +45,10 @@ view Page() {
       <p class="coaching" role="status">
         {wording.coaching(play.current, play.now, saved.profile.delay)}
       </p>
-      <div class="panel"><Panel/></div>
+      <div class="panel" class.practicing={play.current.practice is not none}>
+        if play.current.practice is some(practice) { <Standing practice={practice}/> }
+        <Panel/>
+      </div>
       <SlapButton/>
     </main>
     if saved.is_story_unsaved {
@@ -59,11 +63,14 @@ view Page() {
 
 view Panel() {
   match play.current.phase {
+    :waiting if play.current.practice is some(practice) => <BlankBoard reply={practice.reply()}/>
     :waiting => <ExampleBoard/>
     :checking(check) => <SoundCheck taps={check.taps} measured={none}/>
     :checked(check, measured) => <SoundCheck taps={check.taps} measured={measured}/>
     :unconfirmed(check, measured) => <SoundCheck taps={check.taps} measured={measured}/>
-    :playing(turn) | :tried(turn) => <TurnBoard turn={turn}/>
+    :playing(turn) if turn.help is none => <TurnBoard turn={turn}/>
+    :playing(turn) => <TryBoard turn={turn} is_judged={false}/>
+    :tried(turn) => <TryBoard turn={turn} is_judged={true}/>
     :judged(verdict) => <VerdictBoard turn={verdict.turn} exchange={verdict.exchange}/>
     :ended => <Ending talk={play.current.talk}/>
   }

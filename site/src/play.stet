@@ -2,6 +2,7 @@
 import ./rules/bar { bars_per_level }
 import ./rules/delay { Delay }
 import ./rules/game { Game, Setup }
+import ./rules/lesson { Lesson }
 import ./rules/time { Stamp }
 import ./saved
 import ./sound/score { lookahead }
@@ -65,6 +66,9 @@ pub fn start_story(story: Story) {
   @current.start_story(story)
   saved.keep_story(@current.talk)
 }
+
+pub fn start_lesson(lesson: Lesson) { @current.start_lesson(lesson) }
+pub fn end_practice() { @current.end_practice() }
 
 pub fn interrupt() { @current.interrupt() }
 

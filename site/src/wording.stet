@@ -3,6 +3,7 @@ import ./rules/bar { Reply }
 import ./rules/conversation { Exchange }
 import ./rules/delay { Delay }
 import ./rules/game { Game }
+import ./rules/lesson { Lesson }
 import ./rules/pattern { Pattern, Step, silence }
 import ./rules/practice { Practice }
 import ./rules/reading { slips }
@@ -73,6 +74,8 @@ fn coach_turn(turn: Turn, now: Stamp) -> Text {
     some(_) => task
   }
 }
+
+pub fn name_lesson(lesson: Lesson) -> Text { "{lesson.reply.label}, level {lesson.level + 1}" }
 
 fn introduce(practice: Practice) -> Text {
   if practice.is_finished() { return "That lesson is finished." }

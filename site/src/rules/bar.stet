@@ -58,8 +58,9 @@ const bars = find_bars()
 // Each level draws from a window of the bars in order of difficulty, and overlaps the next.
 const level_stride = 8
 pub const bars_per_level = 16
+pub const level_count = 5
 
-pub type Level = Int where 0 <= it < 5
+pub type Level = Int where 0 <= it < level_count
 pub type Luck = Int where 0 <= it < bars_per_level
 
 // The level goes by the reply that's wanted, since that's the rhythm which the player has to tap.

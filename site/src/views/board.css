@@ -1,5 +1,10 @@
 .board { display: grid; grid-auto-rows: 1fr; gap: 2px; height: 100%; }
 
+/* Practice has a low row of numbers, and no notes. */
+.try { grid-template-rows: auto; }
+.try .steps, .try .track { grid-column: 2 / -1; }
+.try .note { display: none; }
+
 .lane {
   display: grid;
   grid-template-columns: 13.5rem 1fr 4rem;
@@ -24,6 +29,7 @@
 .aside { align-self: center; margin: 0; color: var(--faint); font-size: 0.9rem; line-height: 1.2; text-align: center; }
 
 .steps { display: grid; grid-template-columns: repeat(8, 1fr); }
+.numbers { color: var(--faint); font-size: 0.75rem; line-height: 1; text-align: center; }
 .step { display: grid; place-items: center; height: 2.1rem; border-radius: 0.5rem; }
 
 /* The steps that fall on a beat are shaded. */

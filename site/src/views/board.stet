@@ -77,6 +77,47 @@ pub view VerdictBoard(turn: Turn, exchange: Exchange) {
   </section>
 }
 
+// Practice has only its own reply, and numbers the steps, since a verdict names them.
+pub view TryBoard(turn: Turn, is_judged: Bool) {
+  live part: Part = if is_judged { :judging } else { turn.part(play.now) }
+  live shows_bar = is_judged or turn.help != :by_ear
+  live shows_reply = is_judged or (turn.help == :with_hen and @part is not (:settling | :hers(_)))
+
+  <section class="board try" aria-label="The beat grid">
+    <StepNumbers/>
+    <div class="lane hers">
+      <p><b>"Mabel"</b></p>
+      <Steps
+        pattern={if @shows_bar { heard_so_far(turn.bar, @part) } else { silence }}
+        lit={if @part is :hers(step) { step } else { none }}
+      />
+    </div>
+    <ReplyLane
+      reply={turn.wanted}
+      bar={if @shows_reply { turn.bar } else { none }}
+      lit={if @part is :yours(step) { step } else { none }}
+    />
+    <YourLane turn={turn} part={@part}/>
+  </section>
+}
+
+pub view BlankBoard(reply: Reply) {
+  <section class="board try" aria-label="The beat grid">
+    <StepNumbers/>
+    <div class="lane hers"><p><b>"Mabel"</b></p><Steps pattern={silence}/></div>
+    <ReplyLane reply={reply} bar={none}/>
+    <div class="lane yours"><p><b>"You"</b></p><Steps pattern={silence}/></div>
+  </section>
+}
+
+view StepNumbers() {
+  <div class="lane" aria-hidden="true">
+    <div class="steps numbers">
+      for step in 0..steps_per_bar { <span>{step + 1}</span> }
+    </div>
+  </div>
+}
+
 view ReplyLane(
   reply: Reply,
   bar: Pattern?,

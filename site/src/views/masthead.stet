@@ -4,9 +4,10 @@ import ../saved
 import ../sound/speaker { Speaker }
 import ../stories/script { replies_per_story }
 import ./album { Album, ending_count }
+import ./lessons { Lessons }
 import ./settings { Settings }
 
-type Popup = album | settings
+type Popup = album | lessons | settings
 
 var popup: Popup? = none
 
@@ -42,11 +43,16 @@ pub view Masthead() {
         "Stories · {saved.profile.endings.size} of {ending_count} endings"
       </span>
     </button>
+    <button class="ghost" aria-label="Practice" on.click={open(:lessons)}>
+      <Icon name={icons.bird}/>
+      <span class="wide-only">"Practice"</span>
+    </button>
     <button class="ghost" aria-label="Settings" on.click={open(:settings)}>
       <Icon name={icons.sliders_horizontal}/>
       <span class="wide-only">"Settings"</span>
     </button>
   </header>
   if @popup == :album { <Album on.close={close()}/> }
+  if @popup == :lessons { <Lessons on.close={close()}/> }
   if @popup == :settings { <Settings on.close={close()}/> }
 }
