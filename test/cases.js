@@ -50,6 +50,26 @@ test("the cowbell is heard on the four beats of the count, and on no other", { d
   expectSame(steps.filter((step) => strengthOf(845, timeOf(step), sound) > 0.01), [-8, -6, -4, -2]);
 });
 
+// This overtone is the hen's alone.
+const cluckPitch = 1400;
+
+for (const [pace, stepLength] of [["amble", 460], ["gallop", 250]]) {
+  test(`at ${pace}, the hen is heard on the reply's steps of the count, and isn't a slap`, { pace, delay: 120 }, async () => {
+    for (const name of ["Practice", "Object, level 5"]) {
+      await report(`button[aria-label="${name}"]`, PointerEvent, "click", now);
+      await runUntil(now + 100);
+    }
+
+    const { start, bar, timeOf } = await listen(stepLength);
+    await runUntil(timeOf(8));
+    const sound = await recording();
+    const steps = [...allSteps.map((step) => step - 8), ...allSteps];
+    const gaps = allSteps.filter((step) => !bar.includes(step));
+    expectSame(steps.filter((step) => strengthOf(cluckPitch, timeOf(step), sound) > 0.01), gaps.map((step) => step - 8));
+    expectSame(slapsIn(sound), { hers: bar.map((step) => timeOf(step - 16)), yours: [start] });
+  });
+}
+
 test("slaps that fall due while the page is stalled aren't played afterward", {}, async () => {
   const beats = checkBeats(now);
   await pressPointer(now);

@@ -12,7 +12,7 @@ pub fn choose(tab: BrowserTab, lesson: Str) {
 pub fn standing(tab: BrowserTab) -> List<Text> { tab.texts(css(".standing p > *")) }
 
 // What someone has heard and seen by one step before their bar. `dots` counts all that are drawn.
-pub data Try { bar: List<Int>, drawn_bar: List<Int>, drawn_reply: List<Int>, dots: Int }
+pub data Try { bar: List<Int>, clucks: List<Int>, drawn_bar: List<Int>, drawn_reply: List<Int>, dots: Int }
 
 // Starts a try, and waits until one step before your bar.
 pub fn attend(tab: BrowserTab, step_time: Duration = usual_step) -> Try {
@@ -22,6 +22,7 @@ pub fn attend(tab: BrowserTab, step_time: Duration = usual_step) -> Try {
   sounds = Speaker.play.calls[earlier..].map(call => (call.args.sound, call.args.time))
   Try {
     bar: steps_of(sounds, [:her_thump, :her_smack], 4, step_time),
+    clucks: steps_of(sounds, [:cluck], 12, step_time),
     drawn_bar: lane(tab, "hers"),
     drawn_reply: ["agree", "object", "ask"].flat_map(name => lane(tab, "reply-{name}")),
     dots: tab.count(css(".slapped")),

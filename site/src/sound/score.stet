@@ -20,6 +20,10 @@ spec fn slap_times(due: [Cue]) -> [Int] {
   due.filter(cue => cue.sound is :her_thump | :her_smack).map(cue => cue.time)
 }
 
+pub spec fn cluck_times(due: [Cue]) -> [Int] {
+  due.filter(cue => cue.sound is :cluck).map(cue => cue.time)
+}
+
 pub fn cues(game: Game) -> List<Cue> {
   // The slaps that you hear are the bar that you're judged against, two bars ahead of yours.
   claim if game.phase is :playing(Turn { bar, grid, .. }) {
@@ -32,13 +36,20 @@ pub fn cues(game: Game) -> List<Cue> {
     slap_times(result) == range_list(0, 12).map(slap => check.first_beat + (slap + slap / 3) * 750)
   }
 
+  // The hen clucks the reply that's being practiced, one bar ahead of yours, and is otherwise silent.
+  claim cluck_times(result) == match game.phase {
+    :playing(Turn { bar, wanted, grid, help, .. }) if help == :with_hen =>
+      wanted.to(bar).slaps().map(step => grid.start + (step - 8) * grid.step_length)
+    else => []
+  }
+
   result_time = time_for_result(game.rests_until)
   match game.phase {
     :waiting => []
     :checking(check) => check_cues(check)
     :checked(_, some(_)) => [Cue { time: result_time, sound: :chime }]
     :checked(_, none) | :unconfirmed(_, _) => [Cue { time: result_time, sound: :puzzled_horn }]
-    :playing(turn) => turn_cues(turn)
+    :playing(turn) => turn_cues(turn) + hen_cues(turn)
     :judged(verdict) => verdict_cues(verdict, game.rests_until)
     :tried(turn) => [Cue { time: result_time, sound: sound_for_try(turn) }]
     :ended => [Cue { time: result_time, sound: :fanfare }]
@@ -75,6 +86,13 @@ fn turn_cues(turn: Turn) -> List<Cue> {
   }
 
   due
+}
+
+fn hen_cues(turn: Turn) -> List<Cue> {
+  if turn.help != :with_hen { return [] }
+  turn.wanted.to(turn.bar).slaps().map(step => {
+    Cue { time: turn.grid.time_of(count_in_step + step), sound: :cluck }
+  })
 }
 
 fn sound_for_try(turn: Turn) -> Sound {

@@ -12,6 +12,7 @@ pub table Sound | seconds: F64 | pan: F64 | keeps_time: Bool {
   low_chug      | 0.3          | 0.0      | true
   high_chug     | 0.3          | 0.0      | true
   cowbell       | 0.2          | 0.0      | true
+  cluck         | 0.15         | 0.0      | true
   chime         | 0.7          | 0.0      | false
   slide_whistle | 0.6          | 0.0      | false
   puzzled_horn  | 0.8          | 0.2      | false
@@ -40,6 +41,7 @@ fn Sound.wave(self, time: F64, noise: F64) -> F64 {
     :low_chug => chug(time, 65.4)
     :high_chug => chug(time, 98.0)
     :cowbell => 0.12 * (reed(587.0 * time) + reed(845.0 * time)) * decay(time, 0.04)
+    :cluck => cluck(time)
     :chime => arpeggio(time, [659.3, 1046.5])
     :slide_whistle => slide_whistle(time)
     :puzzled_horn => puzzled_horn(time)
@@ -73,6 +75,13 @@ fn slap(time: F64, noise: F64, pitch: F64) -> F64 {
 fn chug(time: F64, pitch: F64) -> F64 {
   rattle = 0.75 + 0.25 * sine(24.0 * time)
   0.22 * reed(pitch * time) * rattle * swell(time, 0.015) * decay(time, 0.12)
+}
+
+// A cluck is a nasal yelp that jumps up in pitch. It's loud enough to be heard over the count.
+fn cluck(time: F64) -> F64 {
+  cycles = 470.0 * time - 2.0 * (1.0 - decay(time, 0.012))
+  nasal = 0.4 * sine(cycles) + 0.5 * sine(3.0 * cycles) + 0.3 * sine(4.0 * cycles)
+  0.5 * nasal * swell(time, 0.001) * decay(time, 0.04)
 }
 
 fn arpeggio(time: F64, pitches: [F64]) -> F64 {

@@ -8,8 +8,8 @@ test "every sound can be heard, leaves room for another, and ends without a clic
   }
 }
 
-test "a slap is loudest in its first five milliseconds, so it's heard on time" {
-  for sound in [Sound.her_thump, Sound.her_smack, Sound.your_slap] {
+test "a slap or a cluck is loudest in its first five milliseconds, so it's heard on time" {
+  for sound in [Sound.her_thump, Sound.her_smack, Sound.your_slap, Sound.cluck] {
     samples = sound.samples()
     expect peak(samples[..sample_rate / 200]) == peak(samples)
   }

@@ -16,12 +16,13 @@ test "the stage decides what's drawn until the verdict, whatever the hints" {
   expect standing(tab) == ["Ask why, level 3 · run 0 of 3", "Stage 1: With the hen"]
   first = pass(tab)
   expect first.drawn_bar == first.bar and first.drawn_reply == backward(first.bar)
+  expect first.clucks == backward(first.bar)
   expect coaching(tab) == "A pass. She heard “Ask why”, loud and clear."
   expect standing(tab)[1] == "Stage 2: From her bar"
   second = pass(tab)
   expect second.bar != first.bar and second.drawn_bar == second.bar and second.dots == 4
   third = miss(tab)
-  expect third.dots == 0
+  expect third.dots == 0 and second.clucks.is_empty() and third.clucks.is_empty()
   expect lane(tab, "hers") == third.bar and lane(tab, "reply-ask") == backward(third.bar)
 }
 
@@ -35,10 +36,10 @@ test "a miss by ear sets the run back, and the pass that follows with the hen do
   expect standing(tab) == ["Agree, level 1 · run 0 of 3", "Stage 3: By ear"]
   expect subtitles(tab) == ["Mabel: Same bar again, with the hen."] and label(tab) == "Try again"
   again = pass(tab)
-  expect again.bar == missed.bar and again.dots == 8
+  expect again.bar == missed.bar and again.dots == 8 and again.clucks == missed.bar
   expect standing(tab) == ["Agree, level 1 · run 0 of 3", "Stage 3: By ear"]
   next = pass(tab)
-  expect next.bar != missed.bar and next.dots == 0
+  expect next.bar != missed.bar and next.dots == 0 and next.clucks.is_empty()
   _ = pass(tab)
   expect label(tab) == "Carry on"
   _ = pass(tab)
@@ -64,7 +65,9 @@ test "on a first visit, sound checks come first, and the lesson follows" {
   tab.press("space")
   tap_along(tab, 700ms)
   expect saved_delay(tab) == "700 ms late"
-  _ = pass(tab, late: 700ms)
+  hen = attend(tab).clucks
+  wait(700ms)
+  answer(tab, hen)
   expect coaching(tab) == "A pass. She heard “Agree”, loud and clear."
   expect standing(tab) == ["Agree, level 1 · run 0 of 3", "Stage 2: From her bar"]
 }
@@ -87,7 +90,7 @@ test "a try that's interrupted for a sound check isn't a miss, and comes again" 
   expect coaching(tab) == "Your taps arrive 60 ms late. That's now corrected."
   expect standing(tab) == ["Object, level 2 · run 1 of 3", "Stage 3: By ear"]
   again = pass(tab, late: 60ms)
-  expect again.bar == dropped.bar and again.dots == 0
+  expect again.bar == dropped.bar and again.dots == 0 and again.clucks.is_empty()
   expect standing(tab)[0] == "Object, level 2 · run 2 of 3"
 }
 

@@ -1,4 +1,5 @@
 // What each friend's body is doing at a given moment.
+import ../rules/delay { Delay }
 import ../rules/game { Game }
 import ../rules/time { Stamp, Time }
 import ../sound/score
@@ -27,8 +28,19 @@ pub fn her_act(game: Game, now: Stamp) -> Act {
   slaps = score.cues(game)
     .filter(cue => cue.sound is :her_thump | :her_smack)
     .map(cue => Slap { time: cue.time, is_right: cue.sound == :her_thump })
-  delay = if game.phase is :playing(turn) { turn.picture_delay } else { 0 }
-  perform(her_stance(game, now), slaps, now - delay)
+  perform(her_stance(game, now), slaps, now - picture_delay(game))
+}
+
+// The hen's beak follows the score too. This is 1 as it meets the ground.
+pub fn hen_reach(game: Game, now: Stamp) -> F64 {
+  pecks = score.cues(game)
+    .filter(cue => cue.sound is :cluck)
+    .map(cue => Slap { time: cue.time, is_right: true })
+  perform(:standing, pecks, now - picture_delay(game)).reach
+}
+
+fn picture_delay(game: Game) -> Delay {
+  if game.phase is :playing(turn) { turn.picture_delay } else { 0 }
 }
 
 fn her_stance(game: Game, now: Stamp) -> Stance {

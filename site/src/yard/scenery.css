@@ -38,6 +38,12 @@
 .second { animation-delay: 0.9s; }
 .pecking { animation: peck 3.4s infinite; }
 
+/* In practice the hen comes down to earth, grows, and pecks only the reply. */
+.bird { scale: 0.85; transition: scale 0.6s, translate 0.6s; }
+.hen.teaching { --afloat: 0; transition-duration: 0.6s; }
+.teaching .bird { scale: 1.35; translate: -8px 14px; }
+.teaching .pecking { animation: none; transition: none; }
+
 @keyframes breeze {
   to { translate: 40px 0; }
 }

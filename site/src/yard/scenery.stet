@@ -1,6 +1,7 @@
 // The farmyard, which loses its daylight and then its gravity as the conversation wanders.
 
-pub view Scenery(drift: Int) {
+// In practice, `peck` says how far down the hen's beak is. Otherwise she pleases herself.
+pub view Scenery(drift: Int, peck: F64?) {
   <g class="scenery drift-{drift}">
     <Sky/>
     <path class="far-hill" d="M0 170Q130 105 300 160T620 150T1000 135V320H0Z"/>
@@ -11,7 +12,9 @@ pub view Scenery(drift: Int) {
     <path class="ruts" d="M40 298h50m14 8h30M385 258h34M575 252h40M850 300h60m-85 9h30M470 291h36"/>
     <g class="barn"><Barn/></g>
     <g class="tractor"><Tractor/></g>
-    <g class="hen"><Hen/></g>
+    <g class="hen" class.teaching={peck is not none}>
+      <g transform="translate(440 266)"><Hen peck={peck else 0.0}/></g>
+    </g>
   </g>
 }
 
@@ -71,14 +74,15 @@ view Tractor() {
   </g>
 }
 
-view Hen() {
-  <g class="inked" transform="translate(440 266) scale(0.85)">
+view Hen(peck: F64) {
+  <g class="inked bird">
     <path d="M-4-12V0h5M6-12V0h5" fill="none"/>
-    <g class="pecking">
+    <g class="pecking" style.rotate="{peck * 65.0}deg">
       <path d="M11-48q-2-11 5-7q7-6 7 6Z" fill="#de4a36"/>
       <path d="M24-44l10 4l-10 5Z" fill="#ffcf3f"/>
       <path d="M-24-42Q-10-28 7-33Q6-50 18-50Q27-48 25-30Q22-10 0-10Q-24-12-24-42Z" fill="#fffaf0"/>
       <path d="M-10-25q8 10 18 0M18-42v.5" fill="none"/>
     </g>
+    if peck > 0.7 { <path class="cluck" d="M40-26l8-12M44-15l14-5M44-4h14"/> }
   </g>
 }

@@ -1,5 +1,5 @@
 import ../play
-import ./acting { her_act, your_act }
+import ./acting { hen_reach, her_act, your_act }
 import ./friend { Friend }
 import ./pose { Stance }
 import ./scenery { Scenery }
@@ -9,6 +9,11 @@ pub view Yard() {
   live drift = play.current.talk.drift
   live hers = her_act(play.current, play.now)
   live yours = your_act(play.current, play.last_slap, play.now)
+  live peck: F64? = if play.current.practice is none {
+    none
+  } else {
+    hen_reach(play.current, play.now)
+  }
 
   // The view box has the friends and the hen, and always fits. The scenery fills any room around
   // it.
@@ -19,7 +24,7 @@ pub view Yard() {
     role="img"
     aria-label="A farmyard, where the talk is of {play.current.talk.topic().name}"
   >
-    <Scenery drift={@drift}/>
+    <Scenery drift={@drift} peck={@peck}/>
     <WashingLine story={play.current.talk.story} drift={@drift}/>
     <g transform="translate(305 304)"><Friend who={:you} act={@yours}/></g>
     <g transform="translate(695 304) scale(-1 1)"><Friend who={:mabel} act={@hers}/></g>

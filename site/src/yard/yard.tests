@@ -1,5 +1,9 @@
 import test_tabs { BrowserTab, css, wait }
-import ../player { answer, backward, lane, listen, open_checked, open_with, usual_step }
+import ../learner { choose, pass_times }
+import ../player {
+  Listener, answer, backward, filled_in, lane, listen, open_checked, open_with, usual_step,
+}
+import ../sound/speaker { Speaker }
 
 with test_tabs
 
@@ -62,4 +66,52 @@ test "both friends and the hen are wholly in the picture, whichever boot is slap
     expect tab.count(css(".smack")) == 2
     for figure in [".friend-you", ".friend-mabel", ".hen"] { expect_in_picture(tab, figure) }
   }
+}
+
+// The steps of the count on which the hen's beak is down, in a try that starts now.
+fn watch_hen(tab: BrowserTab, picture_delay: Int) -> List<Int> {
+  tab.press("space")
+  wait(usual_step * 12 + Duration.from_ms(picture_delay - 100))
+  tab.set_frame_rate(30)
+  wait(150ms)
+  var seen = List<Int>()
+  for step in 0..8 {
+    if tab.count(css(".hen .cluck")) == 1 { seen.push(step) }
+    wait(usual_step)
+  }
+
+  tab.set_frame_rate(10)
+  seen
+}
+
+test "the hen pecks the reply, held back only by a delay that was set by ear"
+    with Speaker = Listener {} {
+  set_time_limit(120s)
+  (is_by_eye, picture_delay) = each((false, 900), (true, 0))
+  tab = open_with("\{\"delay\":900,\"is_delay_by_eye\":{is_by_eye}}")
+  choose(tab, "Object, level 4")
+  expect watch_hen(tab, picture_delay) == filled_in(lane(tab, "hers"))
+}
+
+test "the hen keeps still once her stage is passed" with Speaker = Listener {} {
+  tab = open_checked()
+  choose(tab, "Object, level 4")
+  pass_times(tab, 1)
+  expect watch_hen(tab, 0).is_empty()
+}
+
+test "a hen that has floated off comes down to teach, clear of Mabel's bubble"
+    with Speaker = Listener {} {
+  set_time_limit(120s)
+  tab = open_checked()
+  tab.resize(390, 800)
+  for _ in 0..5 { answer(tab, filled_in(listen(tab))) }
+  expect_in_picture(tab, ".hen")
+  choose(tab, "Agree, level 1")
+  tab.press("space")
+  wait(usual_step * 12 + 100ms)
+  expect tab.count(css(".cluck")) == 1
+  expect_in_picture(tab, ".hen")
+  bubble = tab.bounding_box(css(".bubble"))
+  expect tab.bounding_box(css(".hen")).y > bubble.y + bubble.height
 }
