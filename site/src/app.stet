@@ -35,6 +35,11 @@ claim before play.start_story(_) {
   Conversation.is_half_told returned false or dialog.confirm returned true
 }
 
+// Nor can any handler award a rosette that the rules didn't.
+claim before saved.add_rosette(rosette) {
+  any Game.tick returned news { news == :earned(rosette) }
+}
+
 // The page keeps the focus. With nothing focused, its handler would be given a copy of each key's
 // event, whose time stamp says when it was copied and not when the key went down.
 view Page() {
@@ -54,6 +59,11 @@ view Page() {
     if saved.is_story_unsaved {
       <p class="unsaved" role="alert">
         "This browser couldn't save the story, so a reload may lose it."
+      </p>
+    }
+    if saved.is_rosette_unsaved {
+      <p class="unsaved" role="alert">
+        "This browser couldn't save a rosette, so a reload may lose it."
       </p>
     }
     <Transcript talk={play.current.talk}/>

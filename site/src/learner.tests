@@ -9,10 +9,32 @@ pub fn choose(tab: BrowserTab, lesson: Str) {
   tab.click(lesson)
 }
 
+// The rosettes that Practice shows, each as "Agree, level 1: Trot".
+pub fn rosettes(tab: BrowserTab) -> List<Text> {
+  tab.click("Practice")
+  expect tab.count(css(".lesson")) == 15
+  var shown = List<Text>()
+  for reply in ["Agree", "Object", "Ask why"] {
+    for level in 1..=5 {
+      lesson = "{reply}, level {level}"
+      for pace in tab.texts(css("[aria-label='{lesson}'] small")) { shown.push("{lesson}: {pace}") }
+    }
+  }
+
+  tab.press("escape")
+  shown
+}
+
 pub fn standing(tab: BrowserTab) -> List<Text> { tab.texts(css(".standing p > *")) }
 
 // What someone has heard and seen by one step before their bar. `dots` counts all that are drawn.
-pub data Try { bar: List<Int>, clucks: List<Int>, drawn_bar: List<Int>, drawn_reply: List<Int>, dots: Int }
+pub data Try {
+  bar: List<Int>,
+  clucks: List<Int>,
+  drawn_bar: List<Int>,
+  drawn_reply: List<Int>,
+  dots: Int,
+}
 
 // Starts a try, and waits until one step before your bar.
 pub fn attend(tab: BrowserTab, step_time: Duration = usual_step) -> Try {

@@ -112,6 +112,7 @@ task keep_time {
         saved.add_ending(@current.talk.story, @current.talk.drift)
         saved.keep_story(@current.talk)
       }
+      some(:earned(rosette)) => saved.add_rosette(rosette)
       none => {}
     }
 

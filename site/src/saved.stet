@@ -1,19 +1,14 @@
 // What the browser remembers between visits.
 import json { Json }
 import storage
+import ./rules/bar { Reply, level_count }
 import ./rules/conversation { Conversation }
 import ./rules/delay { Delay }
 import ./rules/keeping { KeptStory, keep }
+import ./rules/lesson { Lesson }
+import ./rules/pace { Pace }
+import ./rules/rosette { Rosette }
 import ./stories/stories { Story }
-
-// The length of a step is in milliseconds.
-pub table Pace | label: Str | step_length: Int {
-  amble        | "Amble"    | 460
-  trot         | "Trot"     | 360
-  gallop       | "Gallop"   | 250
-}
-
-Pace is Json
 
 pub table Hints | label: Str {
   replies       | "Mabel's bar and all three replies"
@@ -71,3 +66,46 @@ pub live kept_story = @story_slot.value
 pub live is_story_unsaved = @story_slot.has_failed
 
 pub fn keep_story(talk: Conversation) { @story_slot.set(keep(talk)) }
+
+// Each lesson has a key for each pace, which is only ever set. A slot for them all would have to be
+// read and written back, and so two tabs at once, or one damaged byte, could lose some.
+fn rosette_key(rosette: Rosette) -> Text {
+  "rosette/{rosette.lesson.reply.name}/{rosette.lesson.level + 1}/{rosette.pace.name}"
+}
+
+pub var rosettes = stored_rosettes()
+var unsaved_rosettes: List<Rosette> = []
+pub live is_rosette_unsaved = not @unsaved_rosettes.is_empty()
+
+live other_tabs =
+  storage.watch("rosette/", on.outside_change: @rosettes = stored_rosettes() + @unsaved_rosettes)
+
+fn stored_rosettes() -> List<Rosette> {
+  var earned = List<Rosette>()
+  for reply in Reply.all {
+    for level in 0..level_count {
+      for pace in Pace.all {
+        rosette = Rosette { lesson: Lesson { reply, level }, pace }
+        if Storage.get(:local, rosette_key(rosette)) is not none { earned.push(rosette) }
+      }
+    }
+  }
+
+  earned
+}
+
+pub fn add_rosette(rosette: Rosette) {
+  @rosettes.push(rosette)
+  if not store_rosette(rosette) { @unsaved_rosettes.push(rosette) }
+}
+
+fn store_rosette(rosette: Rosette) -> Bool { Storage.set(:local, rosette_key(rosette), "earned") }
+
+task retry_rosettes {
+  run while @is_rosette_unsaved
+
+  loop {
+    await sleep(5s)
+    @unsaved_rosettes.retain(rosette => not store_rosette(rosette))
+  }
+}

@@ -7,6 +7,7 @@ import ./rules/lesson { Lesson }
 import ./rules/pattern { Pattern, Step, silence }
 import ./rules/practice { Practice }
 import ./rules/reading { slips }
+import ./rules/rosette { Rosette }
 import ./rules/time { Stamp }
 import ./rules/turn { Turn }
 
@@ -77,8 +78,12 @@ fn coach_turn(turn: Turn, now: Stamp) -> Text {
 
 pub fn name_lesson(lesson: Lesson) -> Text { "{lesson.reply.label}, level {lesson.level + 1}" }
 
+fn award(rosette: Rosette) -> Text {
+  "Three in a row! That earns the {rosette.pace.label} rosette."
+}
+
 fn introduce(practice: Practice) -> Text {
-  if practice.is_finished() { return "That lesson is finished." }
+  if practice.rosette() is some(rosette) { return award(rosette) }
   match practice.help() {
     :with_hen => "Mabel slaps a bar, the hen clucks the reply, and then you copy the hen."
     :from_her_bar => "Work out the reply from Mabel's bar, without the hen."
@@ -181,7 +186,7 @@ fn comment_on_try(game: Game, turn: Turn) -> Text {
   }
 
   match game.practice {
-    some(:lesson(progress)) if progress.is_finished() => "Three in a row!"
+    some(practice) if practice.rosette() is some(rosette) => award(rosette)
     some(:lesson(progress)) if progress.stage == :from_her_bar => "Good. Now without the hen."
     some(:lesson(progress)) if progress.run.is_empty() => "Good. Now with just your ears."
     else => "That's it. And again!"

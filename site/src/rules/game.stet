@@ -8,6 +8,7 @@ import ./lesson { Lesson, Progress }
 import ./pattern { steps_per_bar }
 import ./practice { Practice }
 import ./reading { read_reply }
+import ./rosette { Rosette }
 import ./time { Planned, Stamp, StepLength, Time }
 import ./turn { Turn, grid_for_turn }
 
@@ -35,7 +36,7 @@ pub type Phase =
 pub data Setup { delay: Delay?, step_length: StepLength, luck: Luck, is_delay_by_eye: Bool = false }
 
 // What's worth saving.
-pub type News = measured(Delay) | judged | reached_ending
+pub type News = measured(Delay) | judged | reached_ending | earned(Rosette)
 
 pub type Game {
   pub readonly talk: Conversation,
@@ -332,7 +333,9 @@ pub fn Game.tick(edit self, now: Stamp) -> News? {
     if 2 * (now - turn.delay - turn.grid.start) < 17 * turn.grid.step_length {
       result is none and identical(self, old self)
     } else if old @practice is not none {
-      @has_tried(old self, turn, now) and result is none
+      @has_tried(old self, turn, now)
+        and @practice is some(practice)
+        and result == practice.rosette().map(rosette => News.earned(rosette))
     } else {
       @has_judged(old self, turn, now)
         and result == if @talk.is_over() { :reached_ending } else { :judged }
@@ -383,7 +386,7 @@ pub fn Game.tick(edit self, now: Stamp) -> News? {
         practice.hear(turn)
         @phase = :tried(turn)
         @rests_until = now + rest
-        return none
+        return :earned(try practice.rosette())
       }
 
       @judge(turn, now)

@@ -1,6 +1,7 @@
 // What's being practiced, while the story waits.
 import ./bar { Bar, Luck, Reply }
 import ./lesson { Progress }
+import ./rosette { Rosette, rosette_for }
 import ./turn { Stage, Turn }
 
 pub type Practice = lesson(Progress) | rehearsal(Bar, Reply)
@@ -21,6 +22,10 @@ pub fn Practice.help(self) -> Stage {
 }
 
 pub fn Practice.is_finished(self) -> Bool { self is :lesson(progress) and progress.is_finished() }
+
+pub fn Practice.rosette(self) -> Rosette? {
+  if self is :lesson(progress) { rosette_for(progress) } else { none }
+}
 
 // What a press goes on with. After the last level, that's none.
 pub fn Practice.onward(self) -> Practice? {

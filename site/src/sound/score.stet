@@ -36,7 +36,8 @@ pub fn cues(game: Game) -> List<Cue> {
     slap_times(result) == range_list(0, 12).map(slap => check.first_beat + (slap + slap / 3) * 750)
   }
 
-  // The hen clucks the reply that's being practiced, one bar ahead of yours, and is otherwise silent.
+  // The hen clucks the reply that's being practiced, one bar ahead of yours, and is otherwise
+  // silent.
   claim cluck_times(result) == match game.phase {
     :playing(Turn { bar, wanted, grid, help, .. }) if help == :with_hen =>
       wanted.to(bar).slaps().map(step => grid.start + (step - 8) * grid.step_length)
@@ -51,6 +52,9 @@ pub fn cues(game: Game) -> List<Cue> {
     :checked(_, none) | :unconfirmed(_, _) => [Cue { time: result_time, sound: :puzzled_horn }]
     :playing(turn) => turn_cues(turn) + hen_cues(turn)
     :judged(verdict) => verdict_cues(verdict, game.rests_until)
+    :tried(_) if game.practice is some(practice) and practice.is_finished() => [
+      Cue { time: result_time, sound: :fanfare },
+    ]
     :tried(turn) => [Cue { time: result_time, sound: sound_for_try(turn) }]
     :ended => [Cue { time: result_time, sound: :fanfare }]
   }

@@ -17,5 +17,7 @@ h3 small { color: var(--faint); font-family: var(--font-sans); font-size: 0.82re
   cursor: pointer;
 }
 
-.lesson b { font-size: 1.15rem; }
+.lesson b { display: flex; align-items: center; justify-content: center; font-size: 1.15rem; }
+.lesson small { color: inherit; font: inherit; }
+.lesson.earned { background: #ffe48f; }
 .lesson:hover { background: color-mix(in srgb, var(--tone) 14%, transparent); }

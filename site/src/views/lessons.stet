@@ -1,8 +1,11 @@
 // The lessons to choose from.
+import icons { Icon }
 import widgets/dialog
 import ../play
 import ../rules/bar { Reply, level_count }
 import ../rules/lesson { Lesson }
+import ../rules/rosette { fastest }
+import ../saved
 import ../wording
 import ./board { ReplyIcon }
 
@@ -16,15 +19,21 @@ pub view Lessons(on.close) {
         <div class="choices">
           for level in 0..level_count {
             lesson = Lesson { reply, level }
+            best = fastest(saved.rosettes, lesson)
             <button
               class="plain lesson"
+              class.earned={best is not none}
               aria-label={wording.name_lesson(lesson)}
+              aria-description={best.map(pace => "{pace.label} rosette")}
               on.click={
                 play.start_lesson(lesson)
                 on.close()
               }
             >
-              <b>{level + 1}</b>
+              <b>
+                {level + 1} if best is not none { <Icon name={icons.award}/> }
+              </b>
+              if best is some(pace) { <small>{pace.label}</small> }
             </button>
           }
         </div>

@@ -1,5 +1,5 @@
 import test_tabs { css, open_tab, wait }
-import ../learner { attend, choose, miss, pass, pass_times, standing }
+import ../learner { attend, choose, miss, pass, pass_times, rosettes, standing }
 import ../player {
   Listener, agree, answer, backward, coaching, label, lane, listen, open_checked, open_with,
   progress, saved_delay, subtitles, tap_along, transcript, usual_step,
@@ -41,9 +41,10 @@ test "a miss by ear sets the run back, and the pass that follows with the hen do
   next = pass(tab)
   expect next.bar != missed.bar and next.dots == 0 and next.clucks.is_empty()
   _ = pass(tab)
-  expect label(tab) == "Carry on"
+  expect label(tab) == "Carry on" and rosettes(tab).is_empty()
   _ = pass(tab)
   expect standing(tab)[0] == "Agree, level 1 · run 3 of 3" and label(tab) == "Next level"
+  expect rosettes(tab) == ["Agree, level 1: Trot"]
 }
 
 test "a reply that's a whole step late brings the advice on timing" {

@@ -1,7 +1,8 @@
 import widgets/dialog
 import ../play
 import ../rules/delay { Delay, least_delay, most_delay }
-import ../saved { Hints, Pace }
+import ../rules/pace { Pace }
+import ../saved { Hints }
 import ../wording { describe_delay }
 
 pub view Settings(on.close) {
