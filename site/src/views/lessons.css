@@ -1,6 +1,7 @@
 section { display: grid; gap: 0.3rem; }
 h3 { display: flex; align-items: center; gap: 0.4rem; margin: 0; color: var(--tone); font-size: 1rem; }
 h3 small { color: var(--faint); font-family: var(--font-sans); font-size: 0.82rem; font-weight: 400; }
+.rehearsal { --tone: var(--red); }
 .choices { display: grid; grid-auto-columns: minmax(0, 1fr); grid-auto-flow: column; gap: 0.3rem; }
 
 .lesson {

@@ -1,13 +1,13 @@
-// The lessons to choose from.
+// The lessons to choose from, and the rehearsal, if there's a bar for one.
 import icons { Icon }
 import widgets/dialog
 import ../play
-import ../rules/bar { Reply, level_count }
+import ../rules/bar { Bar, Reply, level_count }
 import ../rules/lesson { Lesson }
 import ../rules/rosette { fastest }
 import ../saved
 import ../wording
-import ./board { ReplyIcon }
+import ./board { ReplyIcon, Steps }
 
 pub view Lessons(on.close) {
   <dialog.Dialog aria-label="Practice" on.close={on.close()}>
@@ -39,8 +39,31 @@ pub view Lessons(on.close) {
         </div>
       </section>
     }
+    if play.current.talk.shrugged_bar() is some(bar) {
+      <Rehearsal bar={bar} on.close={on.close()}/>
+    }
     <footer>
       <button class="primary" on.click={on.close()}>"Back to the yard"</button>
     </footer>
   </dialog.Dialog>
+}
+
+view Rehearsal(bar: Bar, on.close) {
+  <section class="rehearsal" aria-label="Rehearsal">
+    <h3>"Rehearse"<small>"the bar that got a shrug"</small></h3>
+    <Steps pattern={bar}/>
+    <div class="choices">
+      for reply in Reply.all {
+        <button
+          aria-label="Rehearse with {reply.label}"
+          on.click={
+            play.start_rehearsal(reply)
+            on.close()
+          }
+        >
+          {reply.label}
+        </button>
+      }
+    </div>
+  </section>
 }

@@ -112,7 +112,9 @@ test "Start still asks first, and a reload or a new story ends a lesson" {
   set_time_limit(120s)
   tab = open_checked()
   agree(tab, 2)
-  choose(tab, "Agree, level 1")
+  tab.click("Practice")
+  expect not tab.is_visible("Rehearse with Agree")
+  tab.click("Agree, level 1")
   pass_times(tab, 2)
   tab.click("Stories")
   tab.click("Start Last Night's Soup")
@@ -183,4 +185,65 @@ test "practice can be played by a finger, and fits on the screen with the button
   expect not tab.overflows_horizontally(css("html, .panel"))
   tab.tap("Back to the story")
   expect standing(tab).is_empty()
+}
+
+fn steps_in(pattern: Str) -> List<Int> {
+  [0, 1, 2, 3, 4, 5, 6, 7].filter(step => pattern[step] == 'x')
+}
+
+test "the bar that got a shrug can be rehearsed, and is still waiting in the story" {
+  set_time_limit(120s)
+  tab = open_checked()
+  bar = steps_in("x.x.x..x")
+  while attend(tab).bar != bar {
+    tab.click("Stories")
+    tab.click("Start The Borrowed Ladder")
+  }
+
+  answer(tab, [])
+  kept = tab.stored(:local, "story")
+  tab.click("Practice")
+  expect tab.name_of(css(".rehearsal .steps")) == "Slaps on steps 1, 3, 5, 8"
+  tab.click("Rehearse with Object")
+  for (played, verdict) in [
+    (".x.x.xx.", "A pass. She heard “Object”, loud and clear."),
+    (".x.x.x..", "A pass. She heard “Object”, with step 7 missing."),
+    (".x.xx.x.", "A miss. She heard “Object”, with step 6 missing and step 5 extra."),
+    (".x.x.x.x", "A miss. She shrugs, with step 7 missing and step 8 extra."),
+    (
+      "x..x.x.x",
+      "A miss. She heard “Ask why”, with steps 2 and 7 missing and steps 1 and 8 extra.",
+    ),
+  ] {
+    heard = attend(tab)
+    expect heard.bar == bar and heard.clucks == [1, 3, 5, 6] and heard.dots == 8
+    answer(tab, steps_in(played))
+    expect coaching(tab) == verdict and standing(tab) == ["Object, rehearsal", "With the hen"]
+  }
+
+  tab.click("Back to the story")
+  expect progress(tab) == "The Borrowed Ladder · 0 of 5 replies" and transcript(tab).size == 1
+  expect tab.stored(:local, "story") == kept
+  resumed = attend(tab)
+  expect resumed.bar == bar and resumed.clucks.is_empty()
+  expect rosettes(tab).is_empty()
+}
+
+test "a rehearsal outlasts a sound check and any number of passes, and earns nothing" {
+  set_time_limit(120s)
+  tab = open_checked()
+  bar = miss(tab).bar
+  tab.reload()
+  choose(tab, "Rehearse with Ask why")
+  pass_times(tab, 5)
+  tab.click("Settings")
+  tab.click("Run a sound check")
+  tap_along(tab, 0ms)
+  expect pass(tab).clucks == backward(bar) and rosettes(tab).is_empty()
+
+  // Once she has understood a reply to it, it's no longer offered.
+  tab.click("Back to the story")
+  agree(tab, 1)
+  tab.click("Practice")
+  expect not tab.is_visible("Rehearse with Ask why")
 }
