@@ -41,6 +41,8 @@ pub fn press(stamp: F64) {
       and chosen.step_length == old saved.profile.pace.step_length
   }
 
+  claim if old @current.practice is not none { saved.keep_story never called }
+
   setup = Setup {
     delay: saved.profile.delay,
     is_delay_by_eye: saved.profile.is_delay_by_eye,

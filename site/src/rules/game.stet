@@ -44,7 +44,7 @@ pub type Game {
   pub readonly rests_until: Planned = 0,
 
   // Mabel repeats a bar until she understands a reply to it.
-  unanswered: Bar? = none,
+  pub readonly unanswered: Bar? = none,
 
   // The next sound check takes this with it, so it's forgotten if that one is dropped.
   pub readonly last_measured: Delay? = none,
@@ -340,6 +340,20 @@ pub fn Game.tick(edit self, now: Stamp) -> News? {
       @has_judged(old self, turn, now)
         and result == if @talk.is_over() { :reached_ending } else { :judged }
     }
+  }
+
+  // A rosette comes only as a try is passed, the third in a row by ear, on three different bars.
+  claim if result is some(:earned(rosette)) {
+    old @phase is :playing(third)
+      and old @practice is some(:lesson(progress))
+      and progress.run is [first, second]
+      and rosette.lesson == progress.lesson
+      and first.bar != second.bar
+      and first.bar != third.bar
+      and second.bar != third.bar
+      and every turn in [first, second, third] {
+        turn.help == :by_ear and turn.played().distance(rosette.lesson.reply.to(turn.bar)) <= 1
+      }
   }
 
   // A sound check lasts for eighteen beats, and then reports just what its taps measure, unless

@@ -1,11 +1,13 @@
-// What a player can count on, over a whole sound check, a whole turn or a reload. Each function
-// here plays one through a Game, and claims how it comes out. The page never calls them.
+// What a player can count on, over a whole sound check, a whole turn, practice or a reload. Each
+// function here plays one through a Game, and claims how it comes out. The page never calls them.
 import json
+import ../sound/score
 import ./bar { Reply }
 import ./conversation { Exchange }
 import ./delay { fumbles_are_outvoted, fumbles_only_add_beats, is_on_beat, taps_on }
 import ./game { Game, News, Setup }
 import ./keeping { KeptStory, keep }
+import ./lesson { Lesson }
 import ./pattern { steps_per_bar }
 import ./time { Stamp }
 import ./turn { Turn, a_reply_in_time_is_understood }
@@ -151,6 +153,63 @@ pub fn play_reply(
 
   proof if game.phase is :playing(later) { a_reply_in_time_is_understood(later, meant) }
   _ = game.tick(last_frame)
+}
+
+// Someone taps once for each cluck, a bar after it and late by their delay, to within half a step.
+pub fn copy_the_hen(edit game: Game, setup: Setup, turn: Turn, taps: [Tap], last_frame: Stamp) {
+  spec step_length = turn.grid.step_length
+  spec clucks = score.cluck_times(score.cues(old game))
+  spec twice_deadline = 2 * (turn.grid.start + turn.delay) + 17 * step_length
+  proved require game.phase == :playing(turn) and turn.taps.is_empty() and turn.help == :with_hen
+  proved require taps.size == clucks.size and every i, tap in taps {
+    -step_length <= 2 * (tap.time - (clucks[i] + 8 * step_length + turn.delay)) < step_length
+  }
+
+  proved require every tap in taps { 2 * tap.after_frame < twice_deadline }
+  proved require 2 * last_frame >= twice_deadline
+  claim game.phase is :tried(tried)
+    and tried.passes()
+    and old game.practice is some(practice)
+    and tried.played() == practice.reply().to(turn.bar)
+
+  play_reply(edit game, setup, turn, turn.wanted, taps, last_frame)
+}
+
+pub type Happening =
+  | press(Stamp, Setup)
+  | frame(Stamp)
+  | interruption
+  | sound_check(Stamp)
+  | delay_by_hand
+  | lesson(Lesson)
+  | rehearsal(Reply)
+
+// Anything at all happens, for as long as there's practice, and then it's back to the story. This
+// returns all that the page was told to save.
+pub fn practice_freely(edit game: Game, happenings: [Happening]) -> List<News> {
+  proved require game.practice is not none
+  claim identical(game.talk, old game.talk) and game.unanswered == old game.unanswered
+  claim every news in result { news is :earned(_) | :measured(_) }
+
+  var to_save = List<News>()
+  for happening in happenings {
+    invariant identical(game.talk, old game.talk) and game.unanswered == old game.unanswered
+    invariant every news in to_save { news is :earned(_) | :measured(_) }
+
+    if game.practice is none { break }
+    match happening {
+      :press(time, setup) => game.press(time, setup)
+      :frame(now) => if game.tick(now) is some(news) { to_save.push(news) }
+      :interruption => game.interrupt()
+      :sound_check(time) => game.start_check(time)
+      :delay_by_hand => game.skip_confirming()
+      :lesson(lesson) => game.start_lesson(lesson)
+      :rehearsal(reply) => game.start_rehearsal(reply)
+    }
+  }
+
+  game.end_practice()
+  to_save
 }
 
 // The story is written out as it's saved, and read back. The game may be in any state at all.

@@ -56,3 +56,36 @@ test "after silence and a reload, the bar is the same whatever the luck" (luck: 
   again = try_again_after_reload(game, Setup { ..setup, luck }, 0, shrugged)
   expect again?.phase is some(:playing(turn)) and turn.bar == shrugged.bar
 }
+
+test "copying the hen passes, from half a step early to just under half a step late" (
+  lesson: Lesson,
+  luck: Luck,
+) {
+  step_length = each(460, 360, 250)
+  delay: Delay = each(-150, 2500)
+  setup = Setup { delay, step_length, luck }
+  var game = Game(:ladder)
+  game.start_lesson(lesson)
+  game.press(0, setup)
+  :playing(turn) = copy game.phase else panic("the press began a try")
+  var taps = List<Tap>()
+  for i, cluck in score.cues(game).filter(cue => cue.sound == :cluck) {
+    wobble = if i % 2 == 0 { -step_length / 2 } else { step_length / 2 - 1 }
+    taps.push(Tap { time: cluck.time + 8 * step_length + delay + wobble, after_frame: 0 })
+  }
+
+  copy_the_hen(edit game, setup, turn, taps, 20_000)
+  expect game.practice is some(:lesson(progress)) and progress.stage == :from_her_bar
+}
+
+test "whatever happens in practice, a shrug's bar comes back" (happenings: List<Happening>) {
+  setup = Setup { delay: 0, step_length: 360, luck: 0 }
+  var game = Game(:rain)
+  game.press(0, setup)
+  _ = game.tick(20_000)
+  game.start_rehearsal(:ask)
+  _ = practice_freely(edit game, happenings)
+  game.press(0, Setup { ..setup, luck: 3 })
+  expect game.talk.exchanges.size == 1
+  expect game.phase is :playing(turn) and turn.bar == game.talk.exchanges[0].bar
+}

@@ -99,5 +99,6 @@ pub proof fn a_reply_in_time_is_understood(turn: Turn, meant: Reply) {
     meant.to(turn.bar).has(step) == any tap in turn.taps { turn.grid.owns(step, tap - turn.delay) }
   }
 
+  claim turn.played() == meant.to(turn.bar)
   claim read_reply(turn.bar, turn.played()) == :understood(meant)
 }

@@ -72,6 +72,7 @@ fn check_cues(check: Check) -> List<Cue> {
 fn turn_cues(turn: Turn) -> List<Cue> {
   claim slap_times(result)
     == turn.bar.slaps().map(step => turn.grid.start + (step - 16) * turn.grid.step_length)
+  claim cluck_times(result).is_empty()
 
   var due = turn.bar.slaps().map(step => her_slap(step, turn.grid.time_of(her_first_step + step)))
   spec hers = slap_times(due)
@@ -93,6 +94,16 @@ fn turn_cues(turn: Turn) -> List<Cue> {
 }
 
 fn hen_cues(turn: Turn) -> List<Cue> {
+  claim slap_times(result).is_empty()
+  claim cluck_times(result)
+    == if turn.help == :with_hen {
+      turn.wanted.to(turn.bar)
+        .slaps()
+        .map(step => turn.grid.start + (step - 8) * turn.grid.step_length)
+    } else {
+      []
+    }
+
   if turn.help != :with_hen { return [] }
   turn.wanted.to(turn.bar).slaps().map(step => {
     Cue { time: turn.grid.time_of(count_in_step + step), sound: :cluck }
@@ -106,6 +117,8 @@ fn sound_for_try(turn: Turn) -> Sound {
 
 // Her retort is a quick patter of the reply that she took yours to be.
 fn verdict_cues(verdict: Verdict, rests_until: Planned) -> List<Cue> {
+  claim cluck_times(result).is_empty()
+
   time = time_for_result(rests_until)
   :understood(reply) = verdict.exchange.reading() else return [Cue { time, sound: :puzzled_horn }]
   patter = reply.to(verdict.turn.bar).slaps()
