@@ -12,14 +12,12 @@ import ./rules/time { Stamp }
 import ./rules/turn { Turn }
 
 pub fn button_label(game: Game, now: Stamp, known: Delay?) -> Str {
+  is_between_tries = game.phase is :waiting | :checked(_, some(_)) | :tried(_)
+  if is_between_tries and game.practice is some(practice) and practice.is_finished() {
+    return if practice.onward() is none { "To the story" } else { "Next level" }
+  }
+
   match game.phase {
-    :waiting | :checked(_, some(_)) | :tried(_)
-      if game.practice is some(practice) and practice.is_finished() => if practice.onward()
-          is none {
-            "To the story"
-          } else {
-            "Next level"
-          }
     :waiting | :checked(_, some(_)) if game.practice is not none => "Let's go"
     :waiting => if game.talk.exchanges.is_empty() { "Say hello" } else { "Carry on" }
     :checking(_) => "Tap along"

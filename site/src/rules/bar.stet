@@ -78,5 +78,4 @@ pub proof fn a_level_has_no_bar_twice(wanted: Reply, level: Level, one: Luck, ot
   prove bars.all_distinct(bar => bar.bits)
 
   permutation_distinct(ranked(wanted), bars, bar => bar.bits)
-  prove ranked(wanted).all_distinct(bar => bar.bits)
 }

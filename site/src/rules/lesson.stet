@@ -92,7 +92,9 @@ pub fn Progress.draw_bar(edit self, luck: Luck) -> Bar {
 }
 
 pub spec fn Progress.is_trying(self, turn: Turn) -> Bool {
-  @unpassed == turn.bar and turn.wanted == @lesson.reply and turn.help == @help()
+  @unpassed == turn.bar
+    and turn.wanted == @lesson.reply
+    and turn.help == if @has_missed { :with_hen } else { @stage }
 }
 
 // Whether this is where a lesson gets to when one more try is judged.

@@ -24,6 +24,11 @@ pub fn Practice.help(self) -> Stage {
 pub fn Practice.is_finished(self) -> Bool { self is :lesson(progress) and progress.is_finished() }
 
 pub fn Practice.rosette(self) -> Rosette? {
+  claim match self {
+    :lesson(progress) => result == rosette_for(progress)
+    :rehearsal(_, _) => result is none
+  }
+
   if self is :lesson(progress) { rosette_for(progress) } else { none }
 }
 
