@@ -74,6 +74,8 @@ dialog { border: var(--outline); border-radius: 1.2rem; background: var(--cream)
 
 @media (max-width: 640px) {
   .page { padding-inline: 0.5rem; }
+  .masthead { gap: 0; }
+  .masthead > button { width: 2.5rem; padding-inline: 0; }
   main { grid-template-columns: minmax(0, 1fr); }
   .yard { aspect-ratio: 660 / 320; max-height: max(32vw, 100dvh - 30.5rem); }
   .coaching { font-size: 0.92rem; }

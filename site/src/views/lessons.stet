@@ -12,7 +12,7 @@ import ./board { ReplyIcon, Steps }
 pub view Lessons(on.close) {
   <dialog.Dialog aria-label="Practice" on.close={on.close()}>
     <h2>"Practice"</h2>
-    <p>"Choose a level. It starts with the hen and ends by ear, while your story waits."</p>
+    <p>"Choose a level. Each starts with the hen, and ends by ear."</p>
     for reply in Reply.all {
       <section class="reply-{reply.name}" aria-label="{reply.label} lessons">
         <h3><ReplyIcon reply={reply}/>{reply.label}<small>{reply.recipe}</small></h3>

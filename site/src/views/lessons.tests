@@ -1,4 +1,4 @@
-import test_tabs { css, open_tab, wait }
+import test_tabs { css, open_blank_tab, open_tab, wait }
 import ../learner { attend, choose, miss, pass, pass_times, rosettes, standing }
 import ../player {
   Listener, agree, answer, backward, coaching, label, lane, listen, open_checked, open_with,
@@ -163,8 +163,13 @@ test "a lesson can be chosen and left by keyboard, and none of those keys is a s
 test "practice can be played by a finger, and fits on the screen with the button" {
   set_time_limit(120s)
   (width, height) = each((360, 640), (844, 390), (1366, 680))
-  tab = open_checked()
+  tab = open_blank_tab()
+  tab.add_touch_screen()
   tab.resize(width, height)
+  tab.store(:local, "profile", `{"delay":0}`)
+  tab.visit("/")
+  tab.set_frame_rate(10)
+  expect tab.bounding_box(css("h1")).height < 30.0  // The title still fits on one line.
   tab.tap("Practice")
   expect not tab.overflows_horizontally(css("dialog"))
   tab.tap("Ask why, level 5")

@@ -1,6 +1,10 @@
 .check { display: grid; grid-template-rows: auto 1fr; gap: 0.5rem; height: 100%; padding: 0.4rem 1rem 1.6rem; }
 p { margin: 0; color: var(--faint); font-size: 0.9rem; text-align: center; }
 
+/* Practice takes some of the panel, so the words make room for the plot. */
+:global(.practicing) .check { padding: 0 0.3rem 1.6rem; }
+:global(.practicing) p { font-size: 0.8rem; line-height: 1.2; }
+
 .plot { position: relative; border-bottom: var(--outline); }
 .plot > span { position: absolute; translate: -50%; }
 .mark { top: 100%; padding-top: 0.45rem; font-size: 0.78rem; white-space: nowrap; }
