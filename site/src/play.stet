@@ -1,5 +1,5 @@
 // The game that's on the screen, and the clock that moves it.
-import ./rules/bar { Reply, bars_per_level }
+import ./rules/bar { Bar, Reply, bars_per_level }
 import ./rules/delay { Delay }
 import ./rules/game { Game, Setup }
 import ./rules/lesson { Lesson }
@@ -70,7 +70,7 @@ pub fn start_story(story: Story) {
 }
 
 pub fn start_lesson(lesson: Lesson) { @current.start_lesson(lesson) }
-pub fn start_rehearsal(reply: Reply) { @current.start_rehearsal(reply) }
+pub fn start_rehearsal(bar: Bar, reply: Reply) { @current.start_rehearsal(bar, reply) }
 pub fn end_practice() { @current.end_practice() }
 
 pub fn interrupt() { @current.interrupt() }

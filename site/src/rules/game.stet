@@ -104,17 +104,11 @@ pub fn Game.start_lesson(edit self, lesson: Lesson) {
   @practice = :lesson(Progress(lesson))
 }
 
-// Only a bar that Mabel has just shrugged at can be rehearsed.
-pub fn Game.start_rehearsal(edit self, reply: Reply) {
-  claim if @talk.shrugged_bar() is some(bar) {
-    identical(self, Game { ..old self, phase: :waiting, practice: :rehearsal(bar, reply) })
-  } else {
-    identical(self, old self)
-  }
+pub fn Game.start_rehearsal(edit self, bar: Bar, reply: Reply) {
+  claim identical(self, Game { ..old self, phase: :waiting, practice: :rehearsal(bar, reply) })
 
-  shrugged = @talk.shrugged_bar() else return
   @phase = :waiting
-  @practice = :rehearsal(shrugged, reply)
+  @practice = :rehearsal(bar, reply)
 }
 
 pub fn Game.end_practice(edit self) {

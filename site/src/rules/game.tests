@@ -111,7 +111,7 @@ type Move =
   | interrupt
   | check
   | lesson(Lesson)
-  | rehearse(Reply)
+  | rehearse(Bar, Reply)
   | leave
 
 test "no order of presses and interruptions gets the game stuck" (moves: List<Move>) {
@@ -131,7 +131,7 @@ test "no order of presses and interruptions gets the game stuck" (moves: List<Mo
       :interrupt => game.interrupt()
       :check => game.start_check(now)
       :lesson(lesson) => game.start_lesson(lesson)
-      :rehearse(reply) => game.start_rehearsal(reply)
+      :rehearse(bar, reply) => game.start_rehearsal(bar, reply)
       :leave => game.end_practice()
     }
 
@@ -200,14 +200,19 @@ test "a try that's interrupted comes again, whatever the luck" (lesson: Lesson, 
   expect game.practice is some(:lesson(progress)) and progress.run.size == 2
 }
 
-test "a rehearsal is always the shrugged bar, with the hen" (reply: Reply, passes: List<Bool>) {
+test "a rehearsal is always the chosen bar, with the hen, and the shrugged one still waits" (
+  bar: Bar,
+  reply: Reply,
+  passes: List<Bool>,
+) {
   var game = Game(:ladder)
-  game.start_rehearsal(reply)
-  expect game.practice is none
   shrugged = take_turn(edit game, usual, false).bar
-  game.start_rehearsal(reply)
+  game.start_rehearsal(bar, reply)
   for is_played in passes {
     turn = take_turn(edit game, Setup { ..usual, luck: 7 }, is_played)
-    expect turn.bar == shrugged and turn.wanted == reply and turn.help == :with_hen
+    expect turn.bar == bar and turn.wanted == reply and turn.help == :with_hen
   }
+
+  game.end_practice()
+  expect take_turn(edit game, Setup { ..usual, luck: 7 }, true).bar == shrugged
 }

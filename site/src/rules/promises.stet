@@ -2,7 +2,7 @@
 // function here plays one through a Game, and claims how it comes out. The page never calls them.
 import json
 import ../sound/score
-import ./bar { Reply }
+import ./bar { Bar, Reply }
 import ./conversation { Exchange }
 import ./delay { fumbles_are_outvoted, fumbles_only_add_beats, is_on_beat, taps_on }
 import ./game { Game, News, Setup }
@@ -182,7 +182,7 @@ pub type Happening =
   | sound_check(Stamp)
   | delay_by_hand
   | lesson(Lesson)
-  | rehearsal(Reply)
+  | rehearsal(Bar, Reply)
 
 // Anything at all happens, for as long as there's practice, and then it's back to the story. This
 // returns all that the page was told to save.
@@ -204,7 +204,7 @@ pub fn practice_freely(edit game: Game, happenings: [Happening]) -> List<News> {
       :sound_check(time) => game.start_check(time)
       :delay_by_hand => game.skip_confirming()
       :lesson(lesson) => game.start_lesson(lesson)
-      :rehearsal(reply) => game.start_rehearsal(reply)
+      :rehearsal(bar, reply) => game.start_rehearsal(bar, reply)
     }
   }
 

@@ -83,7 +83,7 @@ test "whatever happens in practice, a shrug's bar comes back" (happenings: List<
   var game = Game(:rain)
   game.press(0, setup)
   _ = game.tick(20_000)
-  game.start_rehearsal(:ask)
+  game.start_rehearsal(game.talk.exchanges[0].bar, :ask)
   _ = practice_freely(edit game, happenings)
   game.press(0, Setup { ..setup, luck: 3 })
   expect game.talk.exchanges.size == 1

@@ -57,7 +57,7 @@ view Rehearsal(bar: Bar, on.close) {
         <button
           aria-label="Rehearse with {reply.label}"
           on.click={
-            play.start_rehearsal(reply)
+            play.start_rehearsal(bar, reply)
             on.close()
           }
         >
