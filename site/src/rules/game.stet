@@ -5,7 +5,7 @@ import ./conversation { Conversation, Exchange }
 import ./delay { Delay, check_length, is_believed, least_delay, measure_delay }
 import ./keeping { KeptStory, could_come_next, keep, retell, told }
 import ./lesson { Lesson, Progress }
-import ./pattern { steps_per_bar }
+import ./pattern { Pattern, steps_per_bar }
 import ./practice { Practice }
 import ./reading { read_reply }
 import ./rosette { Rosette }
@@ -16,6 +16,8 @@ const check_lead_in = 1500
 
 // After a result, the button rests for this long, so that a straggling tap can't skip it.
 pub const rest = 1200
+
+const first_suggestion: Bar = Pattern { bits: 0b1010_1001 }
 
 // Its taps are timed from its first beat. `previous` is what the check just before it measured.
 pub data Check { first_beat: Planned, previous: Delay?, taps: List<Time> = [] }
@@ -51,6 +53,9 @@ pub type Game {
 
   // While there's practice, every turn is a try, and the story waits.
   pub readonly practice: Practice? = none,
+
+  // The bar of the latest verdict since the page opened, in any story or in practice.
+  pub readonly last_judged: Bar? = none,
 }
   claim if @phase is :checking(_) { @last_measured is none }
   claim if @phase is :unconfirmed(_, delay) { @last_measured == delay }
@@ -92,9 +97,17 @@ pub fn Game.reopen(kept: KeptStory) -> Game? {
 }
 
 pub fn Game.start_story(edit self, story: Story) {
-  claim identical(self, Game { ..Game(story), last_measured: old @last_measured })
+  claim identical(self, Game {
+    ..Game(story),
+    last_measured: old @last_measured,
+    last_judged: old @last_judged,
+  })
 
-  self = Game { talk: Conversation(story), last_measured: @last_measured }
+  self = Game {
+    talk: Conversation(story),
+    last_measured: @last_measured,
+    last_judged: @last_judged,
+  }
 }
 
 pub fn Game.start_lesson(edit self, lesson: Lesson) {
@@ -102,6 +115,12 @@ pub fn Game.start_lesson(edit self, lesson: Lesson) {
 
   @phase = :waiting
   @practice = :lesson(Progress(lesson))
+}
+
+// What the steps of your own bar show as Practice opens.
+pub fn Game.suggested_bar(self) -> Bar {
+  if @practice is some(:rehearsal(bar, _)) { return bar }
+  @last_judged else first_suggestion
 }
 
 pub fn Game.start_rehearsal(edit self, bar: Bar, reply: Reply) {
@@ -199,6 +218,9 @@ pub fn Game.press(edit self, time: Stamp, setup: Setup) {
   claim if old @phase is not :checking(_) {
     old @last_measured == if @phase is :checking(check) { check.previous } else { @last_measured }
   }
+
+  // No press is a verdict, and not even one that starts the next story forgets the latest.
+  claim @last_judged == old @last_judged
 
   // A new bar is as hard as the story has got, and is drawn by the luck that was given.
   claim if old @unanswered is none and @practice is none and @phase is :playing(turn) {
@@ -306,10 +328,11 @@ spec fn Game.has_judged(self, earlier: Game, turn: Turn, now: Stamp) -> Bool {
     and @unanswered == (if reading is :understood(_) { none } else { turn.bar })
     and @rests_until == now + rest
     and @last_measured == earlier.last_measured
+    and @last_judged == turn.bar
     and @practice is none
 }
 
-// A try moves the practice on, and nothing else.
+// A try moves the practice on and is the latest verdict, and nothing else changes.
 spec fn Game.has_tried(self, earlier: Game, turn: Turn, now: Stamp) -> Bool {
   (some(after), some(before)) = (@practice, earlier.practice) else return false
   after.follows(before, turn) and identical(self, Game {
@@ -317,6 +340,7 @@ spec fn Game.has_tried(self, earlier: Game, turn: Turn, now: Stamp) -> Bool {
     phase: :tried(turn),
     rests_until: now + rest,
     practice: after,
+    last_judged: turn.bar,
   })
 }
 
@@ -390,6 +414,7 @@ pub fn Game.tick(edit self, now: Stamp) -> News? {
       :measured(try measured)
     }
     :playing(turn) if turn.is_over(now) => {
+      @last_judged = turn.bar
       if edit @practice is some(practice) {
         practice.hear(turn)
         @phase = :tried(turn)

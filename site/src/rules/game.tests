@@ -216,3 +216,35 @@ test "a rehearsal is always the chosen bar, with the hen, and the shrugged one s
   game.end_practice()
   expect take_turn(edit game, Setup { ..usual, luck: 7 }, true).bar == shrugged
 }
+
+test "the suggested bar is the latest verdict's, even once its story has gone" {
+  var game = Game(:ladder)
+  expect game.suggested_bar().slaps() == [0, 2, 4, 7]
+  for luck in 0..5 {
+    judged = take_turn(edit game, Setup { ..usual, luck }, true).bar
+    expect game.suggested_bar() == judged
+  }
+
+  last = game.talk.exchanges[4].bar
+  for _ in 0..2 { game.press(game.rests_until, usual) }
+  expect game.talk.story != :ladder and game.turn().bar != last and game.suggested_bar() == last
+  game.start_story(:rain)
+  expect game.suggested_bar() == last
+}
+
+test "a rehearsal's bar is suggested while it lasts, and afterward only if it had a verdict" (
+  bar: Bar,
+  is_played: Bool,
+) {
+  var game = Game(:ladder)
+  game.start_lesson(Lesson { reply: :object, level: 4 })
+  tried = take_turn(edit game, usual, is_played).bar
+  game.start_rehearsal(bar, :ask)
+  expect game.suggested_bar() == bar
+  game.end_practice()
+  expect game.suggested_bar() == tried
+  game.start_rehearsal(bar, :ask)
+  _ = take_turn(edit game, usual, is_played)
+  game.end_practice()
+  expect game.suggested_bar() == bar
+}
