@@ -1,5 +1,5 @@
 // The words for each moment of the game.
-import ./rules/bar { Reply }
+import ./rules/bar { Flaw, Reply }
 import ./rules/conversation { Exchange }
 import ./rules/delay { Delay }
 import ./rules/game { Game }
@@ -75,6 +75,15 @@ fn coach_turn(turn: Turn, now: Stamp) -> Text {
 }
 
 pub fn name_lesson(lesson: Lesson) -> Text { "{lesson.reply.label}, level {lesson.level + 1}" }
+
+pub fn explain_flaw(flaw: Flaw) -> Text {
+  match flaw {
+    :slap_count(count) =>
+      "Mabel needs exactly 4 slaps to be sure of your reply, and this bar has {count}."
+    :ask_sounds_like(reply) =>
+      "Ask why and {reply.label} would sound the same. Try moving one slap."
+  }
+}
 
 fn award(rosette: Rosette) -> Text {
   "Three in a row! That earns the {rosette.pace.label} rosette."

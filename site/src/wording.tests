@@ -1,3 +1,4 @@
+import ./rules/bar { check_bar }
 import ./rules/conversation { Conversation }
 import ./rules/grid { Grid }
 
@@ -49,4 +50,31 @@ test verdict_on {
   0b0101_1010 => "A miss. She heard “Object”, with step 6 missing and step 5 extra."
   0b1001_0101 => "A miss. She heard “Ask why”, with steps 2 and 7 missing and steps 1 and 8 extra."
   0           => "A miss. She shrugs, with steps 2, 4, 6 and 7 missing."
+}
+
+fn refusal_of(bits: u8) -> Text? {
+  _ = check_bar(Pattern { bits }) catch flaw { return explain_flaw(flaw) }
+  none
+}
+
+test refusal_of {
+  0b1010_1100 => none
+  0           => "Mabel needs exactly 4 slaps to be sure of your reply, and this bar has 0."
+  0b1010_1000 => "Mabel needs exactly 4 slaps to be sure of your reply, and this bar has 3."
+  0b1111_1111 => "Mabel needs exactly 4 slaps to be sure of your reply, and this bar has 8."
+  0b1001_1001 => "Ask why and Agree would sound the same. Try moving one slap."
+  0b1010_1010 => "Ask why and Object would sound the same. Try moving one slap."
+
+  // These have replies that are far enough apart, but mashing or silence would be heard as Object.
+  0b1100_0000 => "Mabel needs exactly 4 slaps to be sure of your reply, and this bar has 2."
+  0b0011_1111 => "Mabel needs exactly 4 slaps to be sure of your reply, and this bar has 6."
+}
+
+test "when the advice is to move one slap, that's enough" {
+  patterns = List.filled_by(256, bits => Pattern { bits: u8(bits) })
+  advised = patterns.filter(pattern => (refusal_of(pattern.bits) else "").ends_with("one slap."))
+  expect advised.size == 22
+  for pattern in advised {
+    expect patterns.any(other => other.distance(pattern) == 2 and refusal_of(other.bits) is none)
+  }
 }

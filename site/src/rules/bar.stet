@@ -31,6 +31,16 @@ fn is_clear(pattern: Pattern) -> Bool {
 
 pub type Bar = Pattern where is_clear(it)
 
+// Why a pattern isn't a bar.
+pub type Flaw = slap_count(Int) | ask_sounds_like(Reply)
+
+pub fn check_bar(pattern: Pattern) -> Bar {
+  if Bar.of(pattern) is some(bar) { return bar }
+  count = pattern.distance(silence)
+  if count != 4 { fail Flaw.slap_count(count) }
+  fail Flaw.ask_sounds_like(if pattern.backward() == pattern { :agree } else { :object })
+}
+
 pub proof fn replies_differ(bar: Bar, one: Reply, other: Reply) {
   claim one == other or one.to(bar) != other.to(bar)
   claim one == other or one.to(bar).distance(other.to(bar)) >= 4
