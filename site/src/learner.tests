@@ -4,6 +4,10 @@ import ./player { answer, backward, filled_in, lane, repeated, usual_step }
 import ./sound/speaker { Speaker }
 import ./sound/synth { Sound }
 
+pub fn steps_in(pattern: Str) -> List<Int> {
+  [0, 1, 2, 3, 4, 5, 6, 7].filter(step => pattern[step] == 'x')
+}
+
 pub fn choose(tab: BrowserTab, lesson: Str) {
   tab.click("Practice")
   tab.click(lesson)
@@ -48,6 +52,14 @@ pub fn attend(tab: BrowserTab, step_time: Duration = usual_step) -> Try {
     drawn_bar: lane(tab, "hers"),
     drawn_reply: ["agree", "object", "ask"].flat_map(name => lane(tab, "reply-{name}")),
     dots: tab.count(css(".slapped")),
+  }
+}
+
+// Starts The Borrowed Ladder over, until its first turn has this bar.
+pub fn attend_first_turn(tab: BrowserTab, bar: [Int]) {
+  while attend(tab).bar != bar {
+    tab.click("Stories")
+    tab.click("Start The Borrowed Ladder")
   }
 }
 

@@ -21,6 +21,12 @@ pub fn Pattern.with_slap(self, added: Step) -> Pattern {
   Pattern { bits: @bits | bit(added) }
 }
 
+pub fn Pattern.switched(self, chosen: Step) -> Pattern {
+  claim every step in 0..steps_per_bar { result.has(step) == (@has(step) != (step == chosen)) }
+
+  Pattern { bits: @bits ^ bit(chosen) }
+}
+
 pub fn Pattern.up_to(self, last: Step) -> Pattern {
   claim every step in 0..steps_per_bar { result.has(step) == (@has(step) and step <= last) }
 

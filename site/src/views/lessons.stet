@@ -1,9 +1,10 @@
-// The lessons to choose from, and the rehearsal, if there's a bar for one.
+// The lessons to choose from, and the bars to rehearse.
 import icons { Icon }
 import widgets/dialog
 import ../play
-import ../rules/bar { Bar, Reply, level_count }
+import ../rules/bar { Bar, Flaw, Reply, check_bar, level_count }
 import ../rules/lesson { Lesson }
+import ../rules/pattern { Pattern, Step, steps_per_bar }
 import ../rules/rosette { fastest }
 import ../saved
 import ../wording
@@ -40,30 +41,80 @@ pub view Lessons(on.close) {
       </section>
     }
     if play.current.talk.shrugged_bar() is some(bar) {
-      <Rehearsal bar={bar} on.close={on.close()}/>
+      <ShruggedBar bar={bar} on.close={on.close()}/>
     }
+    <OwnBar on.close={on.close()}/>
     <footer>
       <button class="primary" on.click={on.close()}>"Back to the yard"</button>
     </footer>
   </dialog.Dialog>
 }
 
-view Rehearsal(bar: Bar, on.close) {
+view ShruggedBar(bar: Bar, on.close) {
   <section class="rehearsal" aria-label="Rehearsal">
     <h3>"Rehearse"<small>"the bar that got a shrug"</small></h3>
     <Steps pattern={bar}/>
-    <div class="choices">
-      for reply in Reply.all {
+    <Replies
+      purpose="Rehearse"
+      on.choose={
+        play.start_rehearsal(bar, value)
+        on.close()
+      }
+    />
+  </section>
+}
+
+// Its vars start afresh whenever Practice opens.
+view OwnBar(on.close) {
+  var pattern: Pattern = play.current.suggested_bar()
+  var refusal: Flaw? = none
+
+  fn switch(step: Step) {
+    @pattern = @pattern.switched(step)
+    @refusal = none
+  }
+
+  fn rehearse(reply: Reply) {
+    bar = check_bar(@pattern) catch flaw {
+      @refusal = flaw
+      return
+    }
+
+    play.start_rehearsal(bar, reply)
+    on.close()
+  }
+
+  <section class="own" aria-label="Your own bar">
+    <h3>"Your own bar"</h3>
+    if @refusal is some(flaw) {
+      <p class="advice refusal" role="alert">{wording.explain_flaw(flaw)}</p>
+    } else {
+      <p class="advice">
+        "Press a step to switch it. Give Mabel four slaps, and then choose your reply."
+      </p>
+    }
+    <div class="switches">
+      for step in 0..steps_per_bar {
         <button
-          aria-label="Rehearse with {reply.label}"
-          on.click={
-            play.start_rehearsal(bar, reply)
-            on.close()
-          }
+          class="plain switch"
+          aria-label="Slap on step {step + 1}"
+          aria-pressed={@pattern.has(step)}
+          on.click={switch(step)}
         >
-          {reply.label}
+          {step + 1}
         </button>
       }
     </div>
+    <Replies purpose="Rehearse your own bar" on.choose={rehearse(value)}/>
   </section>
+}
+
+view Replies(purpose: Str, on.choose: Reply) {
+  <div class="choices">
+    for reply in Reply.all {
+      <button aria-label="{purpose} with {reply.label}" on.click={on.choose(reply)}>
+        {reply.label}
+      </button>
+    }
+  </div>
 }

@@ -1,5 +1,7 @@
 import test_tabs { css, open_blank_tab, open_tab, wait }
-import ../learner { attend, choose, miss, pass, pass_times, rosettes, standing }
+import ../learner {
+  attend, attend_first_turn, choose, miss, pass, pass_times, rosettes, standing, steps_in,
+}
 import ../player {
   Listener, agree, answer, backward, coaching, label, lane, listen, open_checked, open_with,
   progress, saved_delay, subtitles, tap_along, transcript, usual_step,
@@ -192,19 +194,11 @@ test "practice can be played by a finger, and fits on the screen with the button
   expect standing(tab).is_empty()
 }
 
-fn steps_in(pattern: Str) -> List<Int> {
-  [0, 1, 2, 3, 4, 5, 6, 7].filter(step => pattern[step] == 'x')
-}
-
 test "the bar that got a shrug can be rehearsed, and is still waiting in the story" {
   set_time_limit(120s)
   tab = open_checked()
   bar = steps_in("x.x.x..x")
-  while attend(tab).bar != bar {
-    tab.click("Stories")
-    tab.click("Start The Borrowed Ladder")
-  }
-
+  attend_first_turn(tab, bar)
   answer(tab, [])
   kept = tab.stored(:local, "story")
   tab.click("Practice")
