@@ -1,9 +1,10 @@
-import test_tabs { BrowserTab, css, wait }
+import test_tabs { BrowserTab, css, open_blank_tab, wait }
 import ./learner {
   attend, attend_first_turn, choose, miss, pass, pass_times, rosettes, standing, steps_in,
 }
 import ./player {
-  Listener, answer, coaching, label, open_checked, open_with, progress, tap_along, transcript,
+  Listener, answer, answer_by, coaching, label, open_checked, open_with, progress, tap_along,
+  transcript, usual_step, lane,
 }
 import ./sound/speaker { Speaker }
 
@@ -179,4 +180,104 @@ test "steps that can't be rehearsed stay as they are, a line says why, and pract
   expect standing(tab)[0] == "Agree, level 1 · run 0 of 3" and label(tab) == "Try again"
   tab.click("Practice")
   expect steps_in(shown(tab)) == missed and tab.count(css("dialog [role=alert]")) == 0
+}
+
+// This is the smallest screen, and the fullest that Practice gets.
+fn open_phone_after_shrug(press: fn(BrowserTab)) -> BrowserTab {
+  tab = open_blank_tab()
+  tab.add_touch_screen()
+  tab.resize(360, 640)
+  tab.store(:local, "profile", `{"delay":0}`)
+  tab.visit("/")
+  tab.set_frame_rate(4)
+  press(tab)
+  wait(usual_step * 30)
+  tab.set_frame_rate(10)
+  expect coaching(tab).starts_with("She shrugs.")
+  tab
+}
+
+fn is_wholly_in_dialog(tab: BrowserTab, target: Str) -> Bool {
+  (inner, outer) = (tab.bounding_box(target), tab.bounding_box(css("dialog")))
+  inner.y >= outer.y and inner.y + inner.height <= outer.y + outer.height
+}
+
+test "on a small phone, your own bar can be set, refused and played by touch alone" {
+  set_time_limit(120s)
+  tab = open_phone_after_shrug(phone => phone.tap(css("#slap")))
+  tab.tap("Practice")
+  expect tab.is_visible("Rehearse with Object") and not tab.overflows_horizontally(css("dialog"))
+  expect tab.bounding_boxes(css(".switch")).all(box => box.width >= 30.0 and box.height >= 44.0)
+
+  // A refusal is in sight, and doesn't push the replies away.
+  tab.tap("Slap on step 1")
+  tab.tap("Rehearse your own bar with Object")
+  expect is_wholly_in_dialog(tab, css(".refusal"))
+  expect is_wholly_in_dialog(tab, "Rehearse your own bar with Object")
+
+  for number in steps_to_switch(tab, "..xxx.x.") { tab.tap("Slap on step {number}") }
+  tab.tap("Rehearse your own bar with Object")
+  wait(1s)
+  expect label(tab) == "Let's go"
+  tab.tap(css("#slap"))
+  wait(usual_step * 19)
+  expect lane(tab, "hers") == steps_in("..xxx.x.")
+  answer_by(steps_in("xx...x.x"), usual_step, () => tab.tap(css("#slap")))
+  expect coaching(tab) == "A pass. She heard “Object”, loud and clear."
+}
+
+fn tab_to(tab: BrowserTab, target: Str) {
+  for _ in 0..30 {
+    if not tab.is_focused(target) { tab.press("tab") }
+  }
+
+  expect tab.is_focused(target)
+}
+
+test "on a small phone, your own bar can be set by keyboard alone, and no key there is a slap" {
+  set_time_limit(120s)
+  key = each("space", "enter")
+  tab = open_phone_after_shrug(phone => phone.press("space"))
+  wait(3s)
+  tab_to(tab, css("button[aria-label=Practice]"))
+  tab.press(key)
+  expect tab.is_visible("Rehearse with Object")
+  sounds = Speaker.play.calls.size
+  for number in steps_to_switch(tab, "..xxx.x.") {
+    tab_to(tab, "Slap on step {number}")
+    tab.press(key)
+    expect tab.is_focused("Slap on step {number}")
+  }
+
+  expect shown(tab) == "..xxx.x." and label(tab) == "Try again"
+  tab_to(tab, "Rehearse your own bar with Object")
+  expect is_wholly_in_dialog(tab, "Rehearse your own bar with Object")
+  tab.press(key)
+  expect label(tab) == "Let's go" and Speaker.play.calls.size == sounds
+  expect attend(tab).bar == steps_in("..xxx.x.")
+  answer(tab, steps_in("xx...x.x"))
+  expect coaching(tab) == "A pass. She heard “Object”, loud and clear."
+}
+
+test "each of the 256 patterns is either refused or rehearsed as it's shown, and 48 are rehearsed" {
+  set_time_limit(240s)
+  tab = open_with(`{"delay":0,"pace":"gallop"}`)
+  var rehearsed = 0
+  tab.click("Practice")
+  for count in 0..256 {
+    bits = count ^ (count >> 1)  // In this order, each is one press from the last.
+    steps = List.filled_by(8, step => if (bits >> step) % 2 == 1 { "x" } else { "." }).join("")
+    for number in steps_to_switch(tab, steps) { tab.click("Slap on step {number}") }
+    tab.click("Rehearse your own bar with Agree")
+    if tab.count(css(".refusal")) == 0 {
+      rehearsed += 1
+      heard = attend(tab, 250ms)
+      expect heard.bar == steps_in(steps) and heard.clucks == heard.bar
+      tab.click("Practice")
+    }
+
+    expect shown(tab) == steps
+  }
+
+  expect rehearsed == 48
 }
