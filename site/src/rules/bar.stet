@@ -35,6 +35,18 @@ pub type Bar = Pattern where is_clear(it)
 pub type Flaw = slap_count(Int) | ask_sounds_like(Reply)
 
 pub fn check_bar(pattern: Pattern) -> Bar {
+  claim succeeds == is_clear(pattern)
+  claim if succeeds { result == pattern }
+
+  // The reason that's given is true.
+  claim if fails :slap_count(count) {
+    count != 4 and count == [0, 1, 2, 3, 4, 5, 6, 7].count(step => pattern.has(step))
+  }
+
+  claim if fails :ask_sounds_like(reply) {
+    reply != :ask and reply.to(pattern) == Reply.ask.to(pattern)
+  }
+
   if Bar.of(pattern) is some(bar) { return bar }
   count = pattern.distance(silence)
   if count != 4 { fail Flaw.slap_count(count) }

@@ -5,7 +5,7 @@ import ./conversation { Conversation, Exchange }
 import ./delay { Delay, check_length, is_believed, least_delay, measure_delay }
 import ./keeping { KeptStory, could_come_next, keep, retell, told }
 import ./lesson { Lesson, Progress }
-import ./pattern { Pattern, steps_per_bar }
+import ./pattern { Pattern, Step, steps_per_bar }
 import ./practice { Practice }
 import ./reading { read_reply }
 import ./rosette { Rosette }
@@ -119,6 +119,12 @@ pub fn Game.start_lesson(edit self, lesson: Lesson) {
 
 // What the steps of your own bar show as Practice opens.
 pub fn Game.suggested_bar(self) -> Bar {
+  claim match (@practice, @last_judged) {
+    (some(:rehearsal(bar, _)), _) => result == bar
+    (_, some(bar)) => result == bar
+    (_, none) => every step: Step { result.has(step) == (step is 0 | 2 | 4 | 7) }
+  }
+
   if @practice is some(:rehearsal(bar, _)) { return bar }
   @last_judged else first_suggestion
 }

@@ -2,13 +2,13 @@
 // function here plays one through a Game, and claims how it comes out. The page never calls them.
 import json
 import ../sound/score
-import ./bar { Bar, Reply }
+import ./bar { Bar, Reply, check_bar }
 import ./conversation { Exchange }
 import ./delay { fumbles_are_outvoted, fumbles_only_add_beats, is_on_beat, taps_on }
 import ./game { Game, News, Setup }
 import ./keeping { KeptStory, keep }
 import ./lesson { Lesson }
-import ./pattern { steps_per_bar }
+import ./pattern { Pattern, steps_per_bar }
 import ./time { Stamp }
 import ./turn { Turn, a_reply_in_time_is_understood }
 
@@ -184,6 +184,20 @@ pub type Happening =
   | lesson(Lesson)
   | rehearsal(Bar, Reply)
 
+fn happen(edit game: Game, happening: Happening) -> News? {
+  match happening {
+    :press(time, setup) => game.press(time, setup)
+    :frame(now) => return game.tick(now)
+    :interruption => game.interrupt()
+    :sound_check(time) => game.start_check(time)
+    :delay_by_hand => game.skip_confirming()
+    :lesson(lesson) => game.start_lesson(lesson)
+    :rehearsal(bar, reply) => game.start_rehearsal(bar, reply)
+  }
+
+  none
+}
+
 // Anything at all happens, for as long as there's practice, and then it's back to the story. This
 // returns all that the page was told to save.
 pub fn practice_freely(edit game: Game, happenings: [Happening]) -> List<News> {
@@ -197,18 +211,47 @@ pub fn practice_freely(edit game: Game, happenings: [Happening]) -> List<News> {
     invariant every news in to_save { news is :earned(_) | :measured(_) }
 
     if game.practice is none { break }
-    match happening {
-      :press(time, setup) => game.press(time, setup)
-      :frame(now) => if game.tick(now) is some(news) { to_save.push(news) }
-      :interruption => game.interrupt()
-      :sound_check(time) => game.start_check(time)
-      :delay_by_hand => game.skip_confirming()
-      :lesson(lesson) => game.start_lesson(lesson)
-      :rehearsal(bar, reply) => game.start_rehearsal(bar, reply)
-    }
+    if happen(edit game, happening) is some(news) { to_save.push(news) }
   }
 
   game.end_practice()
+  to_save
+}
+
+// Someone chooses a reply to these steps, and then anything happens but a choice of other practice.
+// This returns all that the page was told to save.
+pub fn rehearse_own_bar(
+  edit game: Game,
+  steps: Pattern,
+  reply: Reply,
+  happenings: [Happening],
+) -> List<News> {
+  proved require every happening in happenings { happening is not (:lesson(_) | :rehearsal(_, _)) }
+  claim if fails { identical(game, old game) }
+  claim identical(game.talk, old game.talk) and game.unanswered == old game.unanswered
+  claim if succeeds {
+    every news in result { news is :measured(_) }
+  }
+
+  // In every try, Mabel slaps just those steps, and the hen clucks just that reply to them.
+  claim if succeeds and game.phase is :playing(Turn { grid, .. }) {
+    score.slap_times(score.cues(game))
+        == steps.slaps().map(step => grid.start + (step - 16) * grid.step_length)
+      and score.cluck_times(score.cues(game))
+        == reply.to(steps).slaps().map(step => grid.start + (step - 8) * grid.step_length)
+  }
+
+  bar = check_bar(steps)
+  game.start_rehearsal(bar, reply)
+  var to_save = List<News>()
+  for happening in happenings {
+    invariant game.practice == :rehearsal(bar, reply)
+    invariant identical(game.talk, old game.talk) and game.unanswered == old game.unanswered
+    invariant every news in to_save { news is :measured(_) }
+
+    if happen(edit game, happening) is some(news) { to_save.push(news) }
+  }
+
   to_save
 }
 

@@ -89,3 +89,18 @@ test "whatever happens in practice, a shrug's bar comes back" (happenings: List<
   expect game.talk.exchanges.size == 1
   expect game.phase is :playing(turn) and turn.bar == game.talk.exchanges[0].bar
 }
+
+test "a bar of your own is played after a sound check and a miss" (bar: Bar, reply: Reply) {
+  setup = Setup { delay: 0, step_length: 360, luck: 0 }
+  happenings: List<Happening> = [
+    :sound_check(0),
+    :frame(15_000),
+    :press(20_000, setup),
+    :frame(40_000),
+    :press(50_000, setup),
+  ]
+
+  var game = Game(:rain)
+  expect rehearse_own_bar(edit game, bar, reply, happenings).is_empty()
+  expect game.phase is :playing(turn) and turn.bar == bar and turn.wanted == reply
+}

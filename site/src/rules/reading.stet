@@ -1,5 +1,5 @@
 // How Mabel reads the pattern that you played. What she was hoping for doesn't come into it.
-import ./bar { Bar, Reply }
+import ./bar { Bar, Reply, check_bar }
 import ./pattern { Pattern, silence }
 
 // She guesses at a pattern that's this many slips from a reply, but no more.
@@ -55,4 +55,19 @@ pub proof fn two_slips_never_say_something_else(
 pub proof fn noise_says_nothing(heard: Bar) {
   claim read_reply(heard, silence) == :distant
   claim read_reply(heard, Pattern { bits: 0b1111_1111 }) == :distant
+}
+
+spec fn is_taken_for_object(heard: Pattern, played: Pattern) -> Bool {
+  is_nearest(heard, played, :object) and slips(heard, played, :object) <= 2
+}
+
+// Nor is a bar of your own refused for nothing. Two of its replies would be too close, or keeping
+// still or hitting every step would be taken for Object.
+pub proof fn only_a_confusing_bar_is_refused(heard: Pattern) {
+  claim if check_bar(heard) fails {
+    slips(heard, Reply.ask.to(heard), :agree) < 4
+      or slips(heard, Reply.ask.to(heard), :object) < 4
+      or is_taken_for_object(heard, silence)
+      or is_taken_for_object(heard, Pattern { bits: 0b1111_1111 })
+  }
 }

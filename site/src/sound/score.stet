@@ -16,7 +16,7 @@ const patter_step = 130
 // The moments just after a phase begins were handed over before it did, so a cue there is lost.
 fn time_for_result(rests_until: Planned) -> Time { rests_until - rest + lookahead + 50 }
 
-spec fn slap_times(due: [Cue]) -> [Int] {
+pub spec fn slap_times(due: [Cue]) -> [Int] {
   due.filter(cue => cue.sound is :her_thump | :her_smack).map(cue => cue.time)
 }
 
