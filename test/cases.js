@@ -70,6 +70,19 @@ for (const [pace, stepLength] of [["amble", 460], ["gallop", 250]]) {
   });
 }
 
+test("your own bar is heard as it was set, with the hen's reply to it", { delay: 40 }, async () => {
+  for (const name of ["Practice", "Slap on step 6", "Slap on step 8", "Rehearse your own bar with Object"]) {
+    await report(`button[aria-label="${name}"]`, PointerEvent, "click", now);
+    await runUntil(now + 100);
+  }
+
+  const { start, timeOf } = await listen(360);
+  await runUntil(timeOf(8));
+  const sound = await recording();
+  expectSame(allSteps.filter((step) => strengthOf(cluckPitch, timeOf(step - 8), sound) > 0.01), [1, 3, 6, 7]);
+  expectSame(slapsIn(sound), { hers: [0, 2, 4, 5].map((step) => timeOf(step - 16)), yours: [start] });
+});
+
 test("slaps that fall due while the page is stalled aren't played afterward", {}, async () => {
   const beats = checkBeats(now);
   await pressPointer(now);
