@@ -61,3 +61,65 @@ These aren't in README.md, and no rule settles them.
   so the next Space ends the rehearsal.
 - After a check measures 40 ms and you set 300 ms by hand, the page still says "Your taps arrive 40 ms
   late. That's now corrected." The delay that's saved is 300 ms.
+
+## 2027-01-08, a second look, at bd8a6fb
+
+I looked where the review above didn't, and didn't retry its bugs, since no code has changed. In
+Chromium I recorded the sound on the browser's own audio clock, and tried swipes, long holds, two
+thumbs, a pen, a held Enter, double taps on Start, large text and dark mode. I tried the Back button,
+plain HTTP, a closed and a killed browser, a damaged profile, an older build's saves, a 3.5 s stall
+across the end of a reply, and 400 tries in one visit. I also played 72 stories at each of four window
+sizes, and all 256 answers to a rehearsed bar at two, and the button stayed on the screen. Only what's
+below went wrong. I had no real phone, speaker, screen reader or other browser, and touch was emulated.
+
+### Bugs, worst first
+
+1. **Scrolling Settings with a finger can replace the measured delay.**
+   - Input: at 667 by 375, a phone on its side, with 40 ms saved, open Settings. Its buttons are out of
+     sight, so swipe straight up from the middle of its bottom edge, at (334, 345), where the delay's
+     slider lies. Press Back to the yard, and play Agree in time.
+   - Right: the swipe only scrolls, and Mabel hears Agree, as she did before it. The player never meant
+     to set a delay, and SPEC.md says that a steady one is corrected.
+   - Seen: Settings scrolls, and 1,179 ms is saved. Only the slider and its label show it, and there's
+     no way back to the measured value but another check or memory. Of 12 exact replies to the first
+     bar after that, 7 got a shrug and 4 were taken for another reply. None suggested a sound check.
+     At 844 by 390 the same swipe saves 1,175 ms.
+2. **Mabel's rhythm is uneven when the audio device has a large buffer.**
+   - Input: at Gallop, rehearse `xxx..x..`, and record what comes out of Web Audio. To stand in for
+     such a device, I forced the page's `AudioContext` to a `latencyHint` of 0.04, 0.09 and 0.17,
+     which gave buffers of 41, 93 and 171 ms.
+   - Right: gaps of 250, 250 and 750 ms, however late they all come. README.md has each slap within a
+     millisecond of its time, though it says that no test covers a real clock.
+   - Seen: 244, 285 and 731 ms at the first size, 278, 186 and 743 at the second, and 171, 342 and 686
+     at the third, where one even step is twice as long as the other. The tractor's beat and the sound
+     check limp too. With Chromium's own 10 ms buffer, slaps were mostly within 3 ms, and 12 at worst.
+     A script that echoed each slap exactly still passed all 14 tries at 93 ms, and all 14 at 171 ms.
+3. **Holding the first touch of a visit silences the start of Mabel's bar.** This one is slight.
+   - Input: at 360 by 640, with a delay saved, open the page and keep a finger on the button for 1.2 s.
+     Chromium ran with `--autoplay-policy=document-user-activation-required`.
+   - Right: all four slaps sound, since the sound is on and you're judged against four.
+   - Seen: three sound at Gallop, in three runs of three, and three at Trot. A hold of 1.7 s left two
+     at Trot, and one of 0.7 s left all four at Gallop. Unlike bug 3 above, this needs no slow processor.
+
+### For the owner to decide
+
+README.md names these two limits. I saw each, and each could hurt a player.
+
+- **A change of headphones can spend a reply on the wrong answer.** At Gallop with 40 ms saved, I
+  played Agree 240 ms late. Of the 16 bars that can open the first story, 8 were taken for another
+  reply, which can't be undone. For `xx...xx.` she heard "Ask why, loud and clear", with no advice.
+- **A killed browser loses endings too,** though README.md names only the story and the rosettes.
+  Killed 8 s after a fifth reply, it reopened at 2 of 5, with no ending. A normal close kept both.
+
+No rule settles these.
+
+- Touching the slider with the sound on turns a delay that was set by eye into one set by ear. With
+  360 ms by eye, as README.md advises for a television, Right and then Left leaves the number as it was.
+  But someone who follows the lit step is now a step late, and got three shrugs in three at Trot.
+- A damaged profile drops every ending and setting, without a word. One that's cut short, or has a pace
+  that isn't known, goes from 18 endings to 0. The next save moves its text to `profile.unread`, which
+  the page never offers back. I had to damage it by hand.
+- In a short laptop window, such as 1280 by 551, the count, your own row and the Ask why row start
+  below the screen, and playing by Space doesn't scroll to them.
+- With the browser's text at 24 px, at 360 by 640, the button starts off the screen, and the grid's rows
+  no longer line up: step 4 of one is over step 5 of another. At 20 px they're out by up to 5 px.
