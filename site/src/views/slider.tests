@@ -18,10 +18,10 @@ fn open_settings(profile: Str, width: Int, height: Int) -> BrowserTab {
   tab
 }
 
-// Puts a finger on the middle of the target, and takes it through these offsets from there.
-fn stroke(tab: BrowserTab, target: Str, offsets: [(F64, F64)]) {
+// Puts a finger down, `across` percent along the target, and takes it through these offsets.
+fn stroke(tab: BrowserTab, target: Str, offsets: [(F64, F64)], across: Int = 50) {
   box = tab.bounding_box(target)
-  (x, y) = (box.width / 2.0, box.height / 2.0)
+  (x, y) = (box.width * F64(across) / 100.0, box.height / 2.0)
   tab.finger_down(target, x, y)
   for (right, down) in offsets { tab.finger_move(target, x + right, y + down) }
   tab.finger_up()
@@ -67,4 +67,62 @@ test "a swipe keeps a delay that was set by eye, and a drag or a key replaces it
   expect shown_delay(tab) == "2499 ms late"
   tab.reload()
   expect saved_delay(tab) == "2499 ms late"
+}
+
+type Percent = Int where 5 <= it <= 95
+type Drift = Int where -20 <= it <= 20
+type Length = Int where 40 <= it <= 150
+
+// A swipe may drift sideways on its way, or before it sets off.
+data Swipe { across: Percent, is_up: Bool, length: Length, drift: Drift, drifts_first: Bool }
+
+test "no swipe up or down changes a setting, wherever it starts" (swipe: Swipe, is_upright: Bool) {
+  set_time_limit(240s)
+  profile = `{"delay":360,"is_delay_by_eye":true}`
+  (width, height) = if is_upright { (360, 640) } else { (667, 375) }
+  tab = open_settings(profile, width, height)
+  (drift, length) = (F64(swipe.drift), F64(swipe.length))
+  for control in ["Pace", "Hints", "Sound", slider] {
+    tab.focus(control)
+    box = tab.bounding_box(control)
+    y = box.y + box.height / 2.0
+
+    // A finger stops at the edge of the screen.
+    down = if swipe.is_up { -min(length, y) } else { min(length, F64(height) - 1.0 - y) }
+    path = [(if swipe.drifts_first { drift } else { 0.0 }, 0.0), (drift, down)]
+    stroke(tab, control, path, across: swipe.across)
+    expect tab.stored(:local, "profile") == profile
+  }
+
+  // The keys go on from the saved delay, and not from where the finger was.
+  expect shown_delay(tab) == "360 ms late, by eye"
+  tab.press_in(slider, "left")
+  expect shown_delay(tab) == "359 ms late"
+}
+
+test "a tap, a drag and the mouse each set the delay that's under them, even after a swipe" {
+  set_time_limit(120s)
+  way = each("tap", "shaky tap", "drag", "drag that wanders off", "mouse")
+  tab = open_settings(`{"delay":40}`, 360, 640)
+  stroke(tab, slider, [(0.0, -150.0)], across: 80)
+  box = tab.bounding_box(slider)
+  quarter = box.width / 4.0
+  match way {
+    "tap" => stroke(tab, slider, [])
+    "shaky tap" => stroke(tab, slider, [(2.0, 6.0)])
+    "drag" => stroke(tab, slider, [(quarter, 5.0)], across: 25)
+    "drag that wanders off" => stroke(tab, slider, [(quarter, 0.0), (quarter, 100.0)], across: 25)
+    else => {
+      tab.point_at(slider, quarter, box.height / 2.0)
+      tab.pointer_down()
+      tab.point_at(slider, 2.0 * quarter, -100.0)
+      tab.pointer_up()
+    }
+  }
+
+  // This is halfway from 150 ms early to 2,500 ms late, and a pixel is worth 11 ms.
+  delay = tab.value(slider).to_int() else panic("a slider holds a number")
+  expect (delay - 1175).abs() <= 11
+  tab.reload()
+  expect saved_delay(tab) == "{delay} ms late"
 }
