@@ -1,9 +1,8 @@
 import widgets/dialog
 import ../play
-import ../rules/delay { Delay, least_delay, most_delay }
 import ../rules/pace { Pace }
 import ../saved { Hints }
-import ../wording { describe_delay }
+import ./slider { DelayField }
 
 pub view Settings(on.close) {
   <dialog.Dialog aria-label="Settings" on.close={on.close()}>
@@ -42,26 +41,4 @@ pub view Settings(on.close) {
       <button class="primary" on.click={on.close()}>"Back to the yard"</button>
     </footer>
   </dialog.Dialog>
-}
-
-view DelayField() {
-  live delay = saved.profile.delay
-
-  <label>
-    <span class="delay">
-      "Device delay: {@delay.map(known => describe_delay(known)) else "not measured yet"}"
-      if saved.profile.is_delay_by_eye { ", by eye" }
-    </span>
-    <input
-      type="range"
-      aria-label="Device delay"
-      min={least_delay}
-      max={most_delay}
-      value={Int(@delay else 0)}
-      on.input={play.set_delay_by_hand(Delay.of(value) else panic("the slider stops at each end"))}
-    />
-    <small>
-      "This is taken off every tap. Run a sound check if you change speakers or headphones."
-    </small>
-  </label>
 }

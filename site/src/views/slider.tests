@@ -1,4 +1,5 @@
 // What a finger does in Settings.
+import random
 import test_tabs { BrowserTab, css, open_blank_tab, wait }
 import ../player { Listener, answer, coaching, label, listen, saved_delay }
 import ../sound/speaker { Speaker }
@@ -69,28 +70,25 @@ test "a swipe keeps a delay that was set by eye, and a drag or a key replaces it
   expect saved_delay(tab) == "2499 ms late"
 }
 
-type Percent = Int where 5 <= it <= 95
-type Drift = Int where -20 <= it <= 20
-type Length = Int where 40 <= it <= 150
-
-// A swipe may drift sideways on its way, or before it sets off.
-data Swipe { across: Percent, is_up: Bool, length: Length, drift: Drift, drifts_first: Bool }
-
-test "no swipe up or down changes a setting, wherever it starts" (swipe: Swipe, is_upright: Bool) {
+// The swipes share a tab, since each new one takes seconds.
+test "no swipe up or down changes a setting, wherever it starts" {
   set_time_limit(240s)
   profile = `{"delay":360,"is_delay_by_eye":true}`
-  (width, height) = if is_upright { (360, 640) } else { (667, 375) }
+  (width, height) = each((360, 640), (667, 375))
   tab = open_settings(profile, width, height)
-  (drift, length) = (F64(swipe.drift), F64(swipe.length))
-  for control in ["Pace", "Hints", "Sound", slider] {
+  var rng = random.new(width)
+  for swipe in 0..15 {
+    control = ["Pace", "Hints", "Sound", slider, slider][swipe % 5]
     tab.focus(control)
     box = tab.bounding_box(control)
     y = box.y + box.height / 2.0
 
-    // A finger stops at the edge of the screen.
-    down = if swipe.is_up { -min(length, y) } else { min(length, F64(height) - 1.0 - y) }
-    path = [(if swipe.drifts_first { drift } else { 0.0 }, 0.0), (drift, down)]
-    stroke(tab, control, path, across: swipe.across)
+    // A finger stops at the edge of the screen. It may drift on its way, or before it sets off.
+    length = F64(40 + rng.below(111))
+    down = if swipe % 2 == 0 { -min(length, y) } else { min(length, F64(height) - 1.0 - y) }
+    drift = F64(rng.below(41) - 20)
+    path = [(drift * F64(rng.below(2)), 0.0), (drift, down)]
+    stroke(tab, control, path, across: 5 + rng.below(91))
     expect tab.stored(:local, "profile") == profile
   }
 
