@@ -1,5 +1,7 @@
 import test_tabs { BrowserTab, css, open_tab, role, wait }
-import ./player { Listener, agree, open_checked, progress }
+import ./player {
+  Listener, agree, answer, filled_in, listen, open_checked, progress, soup_turns, soup_with,
+}
 import ./sound/speaker { Speaker }
 
 with test_tabs, Speaker = Listener {}
@@ -25,6 +27,12 @@ fn pace(tab: BrowserTab) -> Text {
   shown
 }
 
+fn choose(tab: BrowserTab, setting: Str, choice: Str) {
+  tab.click("Settings")
+  tab.type(setting, choice)
+  tab.press("escape")
+}
+
 test "an ending that's found while storage is full is kept once there's room" {
   tab = end_story_with_storage_full()
   expect warns_of_ending(tab)
@@ -43,11 +51,94 @@ test "an ending that's saved late doesn't undo another tab's setting" {
   tab = end_story_with_storage_full()
   tab.set_storage_full(false)
   other = open_tab("/")
-  other.click("Settings")
-  other.type("Pace", "Amble")
+  choose(other, "Pace", "Amble")
   wait(5s)
   for reloaded in [tab, other] {
     reloaded.reload()
     expect ending_count(reloaded) == "Stories · 1 of 18 endings" and pace(reloaded) == "amble"
   }
+}
+
+fn open_soup(replies: Int) -> BrowserTab {
+  tab = open_checked()
+  tab.store(:local, "story", soup_with(soup_turns[..replies]))
+  tab.reload()
+  tab.set_frame_rate(1)
+  tab
+}
+
+fn found_endings(tab: BrowserTab) -> List<Text> {
+  tab.click("Stories")
+  found = tab.texts(css(".found"))
+  tab.press("escape")
+  found
+}
+
+// What a later visit has, if some other story is the one that's kept by then.
+fn later_visit(tab: BrowserTab) -> BrowserTab {
+  tab.store(:local, "story", none)
+  open_tab("/")
+}
+
+test "a finished story that was kept without its ending brings the ending back" {
+  tab = open_soup(5)
+  tab.press("space")
+  expect tab.count(css(".ending")) == 1
+  expect ending_count(later_visit(tab)) == "Stories · 1 of 18 endings"
+}
+
+type Event = storage_fills | storage_empties | pause | own_setting | other_setting | other_ending
+
+test "whatever surrounds an ending, it's saved or said not to be, and undoes nothing" (
+  before: [Event; 2],
+  after: [Event; 3],
+) {
+  set_time_limit(240s)
+  var events: List<Event> = [:storage_fills]
+  events.extend(before)
+  events.extend(after)
+  (tab, other) = (open_soup(4), open_soup(4))
+  var endings = List<Text>(), is_full = false, has_other_ended = false, other_hints: Text? = none
+  for count, event in events {
+    if count == 3 {
+      agree(tab, 1)
+      endings.extend(tab.texts(css(".towel.current")))
+    }
+
+    match event {
+      :storage_fills | :storage_empties => {
+        is_full = event == :storage_fills
+        tab.set_storage_full(is_full)
+      }
+      :pause => wait(3s)
+      :own_setting => choose(tab, "Device delay", "{count}")
+
+      // The other tab always finds room.
+      :other_setting | :other_ending => {
+        tab.set_storage_full(false)
+        if event == :other_setting {
+          choose(other, "Hints", "Only Mabel's bar")
+          other_hints = "her_bar"
+        } else if not has_other_ended {
+          answer(other, filled_in(listen(other)))
+          endings.extend(other.texts(css(".towel.current")))
+          has_other_ended = true
+        }
+
+        tab.set_storage_full(is_full)
+      }
+    }
+  }
+
+  expect endings.all(ending => found_endings(tab).has(ending))
+  if warns_of_ending(tab) {
+    tab.set_storage_full(false)
+    wait(5s)
+    expect not warns_of_ending(tab)
+  }
+
+  later = later_visit(tab)
+  expect found_endings(later).sorted() == endings.sorted()
+  later.click("Settings")
+  expect later.value("Hints") == (other_hints else "replies")
 }

@@ -98,3 +98,10 @@ pub fn saved_delay(tab: BrowserTab) -> Text {
   tab.press("escape")
   shown.replace("Device delay: ", "")
 }
+
+// These are five agreements in Last Night's Soup, as this version saves them.
+pub const soup_turns = [29, 169, 141, 209, 57].map(bits => {
+  "\{\"bar\":\{\"bits\":{bits}},\"played\":\{\"bits\":{bits}}}"
+})
+
+pub fn soup_with(turns: [Text]) -> Text { "\{\"story\":\"soup\",\"turns\":[{turns.join(",")}]}" }

@@ -1,7 +1,7 @@
 import test_tabs { css, open_tab, role, wait }
 import ./player {
   Listener, agree, answer, coaching, filled_in, label, listen, open_checked, open_with, progress,
-  saved_delay, subtitles, transcript, usual_step,
+  saved_delay, soup_turns, soup_with, subtitles, transcript, usual_step,
 }
 import ./sound/speaker { Speaker }
 
@@ -96,13 +96,6 @@ test "the story that's kept is from the tab that last judged a reply or started 
   other.reload()
   expect progress(other) == "A Chance of Rain · 1 of 5 replies" and transcript(other).size == 2
 }
-
-// These are five agreements in Last Night's Soup, as this version saves them.
-const soup_turns = [29, 169, 141, 209, 57].map(bits => {
-  "\{\"bar\":\{\"bits\":{bits}},\"played\":\{\"bits\":{bits}}}"
-})
-
-fn soup_with(turns: [Text]) -> Text { "\{\"story\":\"soup\",\"turns\":[{turns.join(",")}]}" }
 
 test "a story that this version kept still opens" {
   tab = open_checked()
