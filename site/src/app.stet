@@ -61,6 +61,11 @@ view Page() {
         "This browser couldn't save the story, so a reload may lose it."
       </p>
     }
+    if saved.is_ending_unsaved {
+      <p class="unsaved" role="alert">
+        "This browser couldn't save an ending, so a reload may lose it."
+      </p>
+    }
     if saved.is_rosette_unsaved {
       <p class="unsaved" role="alert">
         "This browser couldn't save a rosette, so a reload may lose it."

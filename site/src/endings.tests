@@ -1,6 +1,8 @@
+import random
 import test_tabs { BrowserTab, css, open_tab, role, wait }
 import ./player {
-  Listener, agree, answer, filled_in, listen, open_checked, progress, soup_turns, soup_with,
+  Listener, agree, answer, filled_in, listen, open_checked, open_with, progress, soup_turns,
+  soup_with,
 }
 import ./sound/speaker { Speaker }
 
@@ -89,14 +91,10 @@ test "a finished story that was kept without its ending brings the ending back" 
 
 type Event = storage_fills | storage_empties | pause | own_setting | other_setting | other_ending
 
-test "whatever surrounds an ending, it's saved or said not to be, and undoes nothing" (
-  before: [Event; 2],
-  after: [Event; 3],
-) {
+test "whatever surrounds an ending, it's saved or said not to be, and undoes nothing" {
   set_time_limit(240s)
-  var events: List<Event> = [:storage_fills]
-  events.extend(before)
-  events.extend(after)
+  var rng = random.new(each(0..24)), events: List<Event> = [:storage_fills]
+  for _ in 0..6 { events.push(Event.all[rng.below(Event.all.size)]) }
   (tab, other) = (open_soup(4), open_soup(4))
   var endings = List<Text>(), is_full = false, has_other_ended = false, other_hints: Text? = none
   for count, event in events {
@@ -141,4 +139,11 @@ test "whatever surrounds an ending, it's saved or said not to be, and undoes not
   expect found_endings(later).sorted() == endings.sorted()
   later.click("Settings")
   expect later.value("Hints") == (other_hints else "replies")
+}
+
+test "endings that this version and earlier ones kept all show, once each" {
+  tab = open_with(`{"endings":[{"story":"rain","drift":1},{"story":"ladder","drift":0}]}`)
+  for key in ["ladder/0", "soup/5", "soup/6"] { tab.store(:local, "ending/{key}", "earned") }
+  tab.reload()
+  expect ending_count(tab) == "Stories · 3 of 18 endings" and found_endings(tab).size == 3
 }

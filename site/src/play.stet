@@ -123,6 +123,11 @@ task keep_time {
   }
 }
 
+// A finished story may have been kept when its ending couldn't be.
+task recover_ending {
+  if @current.talk.is_over() { saved.add_ending(@current.talk.story, @current.talk.drift) }
+}
+
 // A hidden tab gets no frames, so it would be judged on a bar that nobody heard.
 task stop_when_hidden {
   loop {

@@ -8,6 +8,7 @@ import ./rules/keeping { KeptStory, keep }
 import ./rules/lesson { Lesson }
 import ./rules/pace { Pace }
 import ./rules/rosette { Rosette }
+import ./stories/script { replies_per_story }
 import ./stories/stories { Story }
 
 pub table Hints | label: Str {
@@ -29,6 +30,8 @@ pub data Profile {
   pace: Pace = :trot,
   hints: Hints = :replies,
   has_sound: Bool = true,
+
+  // These are from earlier versions. An ending now has a key of its own.
   endings: List<Ending> = [],
 }
 
@@ -48,15 +51,6 @@ pub fn set_pace(pace: Pace) { @slot.change(it => it.pace = pace) }
 pub fn set_hints(hints: Hints) { @slot.change(it => it.hints = hints) }
 pub fn set_sound(has_sound: Bool) { @slot.change(it => it.has_sound = has_sound) }
 
-pub fn has_ending(story: Story, drift: Int) -> Bool {
-  @profile.endings.has(Ending { story, drift })
-}
-
-pub fn add_ending(story: Story, drift: Int) {
-  ending = Ending { story, drift }
-  @slot.change(it => if not it.endings.has(ending) { it.endings.push(ending) })
-}
-
 // The story has a slot of its own, so that damage to it can't cost a setting or an ending. On a
 // phone, the usual notice of a failed save would cover the button after every verdict.
 live story_slot =
@@ -67,45 +61,71 @@ pub live is_story_unsaved = @story_slot.has_failed
 
 pub fn keep_story(talk: Conversation) { @story_slot.set(keep(talk)) }
 
-// Each lesson has a key for each pace, which is only ever set. A slot for them all would have to be
-// read and written back, and so two tabs at once, or one damaged byte, could lose some.
-fn rosette_key(rosette: Rosette) -> Text {
-  "rosette/{rosette.lesson.reply.name}/{rosette.lesson.level + 1}/{rosette.pace.name}"
+// Each of these has a key of its own, which is only ever set. A slot for them all would have to be
+// read and written back, and so two tabs at once, a late save or one damaged byte could lose some.
+type Prize = ending(Ending) | rosette(Rosette)
+
+fn Prize.storage_key(self) -> Text {
+  match self {
+    :ending(Ending { story, drift }) => "ending/{story.name}/{drift}"
+    :rosette(Rosette { lesson, pace }) =>
+      "rosette/{lesson.reply.name}/{lesson.level + 1}/{pace.name}"
+  }
 }
 
-pub var rosettes = stored_rosettes()
-var unsaved_rosettes: List<Rosette> = []
-pub live is_rosette_unsaved = not @unsaved_rosettes.is_empty()
+var prizes = stored_prizes()
+var unsaved_prizes: List<Prize> = []
 
-live other_tabs =
-  storage.watch("rosette/", on.outside_change: @rosettes = stored_rosettes() + @unsaved_rosettes)
+pub live endings = Set.of(
+  @profile.endings
+    + @prizes.filter_map(prize => if prize is :ending(ending) { ending } else { none })
+)
 
-fn stored_rosettes() -> List<Rosette> {
-  var earned = List<Rosette>()
+pub live rosettes =
+  @prizes.filter_map(prize => if prize is :rosette(rosette) { rosette } else { none })
+
+pub live is_ending_unsaved = @unsaved_prizes.any(prize => prize is :ending(_))
+pub live is_rosette_unsaved = @unsaved_prizes.any(prize => prize is :rosette(_))
+
+live other_tabs = storage.watch("", on.outside_change: @prizes = stored_prizes() + @unsaved_prizes)
+
+fn stored_prizes() -> List<Prize> {
+  var possible = List<Prize>()
+  for story in Story.all {
+    for drift in 0..=replies_per_story { possible.push(:ending(Ending { story, drift })) }
+  }
+
   for reply in Reply.all {
     for level in 0..level_count {
       for pace in Pace.all {
-        rosette = Rosette { lesson: Lesson { reply, level }, pace }
-        if Storage.get(:local, rosette_key(rosette)) is not none { earned.push(rosette) }
+        possible.push(:rosette(Rosette { lesson: Lesson { reply, level }, pace }))
       }
     }
   }
 
-  earned
+  possible.filter(prize => Storage.get(:local, prize.storage_key()) is not none)
 }
 
-pub fn add_rosette(rosette: Rosette) {
-  @rosettes.push(rosette)
-  if not store_rosette(rosette) { @unsaved_rosettes.push(rosette) }
+pub fn has_ending(story: Story, drift: Int) -> Bool { @endings.has(Ending { story, drift }) }
+
+pub fn add_ending(story: Story, drift: Int) {
+  if not has_ending(story, drift) { add_prize(:ending(Ending { story, drift })) }
 }
 
-fn store_rosette(rosette: Rosette) -> Bool { Storage.set(:local, rosette_key(rosette), "earned") }
+pub fn add_rosette(rosette: Rosette) { add_prize(:rosette(rosette)) }
 
-task retry_rosettes {
-  run while @is_rosette_unsaved
+fn add_prize(prize: Prize) {
+  @prizes.push(prize)
+  if not store_prize(prize) { @unsaved_prizes.push(prize) }
+}
+
+fn store_prize(prize: Prize) -> Bool { Storage.set(:local, prize.storage_key(), "earned") }
+
+task retry_prizes {
+  run while not @unsaved_prizes.is_empty()
 
   loop {
     await sleep(5s)
-    @unsaved_rosettes.retain(rosette => not store_rosette(rosette))
+    @unsaved_prizes.retain(prize => not store_prize(prize))
   }
 }

@@ -40,7 +40,7 @@ pub view Masthead() {
     <button class="ghost" aria-label="Stories" on.click={open(:album)}>
       <Icon name={icons.book_open}/>
       <span class="wide-only">
-        "Stories · {saved.profile.endings.size} of {ending_count} endings"
+        "Stories · {saved.endings.size} of {ending_count} endings"
       </span>
     </button>
     <button class="ghost" aria-label="Practice" on.click={open(:lessons)}>
