@@ -24,6 +24,13 @@ async function tapAt(times, press = pressPointer, reportedAfter = 0) {
   }
 }
 
+async function click(...names) {
+  for (const name of names) {
+    await report(`button[aria-label="${name}"]`, PointerEvent, "click", now);
+    await runUntil(now + 100);
+  }
+}
+
 test("the sound check's twelve slaps are heard on their beats", {}, async () => {
   const start = now;
   await pressPointer(start);
@@ -55,11 +62,7 @@ const cluckPitch = 1400;
 
 for (const [pace, stepLength] of [["amble", 460], ["gallop", 250]]) {
   test(`at ${pace}, the hen is heard on the reply's steps of the count, and isn't a slap`, { pace, delay: 120 }, async () => {
-    for (const name of ["Practice", "Object, level 5"]) {
-      await report(`button[aria-label="${name}"]`, PointerEvent, "click", now);
-      await runUntil(now + 100);
-    }
-
+    await click("Practice", "Object, level 5");
     const { start, bar, timeOf } = await listen(stepLength);
     await runUntil(timeOf(8));
     const sound = await recording();
@@ -71,17 +74,45 @@ for (const [pace, stepLength] of [["amble", 460], ["gallop", 250]]) {
 }
 
 test("your own bar is heard as it was set, with the hen's reply to it", { delay: 40 }, async () => {
-  for (const name of ["Practice", "Slap on step 6", "Slap on step 8", "Rehearse your own bar with Object"]) {
-    await report(`button[aria-label="${name}"]`, PointerEvent, "click", now);
-    await runUntil(now + 100);
-  }
-
+  await click("Practice", "Slap on step 6", "Slap on step 8", "Rehearse your own bar with Object");
   const { start, timeOf } = await listen(360);
   await runUntil(timeOf(8));
   const sound = await recording();
   expectSame(allSteps.filter((step) => strengthOf(cluckPitch, timeOf(step - 8), sound) > 0.01), [1, 3, 6, 7]);
   expectSame(slapsIn(sound), { hers: [0, 2, 4, 5].map((step) => timeOf(step - 16)), yours: [start] });
 });
+
+const gapsOf = (times) => times.slice(1).map((time, i) => time - times[i]);
+const spreadOf = (values) => Math.max(...values) - Math.min(...values);
+const sixtyHertz = [17, 16, 17];
+
+for (const buffer of [10, 41, 93, 171]) {
+  test(`with a buffer of ${buffer} ms, her bar and the hen's are even, turn after turn`, { delay: 0, pace: "gallop" }, async () => {
+    [device.buffer, frameGaps] = [buffer, sixtyHertz];
+    await click("Practice", ...[2, 5, 6, 8].map((step) => `Slap on step ${step}`), "Rehearse your own bar with Object");
+    const presses = [];
+    for (let turn = 0; turn < 3; turn++) {
+      presses.push((await listen(250)).start);
+      await runUntil(now + 4000);
+    }
+
+    const [slaps, clucks] = [slapsIn(await recording()).hers, startsOf("cluck")];
+    const inTurn = (times, press) => times.filter((time) => press < time && time < press + 6000);
+    for (const press of presses) {
+      expectNear(gapsOf(inTurn(slaps, press)), [250, 250, 750], 15);
+      expectNear(gapsOf(inTurn(clucks, press)), [250, 500, 250], 15);
+    }
+
+    expectNear([spreadOf(presses.map((press) => inTurn(slaps, press)[0] - press))], [0], 30);
+  });
+
+  test(`with a buffer of ${buffer} ms, the sound check is even`, {}, async () => {
+    [device.buffer, frameGaps] = [buffer, sixtyHertz];
+    await pressPointer(now);
+    await runUntil(now + 15_000);
+    expectNear(gapsOf(slapsIn(await recording()).hers), gapsOf(checkBeats(0)), 15);
+  });
+}
 
 test("slaps that fall due while the page is stalled aren't played afterward", {}, async () => {
   const beats = checkBeats(now);

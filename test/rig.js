@@ -16,7 +16,7 @@ window.requestAnimationFrame = (draw) => {
 const settle = () => scheduler.postTask(() => {});
 
 // Frames come unevenly, as they do on a busy machine.
-const frameGaps = [17, 180, 33, 90];
+let frameGaps = [17, 180, 33, 90];
 let frameCount = 0;
 
 async function runUntil(time) {
@@ -41,7 +41,8 @@ async function report(target, Kind, name, time, details = {}) {
 }
 
 // The page's nodes are the browser's own, but they play into a recording.
-const device = { context: null, startedAt: null, allowsSound: true };
+// With a buffer, the audio clock stands still and then jumps a whole buffer ahead, as a real one does.
+const device = { context: null, startedAt: null, allowsSound: true, buffer: 0, starts: [] };
 const samplesPerMs = 48;
 
 window.AudioContext = class extends OfflineAudioContext {
@@ -56,7 +57,9 @@ window.AudioContext = class extends OfflineAudioContext {
   }
 
   get currentTime() {
-    return (now - (device.startedAt ?? now)) / 1000;
+    if (device.startedAt === null) return 0;
+    const played = now - device.startedAt;
+    return (device.buffer ? (Math.floor(played / device.buffer) + 1) * device.buffer : played) / 1000;
   }
 
   async resume() {
@@ -68,8 +71,14 @@ window.AudioContext = class extends OfflineAudioContext {
 // A recording could start a sound in the past, but a real device can't.
 const startSource = AudioBufferSourceNode.prototype.start;
 AudioBufferSourceNode.prototype.start = function (when = 0, ...rest) {
-  startSource.call(this, Math.max(when, this.context.currentTime), ...rest);
+  const start = Math.max(when, this.context.currentTime);
+  device.starts.push({ length: Math.round(this.buffer.duration * 1000), time: device.startedAt + start * 1000 });
+  startSource.call(this, start, ...rest);
 };
+
+// When each sound of one length began. That tells these apart, though not her slaps from yours.
+const lengths = { cluck: 150, cowbell: 200, chug: 300 };
+const startsOf = (sound) => device.starts.filter(({ length }) => length === lengths[sound]).map(({ time }) => time);
 
 // All that has come out of the speakers so far. A case can ask for this only once.
 async function recording() {
@@ -115,6 +124,11 @@ function test(title, profile, play) {
 function expectSame(actual, wanted) {
   const [got, expected] = [JSON.stringify(actual), JSON.stringify(wanted)];
   if (got !== expected) problems.push(`got ${got}, but expected ${expected}`);
+}
+
+function expectNear(actual, wanted, tolerance) {
+  const isNear = actual.length === wanted.length && actual.every((value, i) => Math.abs(value - wanted[i]) <= tolerance);
+  if (!isNear) problems.push(`got ${actual.map(Math.round)}, but expected ${wanted}, to within ${tolerance}`);
 }
 
 // The page logs a panic, and carries on.
