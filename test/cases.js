@@ -114,6 +114,60 @@ for (const buffer of [10, 41, 93, 171]) {
   });
 }
 
+// Plays a try of a lesson at Gallop, and gives how late each sound that keeps time came.
+async function latenessInTry() {
+  device.starts = [];
+  const { bar, timeOf } = await listen(250);
+  await runUntil(timeOf(9) + 1500);
+  const beats = (first, count) => Array.from({ length: count }, (_, beat) => first + 2 * beat);
+  const due = {
+    slap: bar.map((step) => step - 16),
+    cluck: bar.map((step) => step - 8),
+    cowbell: beats(-8, 4),
+    chug: beats(-18, 13),
+  };
+
+  return Object.entries(due).flatMap(([sound, steps]) => {
+    // The first slap is your own press.
+    const starts = startsOf(sound).slice(sound === "slap" ? 1 : 0);
+    expectSame([sound, starts.length], [sound, steps.length]);
+    return starts.map((time, i) => time - timeOf(steps[i]));
+  });
+}
+
+let seed = 1;
+const draw = (least, most) => least + ((seed = (seed * 48271) % 2147483647) % (most - least + 1));
+const unevenFrames = () => Array.from({ length: 11 }, () => draw(8, 25));
+
+// A buffer of 50 or 100 ms keeps in step with the frames, so they never see its other moments.
+for (const buffer of [3, 20, 50, 100, 171, ...Array.from({ length: 7 }, () => draw(4, 171))]) {
+  const gaps = buffer % 50 ? unevenFrames() : sixtyHertz;
+  const speed = 1 + draw(-300, 300) / 1e6;
+  test(`with a buffer of ${buffer} ms, every sound of a visit is equally late`, { delay: 0, pace: "gallop" }, async () => {
+    [device.buffer, device.speed, frameGaps] = [buffer, speed, gaps];
+    await click("Practice", "Agree, level 5");
+    const lateness = await latenessInTry();
+
+    // The tab gets no frames for an hour, and then the device stops for a second.
+    await frameAt(now + 3_600_000);
+    lateness.push(...(await latenessInTry()));
+    device.lost += 1000;
+    await frameAt(now + 1000);
+    lateness.push(...(await latenessInTry()));
+    expectNear([spreadOf(lateness)], [0], 15);
+  });
+}
+
+// That's where they've always come on average, so it's in every delay that has been saved.
+for (const buffer of [3, 10, 20]) {
+  test(`with an ordinary buffer of ${buffer} ms, sounds come half a buffer late`, { delay: 0, pace: "gallop" }, async () => {
+    [device.buffer, frameGaps] = [buffer, unevenFrames()];
+    await click("Practice", "Agree, level 5");
+    const lateness = await latenessInTry();
+    expectNear([lateness.reduce((sum, late) => sum + late) / lateness.length], [buffer / 2], 4);
+  });
+}
+
 test("slaps that fall due while the page is stalled aren't played afterward", {}, async () => {
   const beats = checkBeats(now);
   await pressPointer(now);

@@ -42,7 +42,8 @@ async function report(target, Kind, name, time, details = {}) {
 
 // The page's nodes are the browser's own, but they play into a recording.
 // With a buffer, the audio clock stands still and then jumps a whole buffer ahead, as a real one does.
-const device = { context: null, startedAt: null, allowsSound: true, buffer: 0, starts: [] };
+// It may also run at a speed of its own, and lose time when the device stops for a while.
+const device = { context: null, startedAt: null, allowsSound: true, buffer: 0, speed: 1, lost: 0, starts: [] };
 const samplesPerMs = 48;
 
 window.AudioContext = class extends OfflineAudioContext {
@@ -58,7 +59,7 @@ window.AudioContext = class extends OfflineAudioContext {
 
   get currentTime() {
     if (device.startedAt === null) return 0;
-    const played = now - device.startedAt;
+    const played = (now - device.startedAt - device.lost) * device.speed;
     return (device.buffer ? (Math.floor(played / device.buffer) + 1) * device.buffer : played) / 1000;
   }
 
@@ -72,12 +73,13 @@ window.AudioContext = class extends OfflineAudioContext {
 const startSource = AudioBufferSourceNode.prototype.start;
 AudioBufferSourceNode.prototype.start = function (when = 0, ...rest) {
   const start = Math.max(when, this.context.currentTime);
-  device.starts.push({ length: Math.round(this.buffer.duration * 1000), time: device.startedAt + start * 1000 });
+  const time = device.startedAt + device.lost + (start * 1000) / device.speed;
+  device.starts.push({ length: Math.round(this.buffer.duration * 1000), time });
   startSource.call(this, start, ...rest);
 };
 
 // When each sound of one length began. That tells these apart, though not her slaps from yours.
-const lengths = { cluck: 150, cowbell: 200, chug: 300 };
+const lengths = { cluck: 150, cowbell: 200, slap: 250, chug: 300 };
 const startsOf = (sound) => device.starts.filter(({ length }) => length === lengths[sound]).map(({ time }) => time);
 
 // All that has come out of the speakers so far. A case can ask for this only once.
