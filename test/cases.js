@@ -137,29 +137,31 @@ async function latenessInTry() {
 
 let seed = 1;
 const draw = (least, most) => least + ((seed = (seed * 48271) % 2147483647) % (most - least + 1));
-const unevenFrames = () => Array.from({ length: 11 }, () => draw(8, 25));
+const unevenFrames = () => Array.from({ length: 97 }, () => draw(8, 25));
 
 // A buffer of 50 or 100 ms keeps in step with the frames, so they never see its other moments.
 for (const buffer of [3, 20, 50, 100, 171, ...Array.from({ length: 7 }, () => draw(4, 171))]) {
-  const gaps = buffer % 50 ? unevenFrames() : sixtyHertz;
+  const slowness = draw(1, 4);
+  const gaps = buffer % 50 ? unevenFrames().map((gap) => gap * slowness) : sixtyHertz;
   const speed = 1 + draw(-300, 300) / 1e6;
   test(`with a buffer of ${buffer} ms, every sound of a visit is equally late`, { delay: 0, pace: "gallop" }, async () => {
     [device.buffer, device.speed, frameGaps] = [buffer, speed, gaps];
     await click("Practice", "Agree, level 5");
-    const lateness = await latenessInTry();
+    const tries = [await latenessInTry()];
 
     // The tab gets no frames for an hour, and then the device stops for a second.
     await frameAt(now + 3_600_000);
-    lateness.push(...(await latenessInTry()));
-    device.lost += 1000;
-    await frameAt(now + 1000);
-    lateness.push(...(await latenessInTry()));
-    expectNear([spreadOf(lateness)], [0], 15);
+    tries.push(await latenessInTry());
+    device.stoppedAt = now;
+    await runUntil(now + 1000);
+    [device.stoppedAt, device.lost] = [null, 1000];
+    tries.push(await latenessInTry());
+    expectNear([spreadOf(tries.flat())], [0], 15);
   });
 }
 
 // That's where they've always come on average, so it's in every delay that has been saved.
-for (const buffer of [3, 10, 20]) {
+for (const buffer of [3, 10, 21]) {
   test(`with an ordinary buffer of ${buffer} ms, sounds come half a buffer late`, { delay: 0, pace: "gallop" }, async () => {
     [device.buffer, frameGaps] = [buffer, unevenFrames()];
     await click("Practice", "Agree, level 5");

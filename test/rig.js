@@ -1,4 +1,4 @@
-// This loads ahead of the page. It takes over the clock, the frames and the audio device, so that no
+// This loads ahead of the page. It takes over the clock, the timers, the frames and the audio device, so that no
 // case depends on the machine's speed. All times are in milliseconds.
 
 // The clock starts well after zero, so that the page can't confuse it with the audio clock.
@@ -13,6 +13,13 @@ window.requestAnimationFrame = (draw) => {
   return requestCount;
 };
 
+const timers = new Map();
+window.clearTimeout = (id) => timers.delete(id);
+window.setTimeout = (run, wait = 0) => {
+  timers.set(++requestCount, { run, time: now + wait });
+  return requestCount;
+};
+
 const settle = () => scheduler.postTask(() => {});
 
 // Frames come unevenly, as they do on a busy machine.
@@ -20,7 +27,22 @@ let frameGaps = [17, 180, 33, 90];
 let frameCount = 0;
 
 async function runUntil(time) {
-  while (now < time) await frameAt(Math.min(time, now + frameGaps[frameCount++ % frameGaps.length]));
+  while (now < time) {
+    const frame = Math.min(time, now + frameGaps[frameCount++ % frameGaps.length]);
+    await runTimers(frame);
+    await frameAt(frame);
+  }
+}
+
+async function runTimers(until) {
+  for (;;) {
+    const [id, timer] = [...timers].sort(([, a], [, b]) => a.time - b.time)[0] ?? [];
+    if (!timer || timer.time > until) return;
+    timers.delete(id);
+    now = Math.max(now, timer.time);
+    timer.run();
+    await settle();
+  }
 }
 
 // A frame's stamp is earlier than the clock if the page was held up after the frame began.
@@ -42,8 +64,8 @@ async function report(target, Kind, name, time, details = {}) {
 
 // The page's nodes are the browser's own, but they play into a recording.
 // With a buffer, the audio clock stands still and then jumps a whole buffer ahead, as a real one does.
-// It may also run at a speed of its own, and lose time when the device stops for a while.
-const device = { context: null, startedAt: null, allowsSound: true, buffer: 0, speed: 1, lost: 0, starts: [] };
+// It can be caught in mid-jump. It may run at a speed of its own, and stop for a while.
+const device = { context: null, startedAt: null, allowsSound: true, buffer: 0, speed: 1, stoppedAt: null, lost: 0, starts: [] };
 const samplesPerMs = 48;
 
 window.AudioContext = class extends OfflineAudioContext {
@@ -59,8 +81,10 @@ window.AudioContext = class extends OfflineAudioContext {
 
   get currentTime() {
     if (device.startedAt === null) return 0;
-    const played = (now - device.startedAt - device.lost) * device.speed;
-    return (device.buffer ? (Math.floor(played / device.buffer) + 1) * device.buffer : played) / 1000;
+    const played = ((device.stoppedAt ?? now) - device.startedAt - device.lost) * device.speed;
+    if (!device.buffer) return played / 1000;
+    const buffers = Math.floor(played / device.buffer) + Math.min(1, (played % device.buffer) / (device.buffer / 100));
+    return (buffers * device.buffer) / 1000;
   }
 
   async resume() {

@@ -1,5 +1,6 @@
 // Plays sounds through Web Audio. It's a port so that a test can listen in.
 import browser
+import ./clock { AudioClock }
 import ./synth { Sound, sample_rate }
 
 pub port Speaker {
@@ -16,6 +17,7 @@ const most_overdue = 40.0
 
 var audio: AudioContext? = none
 var buffers: List<AudioBuffer> = []
+var audio_clock = AudioClock()
 
 pub data WebSpeaker {}
 
@@ -30,18 +32,50 @@ action start_audio() {
 
   if @audio is none and window.supports("AudioContext") {
     @audio = AudioContext(latency_hint: AudioContextLatencyCategory.interactive)
-    @buffers = Sound.all.map(render)
+    for sound in Sound.all {
+      @buffers.push(render(sound))
+
+      // Rendering takes a while, and the first beat is soon.
+      read_clock()
+    }
   }
 
   context = @audio else return
 
   // If the browser refuses, the game can still be played by eye, and the next press asks again.
   if context.state != :running {
-    await context.resume() catch _ {}
+    await context.resume() catch _ { return }
+  }
+
+  study_clock()
+}
+
+// Frames may be too few to catch the audio clock's jumps, or may keep in step with them.
+action study_clock() {
+  restart if running
+
+  for _ in 0..80 {
+    read_clock()
+    await sleep(5ms)
   }
 }
 
 fn is_running() -> Bool { @audio is some(context) and context.state == :running }
+
+fn read_clock() {
+  context = @audio else return
+  if not is_running() { return @audio_clock.forget() }
+  @audio_clock.read(context.current_time * 1000.0, window.performance.now())
+}
+
+task follow_clock {
+  run while @audio is not none
+
+  loop {
+    _ = await Window.next_frame()
+    read_clock()
+  }
+}
 
 fn render(sound: Sound) -> AudioBuffer {
   samples = sound.samples()
@@ -55,6 +89,7 @@ fn play_buffer(sound: Sound, time: Int) {
 
   // Sounds given to a suspended context would all come out together when it resumed.
   if not is_running() { return }
+  read_clock()
   ms_ahead = F64(time) - window.performance.now()
   if sound.keeps_time and ms_ahead < -most_overdue { return }
   buffer = @buffers.get(Int(sound)) else panic("each sound is rendered as the context is made")
@@ -62,5 +97,9 @@ fn play_buffer(sound: Sound, time: Int) {
   panner = StereoPannerNode(context, pan: sound.pan)
   source.connect(panner)
   panner.connect(context.destination)
-  source.start(context.current_time + max(0.0, ms_ahead) / 1000.0)
+  if sound.keeps_time {
+    source.start(max(0.0, F64(time) + @audio_clock.lead()) / 1000.0)
+  } else {
+    source.start(context.current_time + max(0.0, ms_ahead) / 1000.0)
+  }
 }

@@ -39,9 +39,7 @@ pub view Masthead() {
     </hgroup>
     <button class="ghost" aria-label="Stories" on.click={open(:album)}>
       <Icon name={icons.book_open}/>
-      <span class="wide-only">
-        "Stories · {saved.endings.size} of {ending_count} endings"
-      </span>
+      <span class="wide-only">"Stories · {saved.endings.size} of {ending_count} endings"</span>
     </button>
     <button class="ghost" aria-label="Practice" on.click={open(:lessons)}>
       <Icon name={icons.bird}/>
