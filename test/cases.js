@@ -224,6 +224,58 @@ test("a phone's sound begins as the finger lifts, with nothing saved up", {}, as
   expectSame(slapsIn(await recording()), { hers: checkBeats(start), yours: [] });
 });
 
+const finger = (name) => report("#slap", PointerEvent, name, now, { pointerType: "touch" });
+
+// This is the first touch of a visit, in a browser that allows sound only once a finger lifts.
+async function holdFirstTouch(length, timeToStart = 100) {
+  [device.allowsSound, device.timeToStart] = [false, timeToStart];
+  await finger("pointerdown");
+  await runUntil(now + length);
+  device.allowsSound = true;
+  await finger("pointerup");
+}
+
+// Taps `after` each slap of hers that sounds, until there's a result. It returns how many did.
+async function playByEar(after) {
+  let tapped = 0;
+  device.starts = [];
+  const hers = () => device.starts.filter(({ length, isAhead }) => length === lengths.slap && isAhead);
+  while (/^(Tap along|Listen|Ready|Slap)/.test(document.querySelector("#slap").textContent)) {
+    const due = (hers()[tapped]?.time ?? Infinity) + after;
+    await runUntil(Math.min(now + 50, Math.round(due)));
+    if (now < Math.round(due)) continue;
+    await finger("pointerdown");
+    await finger("pointerup");
+    tapped++;
+  }
+  return tapped;
+}
+
+async function expectAgreementByEar(stepLength) {
+  expectSame(await playByEar(16 * stepLength + 40), 4);
+  expectSame(coaching(), "She heard “Agree”, loud and clear.");
+  expectSame(document.querySelectorAll(".transcript li").length, 1);
+}
+
+async function expectCheckByEar() {
+  expectSame(await playByEar(40), 12);
+  expectSame(coaching(), "Your taps arrive 40 ms late. That's now corrected.");
+  const { delay, is_delay_by_eye } = JSON.parse(localStorage.getItem("profile"));
+  expectSame([delay, is_delay_by_eye], [40, false]);
+}
+
+for (const [pace, stepLength, length] of [["trot", 360, 1200], ["gallop", 250, 700], ["gallop", 250, 3000]]) {
+  test(`at ${pace}, her whole bar follows a first touch of ${length} ms`, { pace, delay: 40 }, async () => {
+    await holdFirstTouch(length);
+    await expectAgreementByEar(stepLength);
+  });
+}
+
+test("a whole sound check follows a first touch of 2500 ms", {}, async () => {
+  await holdFirstTouch(2500);
+  await expectCheckByEar();
+});
+
 const silentBrowsers = {
   "refuses sound": () => (device.allowsSound = false),
   "has no Web Audio": () => delete window.AudioContext,

@@ -65,22 +65,32 @@ async function report(target, Kind, name, time, details = {}) {
 // The page's nodes are the browser's own, but they play into a recording.
 // With a buffer, the audio clock stands still and then jumps a whole buffer ahead, as a real one does.
 // It can be caught in mid-jump. It may run at a speed of its own, and stop for a while.
-const device = { context: null, startedAt: null, allowsSound: true, buffer: 0, speed: 1, stoppedAt: null, lost: 0, starts: [] };
+const device = {
+  context: null,
+  allowsSound: true,
+  timeToStart: 0,
+  startedAt: null,
+  buffer: 0,
+  speed: 1,
+  stoppedAt: null,
+  lost: 0,
+  starts: [],
+};
 const samplesPerMs = 48;
 
 window.AudioContext = class extends OfflineAudioContext {
   constructor() {
     super(2, 60_000 * samplesPerMs, 1000 * samplesPerMs);
     device.context = this;
-    if (device.allowsSound) device.startedAt = now;
+    if (device.allowsSound) device.startedAt = now + device.timeToStart;
   }
 
   get state() {
-    return device.startedAt === null ? "suspended" : "running";
+    return device.startedAt === null || now < device.startedAt ? "suspended" : "running";
   }
 
   get currentTime() {
-    if (device.startedAt === null) return 0;
+    if (device.startedAt === null || now < device.startedAt) return 0;
     const played = ((device.stoppedAt ?? now) - device.startedAt - device.lost) * device.speed;
     if (!device.buffer) return played / 1000;
     const buffers = Math.floor(played / device.buffer) + Math.min(1, (played % device.buffer) / (device.buffer / 100));
@@ -89,7 +99,8 @@ window.AudioContext = class extends OfflineAudioContext {
 
   async resume() {
     if (!device.allowsSound) throw new DOMException("No sound yet.", "NotAllowedError");
-    device.startedAt ??= now;
+    device.startedAt ??= now + device.timeToStart;
+    if (now < device.startedAt) await new Promise((resolve) => setTimeout(resolve, device.startedAt - now));
   }
 };
 
@@ -98,11 +109,11 @@ const startSource = AudioBufferSourceNode.prototype.start;
 AudioBufferSourceNode.prototype.start = function (when = 0, ...rest) {
   const start = Math.max(when, this.context.currentTime);
   const time = device.startedAt + device.lost + (start * 1000) / device.speed;
-  device.starts.push({ length: Math.round(this.buffer.duration * 1000), time });
+  device.starts.push({ length: Math.round(this.buffer.duration * 1000), time, isAhead: when > this.context.currentTime });
   startSource.call(this, start, ...rest);
 };
 
-// When each sound of one length began. That tells these apart, though not her slaps from yours.
+// When each sound of one length began. Her slaps are as long as yours, but are asked for ahead.
 const lengths = { cluck: 150, cowbell: 200, slap: 250, chug: 300 };
 const startsOf = (sound) => device.starts.filter(({ length }) => length === lengths[sound]).map(({ time }) => time);
 
