@@ -276,6 +276,46 @@ test("a whole sound check follows a first touch of 2500 ms", {}, async () => {
   await expectCheckByEar();
 });
 
+const firstPresses = [
+  ["a turn at amble", { pace: "amble", delay: 40 }, () => expectAgreementByEar(460)],
+  ["a turn at gallop", { pace: "gallop", delay: 40 }, () => expectAgreementByEar(250)],
+  ["a sound check", {}, expectCheckByEar],
+];
+
+for (const [what, profile, expectAllHeard] of firstPresses) {
+  // The longest holds outlast a turn and a sound check.
+  for (const [longestHold, slowestStart] of [[100, 5000], [2000, 500], [8000, 2000], [16_000, 500], [40_000, 5000]]) {
+    const [length, timeToStart] = [draw(longestHold / 2, longestHold), draw(0, slowestStart)];
+    test(`all of ${what} is heard, after a touch of ${length} ms and a wait of ${timeToStart}`, profile, async () => {
+      await holdFirstTouch(length, timeToStart);
+      await expectAllHeard();
+    });
+  }
+
+  test(`all of ${what} is heard, from a device that says it's running before it is`, profile, async () => {
+    [device.state, device.timeToStart] = ["running", 2500];
+    await pressPointer(now);
+    await expectAllHeard();
+  });
+
+  // The frame that follows is stamped with a time from before the stall.
+  test(`all of ${what} is heard, on a phone that takes two seconds over its first press`, profile, async () => {
+    const start = now;
+    await pressPointer(start);
+    await frameAt(start + 2000, start);
+    await expectAllHeard();
+  });
+
+  test(`all of ${what} is heard, after a call has taken the sound away in the middle`, profile, async () => {
+    await pressPointer(now);
+    await runUntil(now + 2000);
+    [device.state, device.stoppedAt] = ["interrupted", now];
+    await runUntil(now + 3000);
+    [device.state, device.stoppedAt, device.lost] = [null, null, 3000];
+    await expectAllHeard();
+  });
+}
+
 const silentBrowsers = {
   "refuses sound": () => (device.allowsSound = false),
   "has no Web Audio": () => delete window.AudioContext,
@@ -289,6 +329,35 @@ for (const [fault, arrange] of Object.entries(silentBrowsers)) {
     await runUntil(timeOf(9));
     expectSame(coaching(), "She heard “Agree”, loud and clear.");
     expectSame(device.startedAt, null);
+  });
+}
+
+// A browser that never allows sound may never answer the request for it.
+const waysToBeSilent = {
+  ...silentBrowsers,
+  "never starts its sound": () => (device.timeToStart = Infinity),
+  "has the sound off": () => switchSound(),
+};
+
+for (const [fault, arrange] of Object.entries(waysToBeSilent)) {
+  test(`a first touch starts a turn, and silence gets a shrug, in a browser that ${fault}`, { delay: 0 }, async () => {
+    await arrange();
+    const touchAt = async (time) => {
+      await runUntil(time);
+      await finger("pointerdown");
+      await runUntil(time + 100);
+      await finger("pointerup");
+    };
+
+    const start = now;
+    await touchAt(start);
+    await runUntil(start + 18 * 360);
+    for (const step of lane("hers")) await touchAt(start + (20 + step) * 360);
+    await runUntil(start + 29 * 360);
+    expectSame(coaching(), "She heard “Agree”, loud and clear.");
+    await touchAt(now + 2000);
+    await runUntil(now + 29 * 360);
+    expectSame(coaching(), "She shrugs. Tap during your bar, after the count.");
   });
 }
 

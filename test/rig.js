@@ -70,6 +70,7 @@ const device = {
   allowsSound: true,
   timeToStart: 0,
   startedAt: null,
+  state: null,
   buffer: 0,
   speed: 1,
   stoppedAt: null,
@@ -86,7 +87,7 @@ window.AudioContext = class extends OfflineAudioContext {
   }
 
   get state() {
-    return device.startedAt === null || now < device.startedAt ? "suspended" : "running";
+    return device.state ?? (device.startedAt === null || now < device.startedAt ? "suspended" : "running");
   }
 
   get currentTime() {
