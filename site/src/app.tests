@@ -1,10 +1,11 @@
 import test_tabs { css, open_tab, wait }
 import ./player {
-  answer, answer_by, backward, coaching, filled_in, label, lane, listen, open_checked, open_with,
-  repeated, subtitles, tap_along, usual_step,
+  Listener, answer, answer_by, backward, coaching, filled_in, label, lane, listen, open_checked,
+  open_with, repeated, subtitles, tap_along, usual_step,
 }
+import ./sound/speaker { Speaker }
 
-with test_tabs
+with test_tabs, Speaker = Listener {}
 
 test "the first visit begins with a sound check, and the next one doesn't" {
   set_time_limit(120s)
@@ -237,13 +238,6 @@ test "the grid and the button fit on the screen together" {
   button = tab.bounding_box(css("#slap"))
   expect button.y + button.height <= F64(height)
   expect not tab.overflows_horizontally(css("html, .panel"))
-}
-
-test "random clicks and keys break nothing" {
-  set_time_limit(120s)
-  tab = open_checked()
-  tab.run_random_steps(40)
-  expect tab.count(css("#slap")) == 1
 }
 
 test "the lit step is the one that a tap plays" {

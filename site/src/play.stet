@@ -20,6 +20,13 @@ pub var now: Stamp = 0
 pub var last_slap: Slap? = none
 var cued_until = 0
 
+type Hearing = silent | starting | steady
+
+var hearing = Hearing.silent
+
+// Whether the finger that began the turn or the sound check is still down.
+var is_held = false
+
 pub live is_resting = @now < @current.rests_until
 
 fn whole_ms(stamp: F64) -> Stamp {
@@ -51,6 +58,7 @@ pub fn press(stamp: F64) {
   }
 
   time = whole_ms(stamp)
+  @is_held = false
   had_ended = @current.phase is :ended
   @current.press(time, setup)
 
@@ -62,6 +70,18 @@ pub fn press(stamp: F64) {
   @last_slap = Slap { time, is_right: not (@last_slap?.is_right else false) }
   Speaker.wake()
   sound(:your_slap, time)
+}
+
+pub fn touch(stamp: F64) {
+  was_under_way = @current.phase is :playing(_) | :checking(_)
+  press(stamp)
+  @is_held = not was_under_way
+}
+
+// A finger only earns the right to make sound as it lifts.
+pub fn lift() {
+  @is_held = false
+  Speaker.wake()
 }
 
 pub fn start_story(story: Story) {
@@ -86,9 +106,20 @@ pub fn set_delay_by_hand(delay: Delay) {
   set_delay(delay)
 }
 
-fn set_delay(delay: Delay) {
-  can_be_heard = saved.profile.has_sound and Speaker.is_awake()
-  saved.set_delay(delay, not can_be_heard)
+fn set_delay(delay: Delay) { saved.set_delay(delay, not can_be_heard()) }
+
+fn can_be_heard() -> Bool { saved.profile.has_sound and Speaker.is_awake() }
+
+// Until the sound starts, it can't be told from sound that's refused, so play goes on by eye.
+fn wait_for_sound() {
+  if not can_be_heard() {
+    @hearing = :silent
+    if @is_held and saved.profile.has_sound { @current.wait_for_sound(@now) }
+  } else if @hearing != :steady {
+    // This takes two frames, since the first may be stamped from before the stall that starts it.
+    @hearing = if @hearing == :silent { :starting } else { :steady }
+    @current.wait_for_sound(@now)
+  }
 }
 
 fn sound(which: Sound, time: Int) {
@@ -96,6 +127,12 @@ fn sound(which: Sound, time: Int) {
 }
 
 fn cue_sounds() {
+  // What's still ahead is left for the sound to catch, if it starts.
+  if @hearing == :silent {
+    @cued_until = max(@cued_until, @now)
+    return
+  }
+
   for cue in score.cues(@current) {
     if max(@cued_until, @now - lookahead) < cue.time <= @now + lookahead {
       sound(cue.sound, cue.time)
@@ -107,8 +144,10 @@ fn cue_sounds() {
 
 task keep_time {
   loop {
-    @now = whole_ms(await Window.next_frame())
-    match @current.tick(@now) {
+    time = whole_ms(await Window.next_frame())
+    @now = time
+    wait_for_sound()
+    match @current.tick(time) {
       some(:measured(delay)) => set_delay(delay)
       some(:judged) => saved.keep_story(@current.talk)
       some(:reached_ending) => {

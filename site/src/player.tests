@@ -8,7 +8,8 @@ import ./sound/synth { Sound }
 const all_steps = [0, 1, 2, 3, 4, 5, 6, 7]
 pub const usual_step = 360ms
 
-// A speaker whose calls a test can read back. A test that has it doesn't need Chromium.
+// A speaker whose calls a test can read back. The real one needs Chromium, and starts in real time,
+// which would be at any moment of a test's own.
 pub data Listener {}
 
 pub Listener is Speaker {

@@ -10,12 +10,15 @@ import ./practice { Practice }
 import ./reading { read_reply }
 import ./rosette { Rosette }
 import ./time { Planned, Stamp, StepLength, Time }
-import ./turn { Turn, grid_for_turn }
+import ./turn { Turn, grid_for_turn, her_first_step }
 
 const check_lead_in = 1500
 
 // After a result, the button rests for this long, so that a straggling tap can't skip it.
 pub const rest = 1200
+
+// The sound has to be there this long before Mabel begins.
+const least_notice = 200
 
 const first_suggestion: Bar = Pattern { bits: 0b1010_1001 }
 
@@ -454,4 +457,29 @@ pub fn Game.interrupt(edit self) {
   claim identical(self, Game { ..old self, phase: @phase })
 
   if @phase is :playing(_) | :checking(_) { @phase = :waiting }
+}
+
+// Nothing could be heard until now, so a turn or a sound check begins again if she'd be too soon.
+pub fn Game.wait_for_sound(edit self, now: Stamp) {
+  // It keeps its bar, its help, its pace and its delay, and nothing is judged or forgotten.
+  claim identical(self, Game { ..old self, phase: @phase })
+  claim @phase == match old @phase {
+    :playing(turn) if turn.grid.start - 16 * turn.grid.step_length <= now + 200 =>
+      :playing(Turn { ..turn, grid: grid_for_turn(now, turn.grid.step_length), taps: [] })
+    :checking(check) if check.first_beat <= now + 200 =>
+      :checking(Check { first_beat: now + check_lead_in, previous: check.previous })
+    else => old @phase
+  }
+
+  match edit @phase {
+    :playing(turn) if turn.grid.time_of(her_first_step) <= now + least_notice => {
+      turn.grid = grid_for_turn(now, turn.grid.step_length)
+      turn.taps.clear()
+    }
+    :checking(check) if check.first_beat <= now + least_notice => {
+      check.first_beat = now + check_lead_in
+      check.taps.clear()
+    }
+    else => {}
+  }
 }

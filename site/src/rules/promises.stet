@@ -175,10 +175,23 @@ pub fn copy_the_hen(edit game: Game, setup: Setup, turn: Turn, taps: [Tap], last
   play_reply(edit game, setup, turn, turn.wanted, taps, last_frame)
 }
 
+// The sound starts at any moment at all of a turn or a sound check.
+pub fn hear_late(edit game: Game, now: Stamp) {
+  proved require game.phase is :playing(_) | :checking(_)
+
+  // Every slap is still to come, and it has cost nothing.
+  claim score.slap_times(score.cues(game)).size == score.slap_times(score.cues(old game)).size
+  claim every time in score.slap_times(score.cues(game)) { time > now }
+  claim identical(game.talk, old game.talk) and game.practice == old game.practice
+
+  game.wait_for_sound(now)
+}
+
 pub type Happening =
   | press(Stamp, Setup)
   | frame(Stamp)
   | interruption
+  | late_sound(Stamp)
   | sound_check(Stamp)
   | delay_by_hand
   | lesson(Lesson)
@@ -189,6 +202,7 @@ fn happen(edit game: Game, happening: Happening) -> News? {
     :press(time, setup) => game.press(time, setup)
     :frame(now) => return game.tick(now)
     :interruption => game.interrupt()
+    :late_sound(now) => game.wait_for_sound(now)
     :sound_check(time) => game.start_check(time)
     :delay_by_hand => game.skip_confirming()
     :lesson(lesson) => game.start_lesson(lesson)

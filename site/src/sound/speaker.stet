@@ -23,7 +23,7 @@ pub data WebSpeaker {}
 
 pub WebSpeaker is Speaker {
   fn wake(self) { start_audio() }
-  fn is_awake(self) -> Bool { is_running() }
+  fn is_awake(self) -> Bool { has_started() }
   fn play(self, sound: Sound, time: Int) { play_buffer(sound, time) }
 }
 
@@ -61,6 +61,11 @@ action study_clock() {
 }
 
 fn is_running() -> Bool { @audio is some(context) and context.state == :running }
+
+// A context may say that it's running well before its device has started.
+fn has_started() -> Bool {
+  is_running() and @audio is some(context) and context.current_time > 0.0
+}
 
 fn read_clock() {
   context = @audio else return

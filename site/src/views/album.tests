@@ -5,7 +5,7 @@ import ../player {
 }
 import ../sound/speaker { Speaker }
 
-with test_tabs
+with test_tabs, Speaker = Listener {}
 
 test "the album shows just the endings that were found, each under its own story" {
   tab = open_with(`{"endings":[{"story":"soup","drift":2},{"story":"rain","drift":5}]}`)
@@ -71,8 +71,7 @@ test "no words are kept where only a mouse can find them" {
 
 const question = "Start Last Night's Soup?"
 
-test "Start asks before it drops a half-told story, and declining changes nothing"
-    with Speaker = Listener {} {
+test "Start asks before it drops a half-told story, and declining changes nothing" {
   tab = open_checked()
   agree(tab, 2)
   before = (progress(tab), transcript(tab), subtitles(tab), tab.stored(:local, "story"))
@@ -96,8 +95,7 @@ test "Start asks before it drops a half-told story, and declining changes nothin
   }
 }
 
-test "Start asks from one understood reply to four, even for the same story, and shrugs don't count"
-    with Speaker = Listener {} {
+test "Start asks from one understood reply to four, even for the same story, and shrugs don't count" {
   set_time_limit(120s)
   (replies, asks) = each((0, false), (1, true), (4, true), (5, false))
   tab = open_checked()

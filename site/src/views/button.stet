@@ -1,7 +1,6 @@
 // The one button. It acts as it goes down, since a click comes too late to keep a rhythm with.
 import ../play
 import ../saved
-import ../sound/speaker { Speaker }
 import ../wording
 
 pub fn is_slap_key(event: KeyEvent) -> Bool {
@@ -26,11 +25,16 @@ pub view SlapButton() {
     class="plain slap"
     class.hot={@is_your_bar}
     class.idle={not @is_your_bar and (play.is_resting or play.current.phase is :playing(_))}
-    on.pointerdown={if event.button == 0 { play.press(event.time_stamp) }}
-    on.pointerup={
-      // A finger only earns the right to make sound as it lifts.
-      Speaker.wake()
+    on.pointerdown={
+      if event.button != 0 { return }
+      if event.touch or event.pen {
+        play.touch(event.time_stamp)
+      } else {
+        play.press(event.time_stamp)
+      }
     }
+    on.pointerup={play.lift()}
+    on.pointercancel={play.lift()}
     on.keydown={press_by_key(event)}
     on.keyup={if is_slap_key(event) { event.prevent_default() }}
     on.click={

@@ -1,7 +1,8 @@
 import test_tabs { css, wait }
-import ../player { answer, backward, filled_in, label, listen, open_checked, open_with }
+import ../player { Listener, answer, backward, filled_in, label, listen, open_checked, open_with }
+import ../sound/speaker { Speaker }
 
-with test_tabs
+with test_tabs, Speaker = Listener {}
 
 test "a whole conversation is written down, summed up, and followed by another" {
   set_time_limit(120s)

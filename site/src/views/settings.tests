@@ -1,9 +1,10 @@
 import test_tabs { css, open_tab, wait }
 import ../player {
-  answer, coaching, label, lane, listen, open_checked, open_with, tap_along, usual_step,
+  Listener, answer, coaching, label, lane, listen, open_checked, open_with, tap_along, usual_step,
 }
+import ../sound/speaker { Speaker }
 
-with test_tabs
+with test_tabs, Speaker = Listener {}
 
 test "the pace that's chosen is the one that's played and judged" {
   (pace, step_time) = each(("Amble", 460ms), ("Gallop", 250ms))

@@ -5,7 +5,7 @@ import ../player {
 }
 import ../sound/speaker { Speaker }
 
-with test_tabs
+with test_tabs, Speaker = Listener {}
 
 test "a towel is filled in when the talk wanders, and only then" {
   tab = open_checked()
@@ -84,8 +84,7 @@ fn watch_hen(tab: BrowserTab, picture_delay: Int) -> List<Int> {
   seen
 }
 
-test "the hen pecks the reply, held back only by a delay that was set by ear"
-    with Speaker = Listener {} {
+test "the hen pecks the reply, held back only by a delay that was set by ear" {
   set_time_limit(120s)
   (is_by_eye, picture_delay) = each((false, 900), (true, 0))
   tab = open_with("\{\"delay\":900,\"is_delay_by_eye\":{is_by_eye}}")
@@ -93,15 +92,14 @@ test "the hen pecks the reply, held back only by a delay that was set by ear"
   expect watch_hen(tab, picture_delay) == filled_in(lane(tab, "hers"))
 }
 
-test "the hen keeps still once her stage is passed" with Speaker = Listener {} {
+test "the hen keeps still once her stage is passed" {
   tab = open_checked()
   choose(tab, "Object, level 4")
   pass_times(tab, 1)
   expect watch_hen(tab, 0).is_empty()
 }
 
-test "a hen that has floated off comes down to teach, clear of Mabel's bubble"
-    with Speaker = Listener {} {
+test "a hen that has floated off comes down to teach, clear of Mabel's bubble" {
   set_time_limit(120s)
   tab = open_checked()
   tab.resize(390, 800)
