@@ -1,5 +1,6 @@
-import test_tabs { BoundingBox, BrowserTab, css, role }
-import ../player { Listener, agree, label, open_checked }
+import test_tabs { BoundingBox, BrowserTab, css, role, wait }
+import ../learner { choose, pass_times }
+import ../player { Listener, agree, label, open_checked, soup_turns, soup_with, tap_along }
 import ../sound/speaker { Speaker }
 
 with test_tabs, Speaker = Listener {}
@@ -35,4 +36,86 @@ test "the warning that the story wasn't saved is in sight, and the button stays 
   expect button_places(tab) == places
   tab.tap(css("#slap"))
   expect label(tab) == "Listen"
+}
+
+type Saving = ending | rosette | sound_check | setting
+
+fn fail_to_save(tab: BrowserTab, saving: Saving) {
+  tab.set_storage_full(true)
+  match saving {
+    :ending => agree(tab, 1)
+    :rosette => {
+      choose(tab, "Agree, level 1")
+      pass_times(tab, 5)
+    }
+    :sound_check => {
+      tab.click("Settings")
+      tab.click("Run a sound check")
+      tap_along(tab, 40ms)
+    }
+    :setting => {
+      tab.click("Settings")
+      tab.type("Hints", "Only Mabel's bar")
+      tab.press("escape")
+    }
+  }
+}
+
+fn open_at_last_reply() -> BrowserTab {
+  tab = open_checked()
+  tab.store(:local, "story", soup_with(soup_turns[..4]))
+  tab.reload()
+  tab.set_frame_rate(4)
+  tab
+}
+
+test "whatever can't be saved, one warning names it in plain sight, and the button still works" {
+  set_time_limit(240s)
+  (savings, words): (List<Saving>, Text) = each(
+    ([:ending], "an ending or the story, so a reload may lose them"),
+    ([:rosette], "a rosette, so a reload may lose it"),
+    ([:sound_check], "a setting, so a reload may lose it"),
+    (
+      [:ending, :rosette, :setting],
+      "an ending, a rosette, a setting or the story, so a reload may lose them",
+    ),
+  )
+
+  tab = open_at_last_reply()
+  for saving in savings { fail_to_save(tab, saving) }
+  expect_in_plain_sight(tab)
+  expect tab.texts(role(:alert)) == ["This browser couldn't save {words}."]
+  earlier = label(tab)
+  tab.resize(360, 640)
+  tab.tap(css("#slap"))
+  expect label(tab) != earlier
+}
+
+test "a warning stays in sight above each dialog, and over the transcript" {
+  set_time_limit(120s)
+  tab = open_at_last_reply()
+  fail_to_save(tab, :setting)
+  for name in ["Settings", "Stories", "Practice"] {
+    tab.click(name)
+    expect_in_plain_sight(tab)
+
+    // This fails if anything covers it.
+    tab.hover(role(:alert))
+    tab.press("escape")
+  }
+
+  tab.scroll_by(css(".subtitles"), 0.0, 500.0)
+  expect tab.bounding_box(css(".masthead")).y < -100.0 and tab.bounding_box(role(:alert)).y >= 0.0
+}
+
+test "a warning of an unsaved setting goes once there's room for it" {
+  tab = open_checked()
+  fail_to_save(tab, :setting)
+  expect tab.count(role(:alert)) == 1
+  tab.set_storage_full(false)
+  wait(5s)
+  expect tab.count(role(:alert)) == 0
+  tab.reload()
+  tab.click("Settings")
+  expect tab.value("Hints") == "her_bar"
 }
