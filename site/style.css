@@ -26,9 +26,11 @@ html, body, .page { background: var(--paper); color: var(--ink); }
 
 /* The page narrows on a short window, so that the yard and the button fit on it together. */
 .page {
-  max-width: clamp(54rem, (100dvh - 24rem) * 2.6, 76rem);
+  --page-width: clamp(54rem, (100dvh - 24rem) * 2.6, 76rem);
+  --page-padding: 1rem;
+  max-width: var(--page-width);
   margin: 0 auto;
-  padding: 0 1rem 1rem;
+  padding: 0 var(--page-padding) 1rem;
   outline: none;
   isolation: isolate;
 }
@@ -40,6 +42,9 @@ html, body, .page { background: var(--paper); color: var(--ink); }
 .masthead hgroup { display: flex; flex: 1; flex-flow: row wrap; align-items: baseline; gap: 0 1rem; }
 .progress { margin: 0; color: var(--faint); font-size: clamp(0.75rem, 2vw, 0.9rem); }
 h1 { margin: 0; font-size: clamp(1rem, 4vw, 1.5rem); font-weight: 800; line-height: 1.1; }
+
+/* A warning is over the title, and the progress keeps clear of it. */
+h1.covered { width: 18rem; max-width: 100%; height: 2rem; opacity: 0; }
 
 main { display: grid; grid-template-columns: minmax(0, 1fr) 13.5rem; gap: 0 1rem; }
 .stage, .coaching { grid-column: 1 / -1; }
@@ -68,12 +73,10 @@ main { display: grid; grid-template-columns: minmax(0, 1fr) 13.5rem; gap: 0 1rem
 
 .practicing { display: grid; grid-template: auto 1fr / minmax(0, 1fr); gap: 0.2rem; }
 
-.unsaved { margin: 1rem 0 0; color: var(--faint); text-align: center; }
-
 dialog { border: var(--outline); border-radius: 1.2rem; background: var(--cream); color: var(--ink); }
 
 @media (max-width: 640px) {
-  .page { padding-inline: 0.5rem; }
+  .page { --page-padding: 0.5rem; }
   .masthead { gap: 0; }
   .masthead > button { width: 2.5rem; padding-inline: 0; }
   main { grid-template-columns: minmax(0, 1fr); }
@@ -84,7 +87,7 @@ dialog { border: var(--outline); border-radius: 1.2rem; background: var(--cream)
 
 /* A phone on its side has the yard next to the grid. */
 @media (max-height: 520px) and (min-width: 641px) {
-  .page { max-width: none; }
+  .page { --page-width: 100%; }
   main { grid-template: 1fr auto / repeat(2, minmax(0, 1fr)); gap: 0.4rem 0.75rem; }
   .stage { display: grid; grid-area: 1 / 1; grid-template-rows: 1fr auto; }
   .yard { height: 100%; }

@@ -56,21 +56,6 @@ view Page() {
       </div>
       <SlapButton/>
     </main>
-    if saved.is_story_unsaved {
-      <p class="unsaved" role="alert">
-        "This browser couldn't save the story, so a reload may lose it."
-      </p>
-    }
-    if saved.is_ending_unsaved {
-      <p class="unsaved" role="alert">
-        "This browser couldn't save an ending, so a reload may lose it."
-      </p>
-    }
-    if saved.is_rosette_unsaved {
-      <p class="unsaved" role="alert">
-        "This browser couldn't save a rosette, so a reload may lose it."
-      </p>
-    }
     <Transcript talk={play.current.talk}/>
     <dialog.ConfirmDialog/>
   </div>

@@ -37,7 +37,8 @@ pub data Profile {
 
 Profile is Json
 
-live slot = storage.slot("profile", Profile {})
+// The usual notice of a failed save would cover a phone's button, so the page draws its own.
+live slot = storage.slot("profile", Profile {}, shows_notice: false)
 pub live profile = @slot.value
 
 pub fn set_delay(delay: Delay, is_by_eye: Bool) {
@@ -51,13 +52,11 @@ pub fn set_pace(pace: Pace) { @slot.change(it => it.pace = pace) }
 pub fn set_hints(hints: Hints) { @slot.change(it => it.hints = hints) }
 pub fn set_sound(has_sound: Bool) { @slot.change(it => it.has_sound = has_sound) }
 
-// The story has a slot of its own, so that damage to it can't cost a setting or an ending. On a
-// phone, the usual notice of a failed save would cover the button after every verdict.
+// The story has a slot of its own, so that damage to it can't cost a setting or an ending.
 live story_slot =
   storage.slot("story", KeptStory { story: :ladder, turns: [] }, shows_notice: false)
 
 pub live kept_story = @story_slot.value
-pub live is_story_unsaved = @story_slot.has_failed
 
 pub fn keep_story(talk: Conversation) { @story_slot.set(keep(talk)) }
 
@@ -83,9 +82,6 @@ pub live endings = Set.of(
 
 pub live rosettes =
   @prizes.filter_map(prize => if prize is :rosette(rosette) { rosette } else { none })
-
-pub live is_ending_unsaved = @unsaved_prizes.any(prize => prize is :ending(_))
-pub live is_rosette_unsaved = @unsaved_prizes.any(prize => prize is :rosette(_))
 
 live other_tabs = storage.watch("", on.outside_change: @prizes = stored_prizes() + @unsaved_prizes)
 
@@ -121,11 +117,25 @@ fn add_prize(prize: Prize) {
 
 fn store_prize(prize: Prize) -> Bool { Storage.set(:local, prize.storage_key(), "earned") }
 
-task retry_prizes {
-  run while not @unsaved_prizes.is_empty()
+// What a reload would lose, in the player's words.
+pub live unsaved: List<Text> = [
+  (@unsaved_prizes.any(prize => prize is :ending(_)), "an ending"),
+  (@unsaved_prizes.any(prize => prize is :rosette(_)), "a rosette"),
+  (@slot.has_failed, "a setting"),
+  (@story_slot.has_failed, "the story"),
+].filter_map(((has_failed, name)) => if has_failed { name } else { none })
+
+// The story isn't tried again, since another tab may have kept a newer one.
+task retry {
+  run while @slot.has_failed or not @unsaved_prizes.is_empty()
 
   loop {
     await sleep(5s)
     @unsaved_prizes.retain(prize => not store_prize(prize))
+
+    // This goes on failing if it would undo what another tab has saved since.
+    if @slot.has_failed {
+      @slot.change(_ => {})
+    }
   }
 }

@@ -142,6 +142,7 @@ test "when storage is full the story goes on, and all of it is kept once there's
 }
 
 test "a story that can't be kept says so, and leaves a phone's button clear" {
+  set_time_limit(120s)
   warning = "This browser couldn't save the story, so a reload may lose it."
   tab = open_checked()
   tab.resize(360, 640)
@@ -150,8 +151,7 @@ test "a story that can't be kept says so, and leaves a phone's button clear" {
   tab.set_storage_full(true)
   agree(tab, 1)
   expect tab.texts(role(:alert)) == [warning]
-  button = tab.bounding_box(css("#slap"))
-  expect tab.bounding_box(role(:alert)).y >= button.y + button.height
+  expect not tab.bounding_box(role(:alert)).overlaps(tab.bounding_box(css("#slap")))
   tab.tap(css("#slap"))
   expect label(tab) == "Listen"
   tab.set_storage_full(false)

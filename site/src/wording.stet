@@ -64,6 +64,12 @@ pub fn describe_delay(delay: Delay) -> Text {
   if delay < 0 { "{-delay} ms early" } else { "{delay} ms late" }
 }
 
+pub fn warn_unsaved(take names: List<Text>) -> Text? {
+  last = try names.pop()
+  if names.is_empty() { return "This browser couldn't save {last}, so a reload may lose it." }
+  "This browser couldn't save {names.join(", ")} or {last}, so a reload may lose them."
+}
+
 fn coach_turn(turn: Turn, now: Stamp) -> Text {
   if turn.part(now) is :settling | :hers(_) { return "Listen to Mabel's bar." }
   task = "She wants you to {turn.wanted.label.lower_ascii()}: {turn.wanted.recipe}."

@@ -6,6 +6,7 @@ import ../stories/script { replies_per_story }
 import ./album { Album, ending_count }
 import ./lessons { Lessons }
 import ./settings { Settings }
+import ./unsaved { Unsaved }
 
 type Popup = album | lessons | settings
 
@@ -32,7 +33,7 @@ pub view Masthead() {
 
   <header class="masthead">
     <hgroup>
-      <h1>"A Conversation in Boots"</h1>
+      <h1 class.covered={not saved.unsaved.is_empty()}>"A Conversation in Boots"</h1>
       <p class="progress">
         "{@talk.story.title} · {@talk.answered} of {replies_per_story} replies"
       </p>
@@ -50,6 +51,7 @@ pub view Masthead() {
       <span class="wide-only">"Settings"</span>
     </button>
   </header>
+  <Unsaved/>
   if @popup == :album { <Album on.close={close()}/> }
   if @popup == :lessons { <Lessons on.close={close()}/> }
   if @popup == :settings { <Settings on.close={close()}/> }

@@ -5,7 +5,7 @@ import ../sound/speaker { Speaker }
 
 with test_tabs, Speaker = Listener {}
 
-const sizes = [(360, 640), (390, 664), (667, 375), (1366, 650)]
+const sizes = [(360, 640), (390, 664), (667, 375), (844, 390), (1366, 650)]
 
 fn button_places(tab: BrowserTab) -> List<BoundingBox> {
   sizes.map(((width, height)) => {
