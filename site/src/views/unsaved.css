@@ -13,5 +13,5 @@
   color: white;
   font-size: 0.78rem;
   font-weight: 400;
-  line-height: 1.12;
+  line-height: 1.2;
 }
