@@ -11,6 +11,7 @@ import ./views/board { BlankBoard, ExampleBoard, TryBoard, TurnBoard, VerdictBoa
 import ./views/button { SlapButton, press_by_key }
 import ./views/ending { Ending }
 import ./views/masthead { Masthead }
+import ./views/slider { DelayField }
 import ./views/sound_check { SoundCheck }
 import ./views/standing { Standing }
 import ./views/subtitles { Subtitles }
@@ -39,6 +40,9 @@ claim before play.start_story(_) {
 claim before saved.add_rosette(rosette) {
   any Game.tick returned news { news == :earned(rosette) }
 }
+
+// Nor can any handler but the slider's change the delay. A sound check's result comes by the clock.
+claim never uses saved.set_delay except [DelayField, play.keep_time]
 
 // The page keeps the focus. With nothing focused, its handler would be given a copy of each key's
 // event, whose time stamp says when it was copied and not when the key went down.

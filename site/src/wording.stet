@@ -66,7 +66,10 @@ pub fn describe_delay(delay: Delay) -> Text {
 
 pub fn warn_unsaved(take names: List<Text>) -> Text? {
   last = try names.pop()
-  if names.is_empty() { return "This browser couldn't save {last}, so a reload may lose it." }
+  if names.is_empty() {
+    return "This browser couldn't save {last}, so a reload may lose it."
+  }
+
   "This browser couldn't save {names.join(", ")} or {last}, so a reload may lose them."
 }
 
