@@ -1,5 +1,9 @@
 # Reviews
 
+Of the bugs below, only the first review's fourth is still open. The notice that covered the big button
+is gone too, and a damaged profile now costs only the endings that earlier versions saved. The other
+findings stay, as known limits.
+
 ## 2027-01-08, at a7cd111
 
 I played the built page in Chromium, by key, mouse and touch, in windows from 320 by 568 to 1920 by
