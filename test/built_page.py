@@ -18,6 +18,7 @@ here = pathlib.Path(__file__).parent
 site = pathlib.Path(os.environ["SITE"])
 reports = queue.Queue()
 seconds_per_case = 120
+browser_count = 3
 
 
 class RiggedSite(http.server.SimpleHTTPRequestHandler):
@@ -70,8 +71,11 @@ def chromium(address):
 server = http.server.ThreadingHTTPServer(("127.0.0.1", 0), RiggedSite)
 threading.Thread(target=server.serve_forever, daemon=True).start()
 has_failed = False
-with chromium(f"http://127.0.0.1:{server.server_port}/"):
-    while True:
+with contextlib.ExitStack() as browsers:
+    for first in range(browser_count):
+        browsers.enter_context(chromium(f"http://127.0.0.1:{server.server_port}/?{first},{browser_count}"))
+    finished = 0
+    while finished < browser_count:
         try:
             report = reports.get(timeout=seconds_per_case)
         except queue.Empty:
@@ -80,7 +84,6 @@ with chromium(f"http://127.0.0.1:{server.server_port}/"):
         for problem in report["problems"]:
             has_failed = True
             print("   ", problem)
-        if report["isLast"]:
-            break
+        finished += report["isLast"]
 
 sys.exit(has_failed)
