@@ -1,6 +1,7 @@
 #!/usr/bin/env python3
 # Runs cases.js against the built page in Chromium. They cover what a page test can't: the sound that
 # comes out of Web Audio, and events that are reported late. stet gives this the site in SITE.
+# An argument names another file of cases.
 import contextlib
 import http.server
 import json
@@ -16,9 +17,9 @@ import threading
 
 here = pathlib.Path(__file__).parent
 site = pathlib.Path(os.environ["SITE"])
+scripts = ["/rig.js", "/player.js", "/" + (sys.argv[1] if sys.argv[1:] else "cases.js")]
 reports = queue.Queue()
 seconds_per_case = 120
-browser_count = 3
 
 
 class RiggedSite(http.server.SimpleHTTPRequestHandler):
@@ -28,9 +29,9 @@ class RiggedSite(http.server.SimpleHTTPRequestHandler):
     def do_GET(self):
         path = self.path.partition("?")[0]
         if path == "/":
-            rigged = b'<head><script src="/rig.js"></script><script src="/cases.js"></script>'
+            rigged = ("<head>" + "".join(f'<script src="{script}"></script>' for script in scripts)).encode()
             self.reply("text/html", (site / "index.html").read_bytes().replace(b"<head>", rigged, 1))
-        elif path in ("/rig.js", "/cases.js"):
+        elif path in scripts:
             self.reply("text/javascript", (here / path[1:]).read_bytes())
         else:
             super().do_GET()
@@ -71,11 +72,8 @@ def chromium(address):
 server = http.server.ThreadingHTTPServer(("127.0.0.1", 0), RiggedSite)
 threading.Thread(target=server.serve_forever, daemon=True).start()
 has_failed = False
-with contextlib.ExitStack() as browsers:
-    for first in range(browser_count):
-        browsers.enter_context(chromium(f"http://127.0.0.1:{server.server_port}/?{first},{browser_count}"))
-    finished = 0
-    while finished < browser_count:
+with chromium(f"http://127.0.0.1:{server.server_port}/"):
+    while True:
         try:
             report = reports.get(timeout=seconds_per_case)
         except queue.Empty:
@@ -84,6 +82,7 @@ with contextlib.ExitStack() as browsers:
         for problem in report["problems"]:
             has_failed = True
             print("   ", problem)
-        finished += report["isLast"]
+        if report["isLast"]:
+            break
 
 sys.exit(has_failed)

@@ -174,11 +174,11 @@ console.error = (...parts) => problems.push(parts.join(" "));
 addEventListener("error", (event) => problems.push(event.message));
 addEventListener("unhandledrejection", (event) => problems.push(`${event.reason}`));
 
-// Each case gets a fresh page, with its own saved profile. Several browsers share them out.
+// Each case gets a fresh page, with its own saved profile.
 function runCases() {
-  const [index, stride] = location.search.slice(1).split(",").map(Number);
+  const index = Number(location.search.slice(1));
   const { title, profile, play } = cases[index];
-  const isLast = index + stride >= cases.length;
+  const isLast = index === cases.length - 1;
   localStorage.clear();
   localStorage.setItem("profile", JSON.stringify(profile));
   addEventListener("load", async () => {
@@ -186,6 +186,6 @@ function runCases() {
     await runUntil(now + 500);
     await play().catch((error) => problems.push(error.stack));
     await fetch("/report", { method: "POST", body: JSON.stringify({ title, problems, isLast }) });
-    if (!isLast) location.search = `${index + stride},${stride}`;
+    if (!isLast) location.search = index + 1;
   });
 }

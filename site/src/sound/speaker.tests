@@ -1,4 +1,4 @@
-// This page has the real speaker. What comes out of that is tested by test/built_page.py.
+// This page has the real speaker. What comes out of that is tested by the scripts in test/.
 import test_tabs { css }
 import ../player { open_checked }
 
