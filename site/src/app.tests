@@ -1,7 +1,8 @@
 import test_tabs { css, open_tab, wait }
+import ./listener { Listener }
 import ./player {
-  Listener, answer, answer_by, backward, coaching, filled_in, label, lane, listen, open_checked,
-  open_with, repeated, subtitles, tap_along, usual_step,
+  answer, answer_by, backward, check_by_button, coaching, filled_in, label, lane, listen,
+  open_checked, open_with, repeated, subtitles, tap_along, usual_step,
 }
 import ./sound/speaker { Speaker }
 
@@ -116,8 +117,7 @@ test "a tie, mashing and silence each get a shrug, and then the same bar" {
 test "a delay of more than a step is measured, and corrected before judging" {
   set_time_limit(120s)
   tab = open_tab("/")
-  tab.press("space")
-  tap_along(tab, 450ms)
+  check_by_button(tab, 450ms)
   bar = listen(tab)
   wait(450ms)
   answer(tab, bar)
@@ -128,10 +128,8 @@ test "a delay of most of a beat, or of several, is measured and corrected too" {
   set_time_limit(120s)
   (delay, first_mark) = each((620ms, "750 ms late"), (2s, "1500 ms late"))
   tab = open_with(`{}`)
-  tab.press("space")
-  tap_along(tab, delay)
-  tab.press("space")
-  tap_along(tab, delay)
+  check_by_button(tab, delay)
+  check_by_button(tab, delay)
   expect coaching(tab) == "Your taps arrive {delay.ms()} ms late. That's now corrected."
   expect tab.texts(css(".mark"))[0] == first_mark
   tab.reload()

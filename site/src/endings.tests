@@ -1,8 +1,9 @@
 import random
 import test_tabs { BrowserTab, css, open_tab, role, wait }
+import ./listener { Listener }
 import ./player {
-  Listener, agree, answer, filled_in, listen, open_checked, open_with, progress, soup_turns,
-  soup_with,
+  agree, answer, change_setting, filled_in, listen, open_checked, open_soup, open_with, progress,
+  saved_setting,
 }
 import ./sound/speaker { Speaker }
 
@@ -20,19 +21,6 @@ fn end_story_with_storage_full() -> BrowserTab {
   tab.set_storage_full(true)
   agree(tab, 1)
   tab
-}
-
-fn pace(tab: BrowserTab) -> Text {
-  tab.click("Settings")
-  shown = tab.value("Pace")
-  tab.press("escape")
-  shown
-}
-
-fn choose(tab: BrowserTab, setting: Str, choice: Str) {
-  tab.click("Settings")
-  tab.type(setting, choice)
-  tab.press("escape")
 }
 
 test "an ending that's found while storage is full is kept once there's room" {
@@ -53,20 +41,13 @@ test "an ending that's saved late doesn't undo another tab's setting" {
   tab = end_story_with_storage_full()
   tab.set_storage_full(false)
   other = open_tab("/")
-  choose(other, "Pace", "Amble")
+  change_setting(other, "Pace", "Amble")
   wait(5s)
   for reloaded in [tab, other] {
     reloaded.reload()
-    expect ending_count(reloaded) == "Stories · 1 of 18 endings" and pace(reloaded) == "amble"
+    expect ending_count(reloaded) == "Stories · 1 of 18 endings"
+      and saved_setting(reloaded, "Pace") == "amble"
   }
-}
-
-fn open_soup(replies: Int) -> BrowserTab {
-  tab = open_checked()
-  tab.store(:local, "story", soup_with(soup_turns[..replies]))
-  tab.reload()
-  tab.set_frame_rate(1)
-  tab
 }
 
 fn found_endings(tab: BrowserTab) -> List<Text> {
@@ -83,7 +64,7 @@ fn later_visit(tab: BrowserTab) -> BrowserTab {
 }
 
 test "a finished story that was kept without its ending brings the ending back" {
-  tab = open_soup(5)
+  tab = open_soup(5, frame_rate: 1)
   tab.press("space")
   expect tab.count(css(".ending")) == 1
   expect ending_count(later_visit(tab)) == "Stories · 1 of 18 endings"
@@ -95,7 +76,7 @@ test "whatever surrounds an ending, it's saved or said not to be, and undoes not
   set_time_limit(240s)
   var rng = random.new(each(0..24)), events: List<Event> = [:storage_fills]
   for _ in 0..6 { events.push(Event.all[rng.below(Event.all.size)]) }
-  (tab, other) = (open_soup(4), open_soup(4))
+  (tab, other) = (open_soup(4, frame_rate: 1), open_soup(4, frame_rate: 1))
   var endings = List<Text>(), is_full = false, has_other_ended = false, other_hints: Text? = none
   for count, event in events {
     if count == 3 {
@@ -109,13 +90,13 @@ test "whatever surrounds an ending, it's saved or said not to be, and undoes not
         tab.set_storage_full(is_full)
       }
       :pause => wait(3s)
-      :own_setting => choose(tab, "Device delay", "{count}")
+      :own_setting => change_setting(tab, "Device delay", "{count}")
 
       // The other tab always finds room.
       :other_setting | :other_ending => {
         tab.set_storage_full(false)
         if event == :other_setting {
-          choose(other, "Hints", "Only Mabel's bar")
+          change_setting(other, "Hints", "Only Mabel's bar")
           other_hints = "her_bar"
         } else if not has_other_ended {
           answer(other, filled_in(listen(other)))
@@ -137,8 +118,7 @@ test "whatever surrounds an ending, it's saved or said not to be, and undoes not
 
   later = later_visit(tab)
   expect found_endings(later).sorted() == endings.sorted()
-  later.click("Settings")
-  expect later.value("Hints") == (other_hints else "replies")
+  expect saved_setting(later, "Hints") == (other_hints else "replies")
 }
 
 test "endings that this version and earlier ones kept all show, once each" {

@@ -1,16 +1,16 @@
 // Steps that the page tests of practice share. A test that uses them needs the Listener.
 import test_tabs { BrowserTab, css, wait }
-import ./player { answer, backward, filled_in, lane, repeated, usual_step }
-import ./sound/speaker { Speaker }
-import ./sound/synth { Sound }
+import ./listener { her_slaps, sound_count, times_of }
+import ./player { answer, backward, choose_story, filled_in, lane, listen, repeated, usual_step }
 
 pub fn steps_in(pattern: Str) -> List<Int> {
   [0, 1, 2, 3, 4, 5, 6, 7].filter(step => pattern[step] == 'x')
 }
 
-pub fn choose(tab: BrowserTab, lesson: Str) {
+// This is a lesson, or a reply to rehearse.
+pub fn choose_practice(tab: BrowserTab, name: Str) {
   tab.click("Practice")
-  tab.click(lesson)
+  tab.click(name)
 }
 
 // The rosettes that Practice shows, each as "Agree, level 1: Trot".
@@ -42,14 +42,12 @@ pub data Try {
 
 // Starts a try, and waits until one step before your bar.
 pub fn attend(tab: BrowserTab, step_time: Duration = usual_step) -> Try {
-  earlier = Speaker.play.calls.size
-  tab.press("space")
-  wait(step_time * 19)
-  sounds = Speaker.play.calls[earlier..].map(call => (call.args.sound, call.args.time))
+  earlier = sound_count()
+  drawn_bar = listen(tab, step_time)
   Try {
-    bar: steps_of(sounds, [:her_thump, :her_smack], 4, step_time),
-    clucks: steps_of(sounds, [:cluck], 12, step_time),
-    drawn_bar: lane(tab, "hers"),
+    bar: steps_at(times_of(her_slaps, since: earlier), 4, step_time),
+    clucks: steps_at(times_of([:cluck], since: earlier), 12, step_time),
+    drawn_bar,
     drawn_reply: ["agree", "object", "ask"].flat_map(name => lane(tab, "reply-{name}")),
     dots: tab.count(css(".slapped")),
   }
@@ -57,15 +55,11 @@ pub fn attend(tab: BrowserTab, step_time: Duration = usual_step) -> Try {
 
 // Starts The Borrowed Ladder over, until its first turn has this bar.
 pub fn attend_first_turn(tab: BrowserTab, bar: [Int]) {
-  while attend(tab).bar != bar {
-    tab.click("Stories")
-    tab.click("Start The Borrowed Ladder")
-  }
+  while attend(tab).bar != bar { choose_story(tab, "The Borrowed Ladder") }
 }
 
-// The first sound is the press that started the try. The others have to fall exactly on a step.
-fn steps_of(sounds: [(Sound, Int)], kinds: [Sound], first: Int, step_time: Duration) -> List<Int> {
-  times = sounds.filter(((kind, _)) => kinds.has(kind)).map(((_, time)) => time - sounds[0].1)
+// The times count from the press that started the try, and have to fall exactly on a step.
+fn steps_at(times: [Int], first: Int, step_time: Duration) -> List<Int> {
   expect times.all(time => time % step_time.ms() == 0)
   times.map(time => time / step_time.ms() - first)
 }

@@ -1,10 +1,11 @@
-import test_tabs { BrowserTab, css, open_blank_tab, wait }
+import test_tabs { BrowserTab, css, wait }
 import ./learner {
-  attend, attend_first_turn, choose, miss, pass, pass_times, rosettes, standing, steps_in,
+  attend, attend_first_turn, choose_practice, miss, pass, pass_times, rosettes, standing, steps_in,
 }
+import ./listener { Listener, sound_count }
 import ./player {
-  Listener, answer, answer_by, coaching, label, open_checked, open_with, progress, tap_along,
-  transcript, usual_step, lane,
+  answer, answer_by, coaching, label, lane, open_checked, open_touch_screen, open_with, progress,
+  tap_along, transcript, usual_step,
 }
 import ./sound/speaker { Speaker }
 
@@ -95,7 +96,7 @@ test "your own bar leaves the shrugged one on offer, and waiting in the story" {
   expect resumed.bar == steps_in("x.x.x..x") and resumed.clucks.is_empty() and stored(tab) == kept
 
   // The shrugged bar's buttons go by that bar, whatever the steps show.
-  choose(tab, "Rehearse with Agree")
+  choose_practice(tab, "Rehearse with Agree")
   tab.click("Practice")
   expect shown(tab) == "x.x.x..x"
 }
@@ -122,7 +123,7 @@ test "a bar that was taken for the wrong reply can be rehearsed, until a reload"
 test "in a lesson the steps show the bar that was passed, and switching them changes nothing" {
   set_time_limit(120s)
   tab = open_checked()
-  choose(tab, "Object, level 3")
+  choose_practice(tab, "Object, level 3")
   pass_times(tab, 2)
   passed = pass(tab).bar
   dropped = attend(tab).bar
@@ -167,7 +168,7 @@ test "steps that can't be rehearsed stay as they are, a line says why, and pract
   )
 
   tab = open_checked()
-  choose(tab, "Agree, level 1")
+  choose_practice(tab, "Agree, level 1")
   missed = miss(tab).bar
   rehearse(tab, steps, "Object")
   expect shown(tab) == steps and tab.texts(css("dialog [role=alert]")) == [reason]
@@ -184,11 +185,7 @@ test "steps that can't be rehearsed stay as they are, a line says why, and pract
 
 // This is the smallest screen, and the fullest that Practice gets.
 fn open_phone_after_shrug(press: fn(BrowserTab)) -> BrowserTab {
-  tab = open_blank_tab()
-  tab.add_touch_screen()
-  tab.resize(360, 640)
-  tab.store(:local, "profile", `{"delay":0}`)
-  tab.visit("/")
+  tab = open_touch_screen(`{"delay":0}`, 360, 640)
   tab.set_frame_rate(4)
   press(tab)
   wait(usual_step * 30)
@@ -242,7 +239,7 @@ test "on a small phone, your own bar can be set by keyboard alone, and no key th
   tab_to(tab, css("button[aria-label=Practice]"))
   tab.press(key)
   expect tab.is_visible("Rehearse with Object")
-  sounds = Speaker.play.calls.size
+  sounds = sound_count()
   for number in steps_to_switch(tab, "..xxx.x.") {
     tab_to(tab, "Slap on step {number}")
     tab.press(key)
@@ -253,7 +250,7 @@ test "on a small phone, your own bar can be set by keyboard alone, and no key th
   tab_to(tab, "Rehearse your own bar with Object")
   expect is_wholly_in_dialog(tab, "Rehearse your own bar with Object")
   tab.press(key)
-  expect label(tab) == "Let's go" and Speaker.play.calls.size == sounds
+  expect label(tab) == "Let's go" and sound_count() == sounds
   expect attend(tab).bar == steps_in("..xxx.x.")
   answer(tab, steps_in("xx...x.x"))
   expect coaching(tab) == "A pass. She heard “Object”, loud and clear."

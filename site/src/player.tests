@@ -2,31 +2,36 @@
 import test_tabs { BrowserTab, css, open_blank_tab, wait }
 import ./rules/game { Game }
 import ./sound/score
-import ./sound/speaker { Speaker }
-import ./sound/synth { Sound }
 
 const all_steps = [0, 1, 2, 3, 4, 5, 6, 7]
 pub const usual_step = 360ms
 
-// A speaker whose calls a test can read back. The real one needs Chromium, and starts in real time,
-// which would be at any moment of a test's own.
-pub data Listener {}
-
-pub Listener is Speaker {
-  fn wake(self) {}
-  fn is_awake(self) -> Bool { true }
-  fn play(self, _sound: Sound, _time: Int) {}
-}
-
-pub fn open_with(profile: Str) -> BrowserTab {
-  tab = open_blank_tab()
+fn visit_with(tab: BrowserTab, profile: Str) -> BrowserTab {
   tab.store(:local, "profile", profile)
   tab.visit("/")
   tab.set_frame_rate(10)
   tab
 }
 
+pub fn open_with(profile: Str) -> BrowserTab { visit_with(open_blank_tab(), profile) }
+
 pub fn open_checked() -> BrowserTab { open_with(`{"delay":0}`) }
+
+pub fn open_touch_screen(profile: Str, width: Int, height: Int) -> BrowserTab {
+  tab = open_blank_tab()
+  tab.add_touch_screen()
+  tab.resize(width, height)
+  visit_with(tab, profile)
+}
+
+// Opens Last Night's Soup, as it's kept after this many agreements.
+pub fn open_soup(replies: Int, frame_rate: Int = 4) -> BrowserTab {
+  tab = open_checked()
+  tab.store(:local, "story", soup_with(soup_turns[..replies]))
+  tab.reload()
+  tab.set_frame_rate(frame_rate)
+  tab
+}
 
 pub fn coaching(tab: BrowserTab) -> Text { tab.texts(css(".coaching")).join("") }
 pub fn subtitles(tab: BrowserTab) -> List<Text> { tab.texts(css(".subtitles p")) }
@@ -70,7 +75,7 @@ pub fn answer_by(steps: [Int], step_time: Duration, slap: fn()) {
 }
 
 // When Mabel slaps in a sound check, counting from the press that starts it.
-pub fn check_slap_times() -> List<Int> {
+fn check_slap_times() -> List<Int> {
   var checking = Game(:ladder)
   checking.start_check(0)
   score.cues(checking).map(cue => cue.time)
@@ -92,12 +97,46 @@ pub fn tap_after(tab: BrowserTab, times: [Int], late: Duration) {
   wait(1500ms)
 }
 
-// The delay that Settings shows.
+pub fn check_by_button(tab: BrowserTab, late: Duration) {
+  tab.press("space")
+  tap_along(tab, late)
+}
+
+pub fn check_from_settings(tab: BrowserTab, late: Duration) {
+  tab.click("Settings")
+  tab.click("Run a sound check")
+  tap_along(tab, late)
+}
+
+pub fn change_setting(tab: BrowserTab, name: Str, choice: Str) {
+  tab.click("Settings")
+  tab.type(name, choice)
+  tab.press("escape")
+}
+
+pub fn saved_setting(tab: BrowserTab, name: Str) -> Text {
+  tab.click("Settings")
+  shown = tab.value(name)
+  tab.press("escape")
+  shown
+}
+
+// The delay that Settings shows, once it's open.
+pub fn shown_delay(tab: BrowserTab) -> Text {
+  tab.texts(css(".delay")).join("").replace("Device delay: ", "")
+}
+
 pub fn saved_delay(tab: BrowserTab) -> Text {
   tab.click("Settings")
-  shown = tab.texts(css(".delay")).join("")
+  shown = shown_delay(tab)
   tab.press("escape")
-  shown.replace("Device delay: ", "")
+  shown
+}
+
+// This leaves Stories open if Start asks a question.
+pub fn choose_story(tab: BrowserTab, title: Str) {
+  tab.click("Stories")
+  tab.click("Start {title}")
 }
 
 // These are five agreements in Last Night's Soup, as this version saves them.

@@ -1,17 +1,16 @@
-import test_tabs { BrowserTab, css, open_tab, role, wait }
-import ./learner { attend, choose, pass, pass_times, rosettes, standing }
+import test_tabs { BrowserTab, open_tab, role, wait }
+import ./learner { attend, choose_practice, pass, pass_times, rosettes, standing }
+import ./listener { Listener, times_of }
 import ./player {
-  Listener, coaching, filled_in, label, open_checked, open_with, progress, subtitles, tap_along,
-  transcript,
+  change_setting, check_from_settings, filled_in, label, open_checked, open_with, progress,
+  subtitles, transcript,
 }
 import ./sound/speaker { Speaker }
 
 with test_tabs, Speaker = Listener {}
 
 fn set_pace(tab: BrowserTab, pace: Str) -> Duration {
-  tab.click("Settings")
-  tab.type("Pace", pace)
-  tab.press("escape")
+  change_setting(tab, "Pace", pace)
   match pace {
     "Amble" => 460ms
     "Trot" => 360ms
@@ -20,28 +19,25 @@ fn set_pace(tab: BrowserTab, pace: Str) -> Duration {
 }
 
 fn finish(tab: BrowserTab, lesson: Str, pace: Str) {
-  choose(tab, lesson)
+  choose_practice(tab, lesson)
   pass_times(tab, 5, set_pace(tab, pace))
 }
 
 test "five passes earn a rosette, which outlasts a reload, and the next level follows" {
   set_time_limit(120s)
   tab = open_with(`{"delay":40}`)
-  choose(tab, "Object, level 1")
+  choose_practice(tab, "Object, level 1")
   first = pass(tab, late: 40ms)
   expect first.drawn_bar == first.bar and first.drawn_reply == filled_in(first.bar)
   expect first.clucks.size == 4 and first.clucks == filled_in(first.bar)
-  sounds = Speaker.play.calls.map(call => (call.args.sound, call.args.time))
-  clucks = sounds.filter(((sound, _)) => sound == :cluck).map(((_, time)) => time)
-  taps = sounds.filter(((sound, _)) => sound == :your_slap).map(((_, time)) => time)
-  expect taps[1..] == clucks.map(time => time + 2880 + 40)
+  expect times_of([:your_slap])[1..] == times_of([:cluck]).map(time => time + 2880 + 40)
   for dots in [4, 0, 0, 0] {
     later = pass(tab, late: 40ms)
     expect later.dots == dots and later.drawn_bar.size == dots and later.clucks.is_empty()
   }
 
   expect subtitles(tab) == ["Mabel: Three in a row! That earns the Trot rosette."]
-  expect Speaker.play.calls.count(call => call.args.sound == :fanfare) == 1
+  expect times_of([:fanfare]).size == 1
   next = attend(tab)
   expect standing(tab) == ["Object, level 2 · run 0 of 3", "Stage 1: With the hen"]
   expect next.clucks == filled_in(next.bar)
@@ -54,7 +50,7 @@ test "five passes earn a rosette, which outlasts a reload, and the next level fo
 test "a rosette has the slowest pace by ear, and only a faster one replaces it" {
   set_time_limit(120s)
   tab = open_checked()
-  choose(tab, "Ask why, level 5")
+  choose_practice(tab, "Ask why, level 5")
   for pace in ["Amble", "Amble", "Gallop", "Trot", "Gallop"] { _ = pass(tab, set_pace(tab, pace)) }
   expect rosettes(tab) == ["Ask why, level 5: Trot"] and label(tab) == "To the story"
   tab.press("space")
@@ -71,9 +67,7 @@ test "after a sound check, a finished lesson still leads to the next level" {
   set_time_limit(120s)
   tab = open_checked()
   finish(tab, "Agree, level 4", "Trot")
-  tab.click("Settings")
-  tab.click("Run a sound check")
-  tap_along(tab, 0ms)
+  check_from_settings(tab, 0ms)
   expect label(tab) == "Next level"
   expect attend(tab).clucks.size == 4 and standing(tab)[0] == "Agree, level 5 · run 0 of 3"
 }
@@ -94,7 +88,7 @@ test "two tabs that finish lessons at the same moment both keep their rosettes" 
   tabs = [open_checked(), open_checked()]
   var replies = List<List<Int>>()
   for i, tab in tabs {
-    choose(tab, "Agree, level {i + 1}")
+    choose_practice(tab, "Agree, level {i + 1}")
     pass_times(tab, 4)
 
     // The last try is heard and then dropped, so that the tabs can play it side by side.
@@ -131,7 +125,7 @@ test "when storage is full practice goes on, and the rosette is kept once there'
   set_time_limit(120s)
   tab = open_checked()
   tab.set_storage_full(true)
-  choose(tab, "Agree, level 1")
+  choose_practice(tab, "Agree, level 1")
   pass_times(tab, 6)
   expect standing(tab) == ["Agree, level 2 · run 0 of 3", "Stage 2: From her bar"]
   expect rosettes(tab) == ["Agree, level 1: Trot"]

@@ -1,7 +1,9 @@
 import test_tabs { css, open_tab, role, wait }
+import ./listener { Listener, sound_count }
 import ./player {
-  Listener, agree, answer, coaching, filled_in, label, listen, open_checked, open_with, progress,
-  saved_delay, soup_turns, soup_with, subtitles, transcript, usual_step,
+  agree, answer, change_setting, choose_story, coaching, filled_in, label, listen, open_checked,
+  open_with, progress, saved_delay, saved_setting, soup_turns, soup_with, subtitles, transcript,
+  usual_step,
 }
 import ./sound/speaker { Speaker }
 
@@ -22,9 +24,9 @@ test "a reload reopens the story at its last verdict, and drops a turn that was 
   answer(tab, [])
   said = transcript(tab)
   tab.reload()
-  sounds = Speaker.play.calls.size
+  sounds = sound_count()
   wait(20s)
-  expect Speaker.play.calls.size == sounds and label(tab) == "Carry on"
+  expect sound_count() == sounds and label(tab) == "Carry on"
   expect progress(tab) == "The Borrowed Ladder · 2 of 5 replies"
   expect tab.name_of(css(".yard")) == "A farmyard, where the talk is of the goat"
   expect tab.texts(css(".towel")) == ["🪜", "🐐", "?", "?", "?", "?"]
@@ -73,8 +75,7 @@ test "a finished story is kept until the next one starts, and a press shows its 
 
 test "the story that's kept is from the tab that last judged a reply or started one" {
   (one, other) = (open_checked(), open_checked())
-  other.click("Stories")
-  other.click("Start A Chance of Rain")
+  choose_story(other, "A Chance of Rain")
   expect kept_progress() == "A Chance of Rain · 0 of 5 replies"
   expect progress(one) == "The Borrowed Ladder · 0 of 5 replies"
 
@@ -87,9 +88,7 @@ test "the story that's kept is from the tab that last judged a reply or started 
 
   // A setting, a dropped turn and a closed tab aren't replies.
   other.press("space")
-  other.click("Settings")
-  other.type("Hints", "Only Mabel's bar")
-  other.press("escape")
+  change_setting(other, "Hints", "Only Mabel's bar")
   expect kept_progress() == "The Borrowed Ladder · 1 of 5 replies"
   agree(other, 1)
   one.close()
@@ -125,8 +124,7 @@ test "a story that's damaged or impossible is dropped, and the settings and endi
   tab.reload()
   expect progress(tab) == "The Borrowed Ladder · 1 of 5 replies"
   expect tab.is_visible("Stories · 1 of 18 endings") and saved_delay(tab) == "40 ms late"
-  tab.click("Settings")
-  expect tab.value("Pace") == "gallop"
+  expect saved_setting(tab, "Pace") == "gallop"
 }
 
 test "when storage is full the story goes on, and all of it is kept once there's room" {

@@ -1,6 +1,5 @@
 import ../sound/score
-
-const usual = Setup { delay: 0, step_length: 300, luck: 0 }
+import ./turn_taker { Answer, take_turn, usual }
 
 fn Game.turn(self) -> Turn {
   :playing(turn) = @phase else panic("no turn is being played")
@@ -147,38 +146,30 @@ test "no order of presses and interruptions gets the game stuck" (moves: List<Mo
   expect game.phase is :playing(_) | :ended
 }
 
-// Presses the button, plays the reply that's wanted or else keeps still, and returns the turn.
-fn take_turn(edit game: Game, setup: Setup, is_played: Bool) -> Turn {
-  game.press(game.rests_until, setup)
-  turn = game.turn()
-  if is_played {
-    for step in turn.wanted.to(turn.bar).slaps() { game.press(turn.grid.time_of(step), setup) }
-  }
-
-  _ = game.tick(turn.grid.time_of(9))
-  turn
+fn wanted_if(is_played: Bool) -> Answer {
+  if is_played { :wanted } else { :keep_still }
 }
 
 test "a lesson leaves the story where it was, and the bar that she shrugged at" (lesson: Lesson) {
   var game = Game(:ladder)
-  shrugged = take_turn(edit game, usual, false).bar
+  shrugged = take_turn(edit game, :keep_still).bar
   talk = copy game.talk
   game.start_lesson(lesson)
-  for is_played in [true, false, true, true] { _ = take_turn(edit game, usual, is_played) }
+  for is_played in [true, false, true, true] { _ = take_turn(edit game, wanted_if(is_played)) }
   game.end_practice()
   expect game.talk == talk and game.phase is :waiting
-  expect take_turn(edit game, Setup { ..usual, luck: 9 }, true).bar == shrugged
+  expect take_turn(edit game, :wanted, luck: 9).bar == shrugged
 }
 
 test "the levels follow each other, and then the story waits, even one that's over" {
   var game = Game(:ladder)
-  for _ in 0..5 { _ = take_turn(edit game, usual, true) }
+  for _ in 0..5 { _ = take_turn(edit game, :wanted) }
   game.press(game.rests_until, usual)
   game.start_lesson(Lesson { reply: :ask, level: 0 })
   for level in 0..5 {
-    first = take_turn(edit game, usual, true)
+    first = take_turn(edit game, :wanted)
     expect first.bar == choose_bar(:ask, level, 0) and first.help == :with_hen
-    for _ in 0..4 { _ = take_turn(edit game, usual, true) }
+    for _ in 0..4 { _ = take_turn(edit game, :wanted) }
   }
 
   game.press(game.rests_until - 1, usual)
@@ -191,11 +182,11 @@ test "the levels follow each other, and then the story waits, even one that's ov
 test "a try that's interrupted comes again, whatever the luck" (lesson: Lesson, luck: Luck) {
   var game = Game(:ladder)
   game.start_lesson(lesson)
-  for _ in 0..3 { _ = take_turn(edit game, usual, true) }
+  for _ in 0..3 { _ = take_turn(edit game, :wanted) }
   game.press(game.rests_until, usual)
   dropped = game.turn()
   game.interrupt()
-  again = take_turn(edit game, Setup { ..usual, luck }, true)
+  again = take_turn(edit game, :wanted, luck: luck)
   expect again.bar == dropped.bar and again.help == :by_ear
   expect game.practice is some(:lesson(progress)) and progress.run.size == 2
 }
@@ -206,22 +197,22 @@ test "a rehearsal is always the chosen bar, with the hen, and the shrugged one s
   passes: List<Bool>,
 ) {
   var game = Game(:ladder)
-  shrugged = take_turn(edit game, usual, false).bar
+  shrugged = take_turn(edit game, :keep_still).bar
   game.start_rehearsal(bar, reply)
   for is_played in passes {
-    turn = take_turn(edit game, Setup { ..usual, luck: 7 }, is_played)
+    turn = take_turn(edit game, wanted_if(is_played), luck: 7)
     expect turn.bar == bar and turn.wanted == reply and turn.help == :with_hen
   }
 
   game.end_practice()
-  expect take_turn(edit game, Setup { ..usual, luck: 7 }, true).bar == shrugged
+  expect take_turn(edit game, :wanted, luck: 7).bar == shrugged
 }
 
 test "the suggested bar is the latest verdict's, even once its story has gone" {
   var game = Game(:ladder)
   expect game.suggested_bar().slaps() == [0, 2, 4, 7]
   for luck in 0..5 {
-    judged = take_turn(edit game, Setup { ..usual, luck }, true).bar
+    judged = take_turn(edit game, :wanted, luck: luck).bar
     expect game.suggested_bar() == judged
   }
 
@@ -238,13 +229,13 @@ test "a rehearsal's bar is suggested while it lasts, and afterward only if it ha
 ) {
   var game = Game(:ladder)
   game.start_lesson(Lesson { reply: :object, level: 4 })
-  tried = take_turn(edit game, usual, is_played).bar
+  tried = take_turn(edit game, wanted_if(is_played)).bar
   game.start_rehearsal(bar, :ask)
   expect game.suggested_bar() == bar
   game.end_practice()
   expect game.suggested_bar() == tried
   game.start_rehearsal(bar, :ask)
-  _ = take_turn(edit game, usual, is_played)
+  _ = take_turn(edit game, wanted_if(is_played))
   game.end_practice()
   expect game.suggested_bar() == bar
 }

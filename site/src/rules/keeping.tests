@@ -1,25 +1,8 @@
-import ./bar { Luck, Reply }
-import ./game { Game, Setup }
+import ./bar { Luck }
+import ./game { Game }
 import ./pattern { silence }
 import ./promises { reload }
-
-type Answer = reply(Reply) | noise(Pattern) | interrupted
-
-// Plays one turn through the game, and returns Mabel's bar.
-fn play_turn(edit game: Game, luck: Luck, answer: Answer) -> Bar {
-  setup = Setup { delay: 0, step_length: 300, luck }
-  game.press(20_000, setup)
-  :playing(turn) = copy game.phase else panic("the press began a turn")
-  played = match answer {
-    :reply(reply) => reply.to(turn.bar)
-    :noise(pattern) => pattern
-    :interrupted => turn.bar
-  }
-
-  for step in played.slaps() { game.press(turn.grid.time_of(step), setup) }
-  if answer == :interrupted { game.interrupt() } else { _ = game.tick(turn.grid.time_of(9)) }
-  turn.bar
-}
+import ./turn_taker { Answer, take_turn }
 
 test "a reload after any turn changes nothing that was said, and keeps a shrug's bar" (
   story: Story,
@@ -29,7 +12,7 @@ test "a reload after any turn changes nothing that was said, and keeps a shrug's
   for (luck, answer) in turns {
     if game.talk.is_over() { break }
     answered = game.talk.answered
-    bar = play_turn(edit game, luck, answer)
+    bar = take_turn(edit game, answer, luck: luck).bar
     expect shrugged_at is none or shrugged_at == bar
     if answer != :interrupted {
       shrugged_at = if game.talk.answered == answered { bar } else { none }
@@ -52,7 +35,7 @@ fn agreed(times: Int) -> Game {
 }
 
 fn after_turn(take game: Game, luck: Luck, answer: Answer) -> Game {
-  _ = play_turn(edit game, luck, answer)
+  _ = take_turn(edit game, answer, luck: luck)
   game
 }
 
@@ -76,7 +59,7 @@ test "a story reopens only with a bar that the game could have played there" {
   var playable = Set<Bar>()
   for luck in 0..16 {
     var tried = copy start
-    _ = playable.add(play_turn(edit tried, luck, :interrupted))
+    _ = playable.add(take_turn(edit tried, :interrupted, luck: luck).bar)
   }
 
   expect playable.size == if start.talk.shrugs() == 0 { 16 } else { 1 }

@@ -1,7 +1,9 @@
 import json
 import test_tabs { BrowserTab, css, wait }
+import ../listener { Listener }
 import ../player {
-  Listener, agree, answer, label, listen, open_checked, open_with, progress, subtitles, transcript,
+  agree, answer, choose_story, label, listen, open_checked, open_with, progress, subtitles,
+  transcript,
 }
 import ../sound/speaker { Speaker }
 
@@ -16,8 +18,7 @@ test "the album shows just the endings that were found, each under its own story
 
 test "Space begins the story that was just chosen" {
   tab = open_checked()
-  tab.click("Stories")
-  tab.click("Start A Chance of Rain")
+  choose_story(tab, "A Chance of Rain")
   tab.press("space")
   expect subtitles(tab) == ["Mabel: It's going to rain at ten past three."]
 }
@@ -75,8 +76,7 @@ test "Start asks before it drops a half-told story, and declining changes nothin
   tab = open_checked()
   agree(tab, 2)
   before = (progress(tab), transcript(tab), subtitles(tab), tab.stored(:local, "story"))
-  tab.click("Stories")
-  tab.click("Start Last Night's Soup")
+  choose_story(tab, "Last Night's Soup")
   expect tab.is_visible(question)
   expect tab.is_visible(
     "You're 2 replies into The Borrowed Ladder, and that conversation will be lost."
@@ -89,8 +89,7 @@ test "Start asks before it drops a half-told story, and declining changes nothin
   tab.reload()
   expect progress(tab) == "Last Night's Soup · 0 of 5 replies" and transcript(tab).is_empty()
   for story in Story.all {
-    tab.click("Stories")
-    tab.click("Start {story.title}")
+    choose_story(tab, story.title)
     expect tab.count(css("dialog")) == 0 and progress(tab) == "{story.title} · 0 of 5 replies"
   }
 }
@@ -102,8 +101,7 @@ test "Start asks from one understood reply to four, even for the same story, and
   _ = listen(tab)
   answer(tab, [])
   agree(tab, replies)
-  tab.click("Stories")
-  tab.click("Start The Borrowed Ladder")
+  choose_story(tab, "The Borrowed Ladder")
   expect tab.is_visible("Start The Borrowed Ladder?") == asks
   expect transcript(tab).size == if asks { replies + 1 } else { 0 }
 }

@@ -1,5 +1,6 @@
 import test_tabs { css, wait }
-import ../player { Listener, answer, backward, filled_in, label, listen, open_checked, open_with }
+import ../listener { Listener }
+import ../player { answer, backward, filled_in, label, listen, open_checked, open_with }
 import ../sound/speaker { Speaker }
 
 with test_tabs, Speaker = Listener {}

@@ -1,10 +1,12 @@
-import test_tabs { css, open_blank_tab, open_tab, wait }
+import test_tabs { css, open_tab, wait }
 import ../learner {
-  attend, attend_first_turn, choose, miss, pass, pass_times, rosettes, standing, steps_in,
+  attend, attend_first_turn, choose_practice, miss, pass, pass_times, rosettes, standing, steps_in,
 }
+import ../listener { Listener }
 import ../player {
-  Listener, agree, answer, backward, coaching, label, lane, listen, open_checked, open_with,
-  progress, saved_delay, subtitles, tap_along, transcript, usual_step,
+  agree, answer, backward, check_by_button, check_from_settings, choose_story, coaching, label,
+  lane, listen, open_checked, open_touch_screen, open_with, progress, saved_delay, subtitles,
+  tap_along, transcript, usual_step,
 }
 import ../sound/speaker { Speaker }
 
@@ -14,7 +16,7 @@ test "the stage decides what's drawn until the verdict, whatever the hints" {
   set_time_limit(120s)
   hints = each("replies", "by_ear")
   tab = open_with("\{\"delay\":0,\"hints\":\"{hints}\"}")
-  choose(tab, "Ask why, level 3")
+  choose_practice(tab, "Ask why, level 3")
   expect standing(tab) == ["Ask why, level 3 · run 0 of 3", "Stage 1: With the hen"]
   first = pass(tab)
   expect first.drawn_bar == first.bar and first.drawn_reply == backward(first.bar)
@@ -31,7 +33,7 @@ test "the stage decides what's drawn until the verdict, whatever the hints" {
 test "a miss by ear sets the run back, and the pass that follows with the hen doesn't count" {
   set_time_limit(120s)
   tab = open_checked()
-  choose(tab, "Agree, level 1")
+  choose_practice(tab, "Agree, level 1")
   pass_times(tab, 4)
   expect standing(tab) == ["Agree, level 1 · run 2 of 3", "Stage 3: By ear"]
   missed = miss(tab)
@@ -51,7 +53,7 @@ test "a miss by ear sets the run back, and the pass that follows with the hen do
 
 test "a reply that's a whole step late brings the advice on timing" {
   tab = open_checked()
-  choose(tab, "Agree, level 1")
+  choose_practice(tab, "Agree, level 1")
   _ = pass(tab, late: usual_step)
   expect subtitles(tab)
     == ["Mabel: Same bar again, with the hen. A step late? Try the sound check in Settings."]
@@ -60,13 +62,12 @@ test "a reply that's a whole step late brings the advice on timing" {
 test "on a first visit, sound checks come first, and the lesson follows" {
   set_time_limit(120s)
   tab = open_with(`{}`)
-  choose(tab, "Agree, level 1")
+  choose_practice(tab, "Agree, level 1")
   tab.press("space")
   expect label(tab) == "Tap along" and tab.is_visible("Back to the story")
   tap_along(tab, 700ms)
   expect label(tab) == "Check again"
-  tab.press("space")
-  tap_along(tab, 700ms)
+  check_by_button(tab, 700ms)
   expect saved_delay(tab) == "700 ms late"
   hen = attend(tab).clucks
   wait(700ms)
@@ -78,7 +79,7 @@ test "on a first visit, sound checks come first, and the lesson follows" {
 test "a try that's interrupted for a sound check isn't a miss, and comes again" {
   set_time_limit(120s)
   tab = open_checked()
-  choose(tab, "Object, level 2")
+  choose_practice(tab, "Object, level 2")
   pass_times(tab, 3)
   dropped = attend(tab)
   for _ in 0..2 {
@@ -87,9 +88,7 @@ test "a try that's interrupted for a sound check isn't a miss, and comes again" 
   }
 
   expect tab.count(css(".tick")) == 2
-  tab.click("Settings")
-  tab.click("Run a sound check")
-  tap_along(tab, 60ms)
+  check_from_settings(tab, 60ms)
   expect coaching(tab) == "Your taps arrive 60 ms late. That's now corrected."
   expect standing(tab) == ["Object, level 2 · run 1 of 3", "Stage 3: By ear"]
   again = pass(tab, late: 60ms)
@@ -118,25 +117,23 @@ test "Start still asks first, and a reload or a new story ends a lesson" {
   expect not tab.is_visible("Rehearse with Agree")
   tab.click("Agree, level 1")
   pass_times(tab, 2)
-  tab.click("Stories")
-  tab.click("Start Last Night's Soup")
+  choose_story(tab, "Last Night's Soup")
   tab.click("Keep talking")
   tab.press("escape")
   expect standing(tab)[1] == "Stage 3: By ear"
   tab.reload()
   expect progress(tab) == "The Borrowed Ladder · 2 of 5 replies" and transcript(tab).size == 2
   expect standing(tab).is_empty()
-  choose(tab, "Agree, level 1")
+  choose_practice(tab, "Agree, level 1")
   expect standing(tab)[1] == "Stage 1: With the hen"
-  tab.click("Stories")
-  tab.click("Start Last Night's Soup")
+  choose_story(tab, "Last Night's Soup")
   tab.click("Start afresh")
   expect standing(tab).is_empty() and progress(tab) == "Last Night's Soup · 0 of 5 replies"
 }
 
 test "practice in one tab doesn't write over the story that another has kept" {
   (one, other) = (open_checked(), open_checked())
-  choose(one, "Object, level 1")
+  choose_practice(one, "Object, level 1")
   agree(other, 1)
   wait(2s)  // The tabs share a Listener, so her retort there has to finish.
   kept = ["story", "profile"].map(key => other.stored(:local, key))
@@ -165,12 +162,7 @@ test "a lesson can be chosen and left by keyboard, and none of those keys is a s
 test "practice can be played by a finger, and fits on the screen with the button" {
   set_time_limit(120s)
   (width, height) = each((360, 640), (844, 390), (1366, 680))
-  tab = open_blank_tab()
-  tab.add_touch_screen()
-  tab.resize(width, height)
-  tab.store(:local, "profile", `{"delay":0}`)
-  tab.visit("/")
-  tab.set_frame_rate(10)
+  tab = open_touch_screen(`{"delay":0}`, width, height)
   expect tab.bounding_box(css("h1")).height < 30.0  // The title still fits on one line.
   tab.tap("Practice")
   expect not tab.overflows_horizontally(css("dialog"))
@@ -233,11 +225,9 @@ test "a rehearsal outlasts a sound check and any number of passes, and earns not
   tab = open_checked()
   bar = miss(tab).bar
   tab.reload()
-  choose(tab, "Rehearse with Ask why")
+  choose_practice(tab, "Rehearse with Ask why")
   pass_times(tab, 5)
-  tab.click("Settings")
-  tab.click("Run a sound check")
-  tap_along(tab, 0ms)
+  check_from_settings(tab, 0ms)
   expect pass(tab).clucks == backward(bar) and rosettes(tab).is_empty()
 
   // Once she has understood a reply to it, it's no longer offered.

@@ -1,6 +1,8 @@
 import test_tabs { css, open_tab, wait }
+import ../listener { Listener }
 import ../player {
-  Listener, answer, coaching, label, lane, listen, open_checked, open_with, tap_along, usual_step,
+  answer, change_setting, check_by_button, check_from_settings, coaching, label, lane, listen,
+  open_checked, open_with, usual_step,
 }
 import ../sound/speaker { Speaker }
 
@@ -19,9 +21,7 @@ test "the pace that's chosen is the one that's played and judged" {
 test "fewer hints hide the patterns until the verdict" {
   (hints, slaps_shown) = each(("Only Mabel's bar", 4), ("None: play by ear", 0))
   tab = open_checked()
-  tab.click("Settings")
-  tab.type("Hints", hints)
-  tab.press("escape")
+  change_setting(tab, "Hints", hints)
   expect listen(tab).size == slaps_shown and tab.count(css(".slapped")) == slaps_shown
   answer(tab, [])
   expect lane(tab, "hers").size == 4 and tab.count(css(".slapped")) == 16
@@ -34,9 +34,7 @@ test "after a change of headphones, the page suggests a sound check, which mends
   wait(usual_step)
   answer(tab, bar)
   expect tab.has_text(css(".coaching"), "A step late? Try the sound check in Settings.")
-  tab.click("Settings")
-  tab.click("Run a sound check")
-  tap_along(tab, usual_step)
+  check_from_settings(tab, usual_step)
   next_bar = listen(tab)
   wait(usual_step)
   answer(tab, next_bar)
@@ -67,8 +65,7 @@ test "the game can be played when nothing can be saved, or what's saved is nonse
   set_time_limit(120s)
   tab = open_with(`{"delay":99999}`)
   tab.set_storage_full(true)
-  tab.press("space")
-  tap_along(tab, 0ms)
+  check_by_button(tab, 0ms)
   answer(tab, listen(tab))
   expect coaching(tab) == "She heard “Agree”, loud and clear."
 }

@@ -1,7 +1,8 @@
 // What a finger does in Settings.
 import random
-import test_tabs { BrowserTab, css, open_blank_tab, wait }
-import ../player { Listener, answer, coaching, label, listen, saved_delay }
+import test_tabs { BrowserTab, css, wait }
+import ../listener { Listener }
+import ../player { answer, coaching, label, listen, open_touch_screen, saved_delay, shown_delay }
 import ../sound/speaker { Speaker }
 
 with test_tabs, Speaker = Listener {}
@@ -9,12 +10,7 @@ with test_tabs, Speaker = Listener {}
 const slider = "Device delay"
 
 fn open_settings(profile: Str, width: Int, height: Int) -> BrowserTab {
-  tab = open_blank_tab()
-  tab.add_touch_screen()
-  tab.resize(width, height)
-  tab.store(:local, "profile", profile)
-  tab.visit("/")
-  tab.set_frame_rate(10)
+  tab = open_touch_screen(profile, width, height)
   tab.tap("Settings")
   tab
 }
@@ -26,10 +22,6 @@ fn stroke(tab: BrowserTab, target: Str, offsets: [(F64, F64)], across: Int = 50)
   tab.finger_down(target, x, y)
   for (right, down) in offsets { tab.finger_move(target, x + right, y + down) }
   tab.finger_up()
-}
-
-fn shown_delay(tab: BrowserTab) -> Text {
-  tab.texts(css(".delay")).join("").replace("Device delay: ", "")
 }
 
 test "a swipe up from the slider scrolls Settings, and the delay is still corrected" {

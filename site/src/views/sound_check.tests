@@ -1,19 +1,12 @@
-import test_tabs { BrowserTab, wait }
-import ../player { Listener, coaching, label, open_with, saved_delay, tap_after, tap_along }
+import test_tabs { wait }
+import ../listener { Listener }
+import ../player {
+  change_setting, check_by_button, check_from_settings, coaching, label, open_with, saved_delay,
+  tap_after,
+}
 import ../sound/speaker { Speaker }
 
 with test_tabs, Speaker = Listener {}
-
-fn check_by_button(tab: BrowserTab, late: Duration) {
-  tab.press("space")
-  tap_along(tab, late)
-}
-
-fn check_from_settings(tab: BrowserTab, late: Duration) {
-  tab.click("Settings")
-  tab.click("Run a sound check")
-  tap_along(tab, late)
-}
 
 test "two stray taps don't save a wrong delay, and a clean check then saves the right one" {
   tab = open_with(`{}`)
@@ -86,9 +79,7 @@ test "a check that fails or is interrupted forgets the long result before it" {
 test "a long delay that's set by hand is saved at once, and no other check is asked for" {
   tab = open_with(`{}`)
   check_by_button(tab, 900ms)
-  tab.click("Settings")
-  tab.type("Device delay", "1200")
-  tab.press("escape")
+  change_setting(tab, "Device delay", "1200")
   expect saved_delay(tab) == "1200 ms late"
   tab.press("space")
   expect label(tab) == "Listen"

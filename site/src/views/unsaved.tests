@@ -1,6 +1,9 @@
 import test_tabs { BoundingBox, BrowserTab, css, role, wait }
-import ../learner { choose, pass_times }
-import ../player { Listener, agree, label, open_checked, soup_turns, soup_with, tap_along }
+import ../learner { choose_practice, pass_times }
+import ../listener { Listener }
+import ../player {
+  agree, change_setting, check_from_settings, label, open_checked, open_soup, saved_setting,
+}
 import ../sound/speaker { Speaker }
 
 with test_tabs, Speaker = Listener {}
@@ -45,28 +48,12 @@ fn fail_to_save(tab: BrowserTab, saving: Saving) {
   match saving {
     :ending => agree(tab, 1)
     :rosette => {
-      choose(tab, "Agree, level 1")
+      choose_practice(tab, "Agree, level 1")
       pass_times(tab, 5)
     }
-    :sound_check => {
-      tab.click("Settings")
-      tab.click("Run a sound check")
-      tap_along(tab, 40ms)
-    }
-    :setting => {
-      tab.click("Settings")
-      tab.type("Hints", "Only Mabel's bar")
-      tab.press("escape")
-    }
+    :sound_check => check_from_settings(tab, 40ms)
+    :setting => change_setting(tab, "Hints", "Only Mabel's bar")
   }
-}
-
-fn open_at_last_reply() -> BrowserTab {
-  tab = open_checked()
-  tab.store(:local, "story", soup_with(soup_turns[..4]))
-  tab.reload()
-  tab.set_frame_rate(4)
-  tab
 }
 
 test "whatever can't be saved, one warning names it in plain sight, and the button still works" {
@@ -81,7 +68,7 @@ test "whatever can't be saved, one warning names it in plain sight, and the butt
     ),
   )
 
-  tab = open_at_last_reply()
+  tab = open_soup(4)
   for saving in savings { fail_to_save(tab, saving) }
   expect_in_plain_sight(tab)
   expect tab.texts(role(:alert)) == ["This browser couldn't save {words}."]
@@ -93,7 +80,7 @@ test "whatever can't be saved, one warning names it in plain sight, and the butt
 
 test "a warning stays in sight above each dialog, and over the transcript" {
   set_time_limit(120s)
-  tab = open_at_last_reply()
+  tab = open_soup(4)
   fail_to_save(tab, :setting)
   for name in ["Settings", "Stories", "Practice"] {
     tab.click(name)
@@ -116,6 +103,5 @@ test "a warning of an unsaved setting goes once there's room for it" {
   wait(5s)
   expect tab.count(role(:alert)) == 0
   tab.reload()
-  tab.click("Settings")
-  expect tab.value("Hints") == "her_bar"
+  expect saved_setting(tab, "Hints") == "her_bar"
 }

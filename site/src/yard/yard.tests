@@ -1,8 +1,7 @@
 import test_tabs { BrowserTab, css, wait }
-import ../learner { choose, pass_times }
-import ../player {
-  Listener, answer, backward, filled_in, lane, listen, open_checked, open_with, usual_step,
-}
+import ../learner { choose_practice, pass_times }
+import ../listener { Listener }
+import ../player { answer, backward, filled_in, lane, listen, open_checked, open_with, usual_step }
 import ../sound/speaker { Speaker }
 
 with test_tabs, Speaker = Listener {}
@@ -88,13 +87,13 @@ test "the hen pecks the reply, held back only by a delay that was set by ear" {
   set_time_limit(120s)
   (is_by_eye, picture_delay) = each((false, 900), (true, 0))
   tab = open_with("\{\"delay\":900,\"is_delay_by_eye\":{is_by_eye}}")
-  choose(tab, "Object, level 4")
+  choose_practice(tab, "Object, level 4")
   expect watch_hen(tab, picture_delay) == filled_in(lane(tab, "hers"))
 }
 
 test "the hen keeps still once her stage is passed" {
   tab = open_checked()
-  choose(tab, "Object, level 4")
+  choose_practice(tab, "Object, level 4")
   pass_times(tab, 1)
   expect watch_hen(tab, 0).is_empty()
 }
@@ -105,7 +104,7 @@ test "a hen that has floated off comes down to teach, clear of Mabel's bubble" {
   tab.resize(390, 800)
   for _ in 0..5 { answer(tab, filled_in(listen(tab))) }
   expect_in_picture(tab, ".hen")
-  choose(tab, "Agree, level 1")
+  choose_practice(tab, "Agree, level 1")
   tab.press("space")
   wait(usual_step * 12 + 100ms)
   expect tab.count(css(".cluck")) == 1
