@@ -1,8 +1,8 @@
-import test_tabs { wait }
+import test_tabs { css, open_tab, wait }
 import ../listener { Listener }
 import ../player {
-  change_setting, check_by_button, check_from_settings, coaching, label, open_with, saved_delay,
-  tap_after,
+  answer, change_setting, check_by_button, check_from_settings, coaching, filled_in, label, lane,
+  listen, open_with, saved_delay, subtitles, tap_after, tap_along, usual_step,
 }
 import ../sound/speaker { Speaker }
 
@@ -83,4 +83,101 @@ test "a long delay that's set by hand is saved at once, and no other check is as
   expect saved_delay(tab) == "1200 ms late"
   tab.press("space")
   expect label(tab) == "Listen"
+}
+
+test "the first visit begins with a sound check, and the next one doesn't" {
+  set_time_limit(120s)
+  tab = open_tab("/")
+  tab.press("space")
+  expect label(tab) == "Tap along"
+  tap_along(tab, 240ms)
+  expect coaching(tab) == "Your taps arrive 240 ms late. That's now corrected."
+  tab.reload()
+  tab.click(css("#slap"))
+  expect subtitles(tab) == ["Mabel: Morning! Is that my ladder against your shed?"]
+}
+
+test "a sound check with no taps is offered again" {
+  tab = open_tab("/")
+  tab.press("space")
+  wait(17s)
+  expect label(tab) == "Try again"
+  tab.press("space")
+  expect label(tab) == "Tap along"
+}
+
+test "a delay of more than a step is measured, and corrected before judging" {
+  set_time_limit(120s)
+  tab = open_tab("/")
+  check_by_button(tab, 450ms)
+  bar = listen(tab)
+  wait(450ms)
+  answer(tab, bar)
+  expect coaching(tab) == "She heard “Agree”, loud and clear."
+}
+
+test "a delay of most of a beat, or of several, is measured and corrected too" {
+  set_time_limit(120s)
+  (delay, first_mark) = each((620ms, "750 ms late"), (2s, "1500 ms late"))
+  tab = open_with(`{}`)
+  check_by_button(tab, delay)
+  check_by_button(tab, delay)
+  expect coaching(tab) == "Your taps arrive {delay.ms()} ms late. That's now corrected."
+  expect tab.texts(css(".mark"))[0] == first_mark
+  tab.reload()
+  _ = listen(tab)
+  wait(delay)
+  answer(tab, lane(tab, "hers"))
+  expect coaching(tab) == "She heard “Agree”, loud and clear."
+}
+
+test "with the sound off, a slow screen's delay is corrected" {
+  set_time_limit(120s)
+  tab = open_with(`{"has_sound":false}`)
+  tab.press("space")
+  expect tab.has_text(css(".check"), "go by her hands")
+  tap_along(tab, 300ms)
+  tab.reload()
+  tab.click("Settings")
+  expect tab.texts(css(".delay")) == ["Device delay: 300 ms late, by eye"]
+  tab.press("escape")
+  tab.press("space")
+  while tab.count(css(".yours .lit")) == 0 { wait(100ms) }
+
+  // The screen shows each step 300 ms from now, and the player taps in the middle of it.
+  bar = lane(tab, "hers")
+  wait(300ms + usual_step / 2 - usual_step)
+  answer(tab, bar)
+  expect coaching(tab) == "She heard “Agree”, loud and clear."
+}
+
+test "the sound check plots a tap at its lateness" {
+  tab = open_tab("/")
+  tab.press("space")
+  wait(1700ms)
+  tab.press("space")
+  tap = tab.bounding_box(css(".tap"))
+  mark = tab.bounding_box(css(".mark", text: "200 ms late"))
+  expect (tap.x + tap.width / 2.0 - mark.x - mark.width / 2.0).abs() < 1.0
+}
+
+test "the earliest and latest delays are measured, kept and corrected, at each pace" {
+  set_time_limit(120s)
+  (pace, step_time) = each(("amble", 460ms), ("trot", 360ms), ("gallop", 250ms))
+  (delay, words) = each((-150ms, "150 ms early"), (599ms, "599 ms late"), (2500ms, "2500 ms late"))
+  tab = open_with("\{\"pace\":\"{pace}\"}")
+  check_by_button(tab, delay)
+  if delay >= 600ms { check_by_button(tab, delay) }
+
+  expect coaching(tab) == "Your taps arrive {words}. That's now corrected."
+  expect tab.count(css(".tap")) == 12
+  tab.reload()
+  tab.press("space")
+  wait(step_time * 19 + delay)
+
+  // One of these replies has the last step, which a turn that was judged too soon would lose.
+  bar = lane(tab, "hers")
+  played = if bar.has(7) { bar } else { filled_in(bar) }
+  answer(tab, played, step_time)
+  expect lane(tab, "yours") == played and tab.has_text(css(".coaching"), "loud and clear")
 }

@@ -1,13 +1,13 @@
 import test_tabs { BrowserTab, css, wait }
-import ./learner {
+import ../learner {
   attend, attend_first_turn, choose_practice, miss, pass, pass_times, rosettes, standing, steps_in,
 }
-import ./listener { Listener, sound_count }
-import ./player {
+import ../listener { Listener, sound_count }
+import ../player {
   answer, answer_by, coaching, label, lane, open_checked, open_touch_screen, open_with, progress,
   tap_along, transcript, usual_step,
 }
-import ./sound/speaker { Speaker }
+import ../sound/speaker { Speaker }
 
 with test_tabs, Speaker = Listener {}
 

@@ -1,11 +1,11 @@
 import random
 import test_tabs { BrowserTab, css, open_tab, role, wait }
-import ./listener { Listener }
-import ./player {
-  agree, answer, change_setting, filled_in, listen, open_checked, open_soup, open_with, progress,
-  saved_setting,
+import ../listener { Listener }
+import ../player {
+  agree, answer, change_setting, choose_story, filled_in, listen, open_checked, open_soup,
+  open_with, progress, saved_setting,
 }
-import ./sound/speaker { Speaker }
+import ../sound/speaker { Speaker }
 
 with test_tabs, Speaker = Listener {}
 
@@ -126,4 +126,17 @@ test "endings that this version and earlier ones kept all show, once each" {
   for key in ["ladder/0", "soup/5", "soup/6"] { tab.store(:local, "ending/{key}", "earned") }
   tab.reload()
   expect ending_count(tab) == "Stories · 3 of 18 endings" and found_endings(tab).size == 3
+}
+
+test "two tabs that tell different stories at once each keep their ending" {
+  tabs = [open_checked(), open_checked()]
+  choose_story(tabs[1], "Last Night's Soup")
+  for _ in 0..5 {
+    for tab in tabs { answer(tab, listen(tab)) }
+  }
+
+  endings = tabs.map(tab => tab.texts(css(".towel.current"))[0])
+  tabs[0].reload()
+  tabs[0].click("Stories")
+  expect tabs[0].texts(css(".found")) == endings
 }

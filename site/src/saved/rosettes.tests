@@ -1,11 +1,11 @@
 import test_tabs { BrowserTab, open_tab, role, wait }
-import ./learner { attend, choose_practice, pass, pass_times, rosettes, standing }
-import ./listener { Listener, times_of }
-import ./player {
+import ../learner { attend, choose_practice, pass, pass_times, rosettes, standing }
+import ../listener { Listener, times_of }
+import ../player {
   change_setting, check_from_settings, filled_in, label, open_checked, open_with, progress,
   subtitles, transcript,
 }
-import ./sound/speaker { Speaker }
+import ../sound/speaker { Speaker }
 
 with test_tabs, Speaker = Listener {}
 
