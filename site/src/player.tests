@@ -24,6 +24,21 @@ pub fn open_touch_screen(profile: Str, width: Int, height: Int) -> BrowserTab {
   visit_with(tab, profile)
 }
 
+// Earlier versions kept the endings with the settings. Today each has a key of its own.
+pub type EndingForm = old_form | todays_form
+
+// Each ending is a story's name, and how far it drifted.
+pub fn open_with_endings(endings: [(Text, Int)], form: EndingForm) -> BrowserTab {
+  if form == :old_form {
+    listed = endings.map(((story, drift)) => "\{\"story\":\"{story}\",\"drift\":{drift}}")
+    return open_with("\{\"delay\":0,\"endings\":[{listed.join(",")}]}")
+  }
+
+  tab = open_blank_tab()
+  for (story, drift) in endings { tab.store(:local, "ending/{story}/{drift}", "earned") }
+  visit_with(tab, `{"delay":0}`)
+}
+
 // Opens Last Night's Soup, as it's kept after this many agreements.
 pub fn open_soup(replies: Int, frame_rate: Int = 4) -> BrowserTab {
   tab = open_checked()

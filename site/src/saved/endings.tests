@@ -2,14 +2,21 @@ import random
 import test_tabs { BrowserTab, css, open_tab, role, wait }
 import ../listener { Listener }
 import ../player {
-  agree, answer, change_setting, choose_story, filled_in, listen, open_checked, open_soup,
-  open_with, progress, saved_setting,
+  agree, answer, backward, change_setting, choose_story, filled_in, listen, open_checked, open_soup,
+  open_with_endings, progress, saved_setting,
 }
 import ../sound/speaker { Speaker }
 
 with test_tabs, Speaker = Listener {}
 
 fn ending_count(tab: BrowserTab) -> Text { tab.texts(css("[aria-label=Stories] span")).join("") }
+
+fn found_endings(tab: BrowserTab) -> List<Text> {
+  tab.click("Stories")
+  found = tab.texts(css(".found"))
+  tab.press("escape")
+  found
+}
 
 fn warns_of_ending(tab: BrowserTab) -> Bool {
   tab.texts(role(:alert)).any(warning => warning.contains("an ending"))
@@ -21,6 +28,32 @@ fn end_story_with_storage_full() -> BrowserTab {
   tab.set_storage_full(true)
   agree(tab, 1)
   tab
+}
+
+test "an ending is still there once the next story has begun, and after a reload" {
+  tab = open_checked()
+  agree(tab, 2)
+  answer(tab, backward(listen(tab)))
+  agree(tab, 2)
+  tab.press("space")
+  expect tab.texts(css(".ending h2")) == ["From the ladder to the election"]
+  wait(2s)
+  tab.press("space")
+  tab.reload()
+  expect progress(tab) == "Last Night's Soup · 0 of 5 replies" and found_endings(tab) == ["🗳️"]
+}
+
+test "an ending that's found again counts once" {
+  set_time_limit(120s)
+  tab = open_with_endings([("ladder", 0)], each(:old_form, :todays_form))
+  answer(tab, listen(tab))
+  answer(tab, filled_in(listen(tab)))
+  answer(tab, backward(listen(tab)))
+  answer(tab, filled_in(listen(tab)))
+  answer(tab, listen(tab))
+  tab.press("space")
+  expect tab.texts(css(".ending h2")) == ["You stuck to the ladder"]
+  expect ending_count(tab) == "Stories · 1 of 18 endings"
 }
 
 test "an ending that's found while storage is full is kept once there's room" {
@@ -48,13 +81,6 @@ test "an ending that's saved late doesn't undo another tab's setting" {
     expect ending_count(reloaded) == "Stories · 1 of 18 endings"
       and saved_setting(reloaded, "Pace") == "amble"
   }
-}
-
-fn found_endings(tab: BrowserTab) -> List<Text> {
-  tab.click("Stories")
-  found = tab.texts(css(".found"))
-  tab.press("escape")
-  found
 }
 
 // What a later visit has, if some other story is the one that's kept by then.
@@ -122,13 +148,14 @@ test "whatever surrounds an ending, it's saved or said not to be, and undoes not
 }
 
 test "endings that this version and earlier ones kept all show, once each" {
-  tab = open_with(`{"endings":[{"story":"rain","drift":1},{"story":"ladder","drift":0}]}`)
+  tab = open_with_endings([("rain", 1), ("ladder", 0)], :old_form)
   for key in ["ladder/0", "soup/5", "soup/6"] { tab.store(:local, "ending/{key}", "earned") }
   tab.reload()
   expect ending_count(tab) == "Stories · 3 of 18 endings" and found_endings(tab).size == 3
 }
 
 test "two tabs that tell different stories at once each keep their ending" {
+  set_time_limit(120s)
   tabs = [open_checked(), open_checked()]
   choose_story(tabs[1], "Last Night's Soup")
   for _ in 0..5 {

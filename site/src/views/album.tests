@@ -1,8 +1,7 @@
-import json
 import test_tabs { BrowserTab, css, wait }
 import ../listener { Listener }
 import ../player {
-  agree, answer, choose_story, label, listen, open_checked, open_with, progress, subtitles,
+  agree, answer, choose_story, label, listen, open_checked, open_with_endings, progress, subtitles,
   transcript,
 }
 import ../sound/speaker { Speaker }
@@ -10,7 +9,7 @@ import ../sound/speaker { Speaker }
 with test_tabs, Speaker = Listener {}
 
 test "the album shows just the endings that were found, each under its own story" {
-  tab = open_with(`{"endings":[{"story":"soup","drift":2},{"story":"rain","drift":5}]}`)
+  tab = open_with_endings([("soup", 2), ("rain", 5)], each(:old_form, :todays_form))
   expect tab.is_visible("Stories · 2 of 18 endings")
   tab.click("Stories")
   expect tab.texts(css(".story ol")) == ["? ? ? ? ? ?", "? ? 💍 ? ? ?", "? ? ? ? ? 🦕"]
@@ -45,7 +44,7 @@ fn read_by_keyboard(tab: BrowserTab) -> List<Text> {
 }
 
 test "an ending that was found can be read again without a mouse" {
-  tab = open_with(`{"endings":[{"story":"soup","drift":3}]}`)
+  tab = open_with_endings([("soup", 3)], each(:old_form, :todays_form))
   tab.press_in("Stories", "enter")
   expect read_by_keyboard(tab)
     .has("The police never find the diamonds. The hen retires to Monaco, and doesn't write.")
@@ -53,16 +52,37 @@ test "an ending that was found can be read again without a mouse" {
 
 test "the keyboard reaches every ending that was found, and no other" {
   parity = each(0, 1)
-  endings =
-    Story.all.flat_map(story => [0, 2, 4].map(even => saved.Ending { story, drift: even + parity }))
-  tab = open_with(json.encode(saved.Profile { endings }))
+  endings = Story.all.flat_map(story => [0, 2, 4].map(even => (story, even + parity)))
+  named: List<(Text, Int)> = endings.map(((story, drift)) => ("{story.name}", drift))
+  tab = open_with_endings(named, each(:old_form, :todays_form))
   tab.press_in("Stories", "enter")
   expect Set.of(read_by_keyboard(tab))
-    == Set.of(endings.map(found => found.story.topic(found.drift).ending))
+    == Set.of(endings.map(((story, drift)) => story.topic(drift).ending))
+}
+
+test "pressing an ending shows its words in place of the last, and pressing it again hides them" {
+  tab = open_with_endings([("soup", 3)], :old_form)
+  tab.store(:local, "ending/soup/2", "earned")
+  tab.reload()
+  expect tab.is_visible("Stories · 2 of 18 endings")
+  tab.click("Stories")
+  for (pressed, opening) in [
+    ("💎", "The police never find the diamonds."),
+    ("💍", "It's a beautiful service."),
+  ] {
+    tab.click(css(".found button", text: pressed))
+    expect tab.texts(css(".words p")) is [words] and words.starts_with(opening)
+    expect tab.texts(css(".found [aria-expanded=true]")) == [pressed]
+    expect tab.count(css(".found [aria-expanded=false]")) == 1
+  }
+
+  tab.click(css(".found button", text: "💍"))
+  expect tab.count(css(".words p")) == 0
+  expect tab.texts(css(".found [aria-expanded=false]")) == ["💍", "💎"]
 }
 
 test "no words are kept where only a mouse can find them" {
-  tab = open_with(`{"delay":0,"endings":[{"story":"soup","drift":3}]}`)
+  tab = open_with_endings([("soup", 3)], each(:old_form, :todays_form))
   for name in ["Stories", "Settings"] {
     tab.click(name)
     expect tab.count(css("body [title], body title")) == 0

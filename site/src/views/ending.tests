@@ -1,6 +1,6 @@
 import test_tabs { css, wait }
 import ../listener { Listener }
-import ../player { answer, backward, filled_in, label, listen, open_checked, open_with }
+import ../player { answer, backward, filled_in, label, listen, open_checked }
 import ../sound/speaker { Speaker }
 
 with test_tabs, Speaker = Listener {}
@@ -39,14 +39,11 @@ test "a whole conversation is written down, summed up, and followed by another" 
   tab.press("space")
   expect label(tab) == "Listen" and tab.count(css(".transcript")) == 0
   expect tab.texts(css(".progress")) == ["Last Night's Soup · 0 of 5 replies"]
-  tab.reload()
-  tab.click("Stories")
-  expect tab.texts(css(".found")) == ["🗳️"]
 }
 
-test "following every gesture keeps to the subject, and an ending found again counts once" {
+test "following every gesture keeps to the subject" {
   set_time_limit(120s)
-  tab = open_with(`{"delay":0,"endings":[{"story":"ladder","drift":0}]}`)
+  tab = open_checked()
   for wanted in ["Agree", "Object", "Ask why", "Object", "Agree"] {
     bar = listen(tab)
     expect tab.texts(css(".bubble .title")) == ["{wanted}!"]
@@ -60,5 +57,4 @@ test "following every gesture keeps to the subject, and an ending found again co
 
   tab.press("space")
   expect tab.texts(css(".ending h2")) == ["You stuck to the ladder"]
-  expect tab.is_visible("Stories · 1 of 18 endings")
 }
