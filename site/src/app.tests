@@ -1,7 +1,8 @@
 import test_tabs { css, wait }
 import ./listener { Listener }
 import ./player {
-  answer, backward, coaching, filled_in, label, lane, listen, open_checked, subtitles, usual_step,
+  answer, backward, coaching, filled_in, is_shrugging, label, lane, listen, open_checked, open_with,
+  subtitles, transcript, usual_step,
 }
 import ./sound/speaker { Speaker }
 
@@ -59,7 +60,7 @@ test "a tie, mashing and silence each get a shrug, and then the same bar" {
   answer(tab, bar.filter(step => backward(bar).has(step)))
   expect tab.texts(css(".note")) == ["2 slips", "6 slips", "2 slips"]
   expect coaching(tab) == "She shrugs. That was halfway between two replies."
-  expect tab.count(css(".friend-mabel.shrugging")) == 1
+  expect is_shrugging(tab)
   expect tab.texts(css(".transcript .yours b")) == ["You, dithering:"]
   expect listen(tab) == bar
   answer(tab, bar + filled_in(bar))
@@ -90,4 +91,30 @@ test "the grid and the button fit on the screen together" {
   button = tab.bounding_box(css("#slap"))
   expect button.y + button.height <= F64(height)
   expect not tab.overflows_horizontally(css("html, .panel"))
+}
+
+test "the button, the line above the grid and the count follow a turn" {
+  tab = open_with(`{"delay":0,"pace":"trot"}`)
+  tab.press("space")
+  moments: List<(Duration, Text, List<Text>)> = [
+    (720ms, "Listen", []),
+    (2880ms, "Listen", []),
+    (4320ms, "Ready…", ["4"]),
+    (5040ms, "Ready…", ["3"]),
+    (5760ms, "Ready…", ["2"]),
+    (6480ms, "Ready…", ["1"]),
+    (7200ms, "Slap!", []),
+    (9720ms, "Slap!", []),
+  ]
+
+  var waited = 0ms
+  for (time, says, count) in moments {
+    wait(time - waited)
+    waited = time
+    expect label(tab) == says and tab.texts(css(".count")) == count
+    expect (coaching(tab) == "Listen to Mabel's bar.") == (says == "Listen")
+  }
+
+  wait(1s)
+  expect transcript(tab).size == 1 and label(tab) == "Try again"
 }

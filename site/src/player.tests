@@ -54,6 +54,8 @@ pub fn progress(tab: BrowserTab) -> Text { tab.texts(css(".progress")).join("") 
 pub fn transcript(tab: BrowserTab) -> List<Text> { tab.texts(css(".transcript li")) }
 pub fn label(tab: BrowserTab) -> Text { tab.texts(css("#slap strong")).join("") }
 
+pub fn is_shrugging(tab: BrowserTab) -> Bool { tab.count(css(".friend-mabel.shrugging")) == 1 }
+
 // The steps that are drawn with a slap in one lane of the board.
 pub fn lane(tab: BrowserTab, name: Str) -> List<Int> {
   all_steps.filter(step => tab.count(css(".lane.{name} .slapped:nth-child({step + 1})")) == 1)

@@ -156,3 +156,17 @@ test "a story that can't be kept says so, and leaves a phone's button clear" {
   wait(12s)
   expect not tab.is_visible(warning)
 }
+
+test "a story that couldn't be kept isn't tried again until the next reply" {
+  tab = open_checked()
+  agree(tab, 1)
+  tab.set_storage_full(true)
+  agree(tab, 1)
+  tab.set_storage_full(false)
+  wait(11s)
+  expect tab.texts(role(:alert))
+    == ["This browser couldn't save the story, so a reload may lose it."]
+  expect kept_progress() == "The Borrowed Ladder · 1 of 5 replies"
+  agree(tab, 1)
+  expect tab.count(role(:alert)) == 0 and kept_progress() == "The Borrowed Ladder · 3 of 5 replies"
+}

@@ -1,4 +1,4 @@
-import test_tabs { css, open_tab, wait }
+import test_tabs { BrowserTab, css, open_tab, wait }
 import ../learner {
   attend, attend_first_turn, choose_practice, miss, pass, pass_times, rosettes, standing, steps_in,
 }
@@ -235,4 +235,26 @@ test "a rehearsal outlasts a sound check and any number of passes, and earns not
   agree(tab, 1)
   tab.click("Practice")
   expect not tab.is_visible("Rehearse with Ask why")
+}
+
+fn drop_a_try(tab: BrowserTab) {
+  _ = attend(tab)
+  tab.click("Practice")
+  tab.press("escape")
+}
+
+test "Mabel says what each stage takes away, and so does the line that waits after a dropped try" {
+  tab = open_checked()
+  choose_practice(tab, "Agree, level 1")
+  expect subtitles(tab) == ["Mabel: This is only practice. The story can wait."]
+  _ = pass(tab)
+  expect subtitles(tab) == ["Mabel: Good. Now without the hen."]
+  drop_a_try(tab)
+  expect coaching(tab) == "Work out the reply from Mabel's bar, without the hen."
+  _ = pass(tab)
+  expect subtitles(tab) == ["Mabel: Good. Now with just your ears."]
+  drop_a_try(tab)
+  expect coaching(tab) == "Pass three bars in a row, with no dots and no hen."
+  _ = pass(tab)
+  expect subtitles(tab) == ["Mabel: That's it. And again!"]
 }

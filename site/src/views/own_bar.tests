@@ -2,12 +2,13 @@ import test_tabs { BrowserTab, css, wait }
 import ../learner {
   attend, attend_first_turn, choose_practice, miss, pass, pass_times, rosettes, standing, steps_in,
 }
-import ../listener { Listener, sound_count }
+import ../listener { Listener, her_slaps, result_sounds, sound_count, times_of }
 import ../player {
-  answer, answer_by, coaching, label, lane, open_checked, open_touch_screen, open_with, progress,
-  tap_along, transcript, usual_step,
+  answer, answer_by, coaching, is_shrugging, label, lane, listen, open_checked, open_touch_screen,
+  open_with, progress, tap_along, transcript, usual_step,
 }
 import ../sound/speaker { Speaker }
+import ../sound/synth { Sound }
 
 with test_tabs, Speaker = Listener {}
 
@@ -277,4 +278,25 @@ test "each of the 256 patterns is either refused or rehearsed as it's shown, and
   }
 
   expect rehearsed == 48
+}
+
+test "a try's verdict has its own sound, she shrugs only at the horn, and there's no patter" {
+  set_time_limit(120s)
+  tab = open_checked()
+  rehearse(tab, "x.x.xx..", "Agree")
+  for (played, opening, sound) in [
+    ("x.x.xx..", "A pass. She heard “Agree”", Sound.chime),
+    ("x.x.x...", "A pass. She heard “Agree”", Sound.chime),
+    ("x.x.....", "A miss. She heard “Agree”", Sound.slide_whistle),
+    (".x.x..xx", "A miss. She heard “Object”", Sound.slide_whistle),
+    ("........", "A miss. She shrugs", Sound.puzzled_horn),
+  ] {
+    earlier = sound_count()
+    _ = listen(tab)
+    answer(tab, steps_in(played))
+    wait(2s)  // In a story, her patter would be over by now.
+    expect coaching(tab).starts_with(opening) and result_sounds(earlier) == [sound]
+    expect is_shrugging(tab) == (sound == :puzzled_horn)
+    expect times_of(her_slaps, since: earlier).size == 4
+  }
 }

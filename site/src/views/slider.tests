@@ -2,7 +2,9 @@
 import random
 import test_tabs { BrowserTab, css, wait }
 import ../listener { Listener }
-import ../player { answer, coaching, label, listen, open_touch_screen, saved_delay, shown_delay }
+import ../player {
+  answer, check_from_settings, coaching, label, listen, open_touch_screen, saved_delay, shown_delay,
+}
 import ../sound/speaker { Speaker }
 
 with test_tabs, Speaker = Listener {}
@@ -22,6 +24,13 @@ fn stroke(tab: BrowserTab, target: Str, offsets: [(F64, F64)], across: Int = 50)
   tab.finger_down(target, x, y)
   for (right, down) in offsets { tab.finger_move(target, x + right, y + down) }
   tab.finger_up()
+}
+
+// The middle is halfway from 150 ms early to 2,500 ms late, and a pixel is worth 11 ms.
+fn delay_at_middle(tab: BrowserTab) -> Int {
+  delay = tab.value(slider).to_int() else panic("a slider holds a number")
+  expect (delay - 1175).abs() <= 11
+  delay
 }
 
 test "a swipe up from the slider scrolls Settings, and the delay is still corrected" {
@@ -110,9 +119,34 @@ test "a tap, a drag and the mouse each set the delay that's under them, even aft
     }
   }
 
-  // This is halfway from 150 ms early to 2,500 ms late, and a pixel is worth 11 ms.
-  delay = tab.value(slider).to_int() else panic("a slider holds a number")
-  expect (delay - 1175).abs() <= 11
+  delay = delay_at_middle(tab)
+  tab.reload()
+  expect saved_delay(tab) == "{delay} ms late"
+}
+
+test "only a drag that lifts ends the request for another check, and not a swipe or two fingers" {
+  set_time_limit(120s)
+  tab = open_touch_screen(`{"delay":40}`, 360, 640)
+  check_from_settings(tab, 900ms)
+  expect label(tab) == "Check again"
+  kept = tab.stored(:local, "profile")
+  tab.tap("Settings")
+  stroke(tab, slider, [(0.0, -150.0)])
+  expect shown_delay(tab) == "40 ms late" and label(tab) == "Check again"
+
+  box = tab.bounding_box(slider)
+  (quarter, y) = (box.width / 4.0, box.height / 2.0)
+  tab.finger_down(slider, quarter, y, finger: 1)
+  tab.finger_down(slider, 3.0 * quarter, y, finger: 2)
+  for finger in [1, 2] { tab.finger_up(finger: finger) }
+  expect shown_delay(tab) == "40 ms late" and label(tab) == "Check again"
+
+  tab.finger_down(slider, quarter, y)
+  tab.finger_move(slider, 2.0 * quarter, y)
+  delay = delay_at_middle(tab)
+  expect shown_delay(tab) == "{delay} ms late" and tab.stored(:local, "profile") == kept
+  tab.finger_up()
+  expect label(tab) == "Say hello"
   tab.reload()
   expect saved_delay(tab) == "{delay} ms late"
 }

@@ -1,10 +1,11 @@
 import test_tabs { css, open_tab, wait }
-import ../listener { Listener }
+import ../listener { Listener, result_sounds, sound_count }
 import ../player {
-  answer, change_setting, check_by_button, check_from_settings, coaching, filled_in, label, lane,
-  listen, open_with, saved_delay, subtitles, tap_after, tap_along, usual_step,
+  answer, change_setting, check_by_button, check_from_settings, coaching, filled_in, is_shrugging,
+  label, lane, listen, open_with, saved_delay, subtitles, tap_after, tap_along, usual_step,
 }
 import ../sound/speaker { Speaker }
+import ../sound/synth { Sound }
 
 with test_tabs, Speaker = Listener {}
 
@@ -180,4 +181,25 @@ test "the earliest and latest delays are measured, kept and corrected, at each p
   played = if bar.has(7) { bar } else { filled_in(bar) }
   answer(tab, played, step_time)
   expect lane(tab, "yours") == played and tab.has_text(css(".coaching"), "loud and clear")
+}
+
+test "a check that fails, one that's unconfirmed and one that's saved each have their own answer" {
+  set_time_limit(120s)
+  tab = open_with(`{}`)
+  checks: List<(Duration?, List<Text>, Sound)> = [
+    (none, ["Mabel: Hello? Are those boots switched on?"], :puzzled_horn),
+    (900ms, ["Mabel: You sound a long way off. Once more?"], :puzzled_horn),
+    (40ms, ["You: Here I am. Here I am.", "Mabel: There you are!"], :chime),
+  ]
+
+  for (lateness, lines, sound) in checks {
+    earlier = sound_count()
+    tab.press("space")
+    expect subtitles(tab) == ["Mabel: Are you there? Are you there?"] and not is_shrugging(tab)
+    if lateness is some(late) { tap_along(tab, late) } else { wait(17s) }
+    expect subtitles(tab) == lines and result_sounds(earlier) == [sound]
+    expect is_shrugging(tab) == (sound == :puzzled_horn)
+  }
+
+  expect label(tab) == "Let's talk"
 }

@@ -1,4 +1,4 @@
-import test_tabs { BoundingBox, BrowserTab, css, role, wait }
+import test_tabs { BoundingBox, BrowserTab, css, open_tab, role, wait }
 import ../learner { choose_practice, pass_times }
 import ../listener { Listener }
 import ../player {
@@ -104,4 +104,17 @@ test "a warning of an unsaved setting goes once there's room for it" {
   expect tab.count(role(:alert)) == 0
   tab.reload()
   expect saved_setting(tab, "Hints") == "her_bar"
+}
+
+test "a setting that couldn't be saved doesn't undo another tab's, and is warned of until a reload" {
+  tab = open_checked()
+  fail_to_save(tab, :setting)
+  tab.set_storage_full(false)
+  change_setting(open_tab("/"), "Pace", "Amble")
+  wait(11s)
+  expect tab.texts(role(:alert))
+    == ["This browser couldn't save a setting, so a reload may lose it."]
+  tab.reload()
+  expect tab.count(role(:alert)) == 0
+  expect saved_setting(tab, "Pace") == "amble" and saved_setting(tab, "Hints") == "replies"
 }

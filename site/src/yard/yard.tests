@@ -1,7 +1,9 @@
 import test_tabs { BrowserTab, css, wait }
 import ../learner { choose_practice, pass_times }
 import ../listener { Listener }
-import ../player { answer, backward, filled_in, lane, listen, open_checked, open_with, usual_step }
+import ../player {
+  answer, backward, filled_in, is_shrugging, lane, listen, open_checked, open_with, usual_step,
+}
 import ../sound/speaker { Speaker }
 
 with test_tabs, Speaker = Listener {}
@@ -37,9 +39,9 @@ test "she shrugs at silence, and not at a reply" {
   tab = open_checked()
   _ = listen(tab)
   answer(tab, [])
-  expect tab.count(css(".friend-mabel.shrugging")) == 1
+  expect is_shrugging(tab)
   answer(tab, listen(tab))
-  expect tab.count(css(".friend-mabel.shrugging")) == 0
+  expect not is_shrugging(tab)
 }
 
 fn expect_in_picture(tab: BrowserTab, figure: Str) {
