@@ -97,13 +97,20 @@ async function holdFirstTouch(length, timeToStart = 100) {
   await finger("pointerup");
 }
 
+async function takeSoundAway(length) {
+  [device.state, device.stoppedAt] = ["interrupted", now];
+  await runUntil(now + length);
+  [device.state, device.stoppedAt, device.lost] = [null, null, length];
+}
+
+const herSlaps = () => device.starts.filter(({ length, isAhead }) => length === lengths.slap && isAhead).map(({ time }) => time);
+
 // Taps `after` each slap of hers that sounds, until there's a result. It returns how many did.
 async function playByEar(after) {
   let tapped = 0;
   device.starts = [];
-  const hers = () => device.starts.filter(({ length, isAhead }) => length === lengths.slap && isAhead);
   while (/^(Tap along|Listen|Ready|Slap)/.test(document.querySelector("#slap").textContent)) {
-    const due = (hers()[tapped]?.time ?? Infinity) + after;
+    const due = (herSlaps()[tapped] ?? Infinity) + after;
     await runUntil(Math.min(now + 50, Math.round(due)));
     if (now < Math.round(due)) continue;
     await finger("pointerdown");
@@ -171,11 +178,39 @@ for (const [what, profile, expectAllHeard] of firstPresses) {
   test(`all of ${what} is heard, after a call has taken the sound away in the middle`, profile, async () => {
     await pressPointer(now);
     await runUntil(now + 2000);
-    [device.state, device.stoppedAt] = ["interrupted", now];
-    await runUntil(now + 3000);
-    [device.state, device.stoppedAt, device.lost] = [null, null, 3000];
+    await takeSoundAway(3000);
     await expectAllHeard();
   });
 }
+
+test("a try begins again when its sound comes back, and costs nothing", { delay: 0 }, async () => {
+  const standing = () => document.querySelector(".standing b").textContent;
+  await click("Practice", "Agree, level 1");
+  for (let pass = 0; pass < 3; pass++) {
+    await pressPointer(now);
+    await playByEar(16 * 360);
+    await runUntil(now + 2000);
+  }
+
+  const start = now;
+  device.starts = [];
+  await pressPointer(start);
+  await tapAt([start + 20 * 360]);
+  await runUntil(now + 50);
+  expectSame([herSlaps().length, document.querySelectorAll(".tick").length], [4, 1]);
+  const barAfterPress = herSlaps().map((time) => time - start);
+
+  await takeSoundAway(500);
+  device.starts = [];
+  const restart = now + 10;
+  await frameAt(restart);
+  await runUntil(restart + 19 * 360);
+  expectNear(herSlaps().map((time) => time - restart), barAfterPress, 1);
+  expectSame(document.querySelectorAll(".slapped, .tick").length, 0);
+  expectSame(standing(), "Agree, level 1 · run 1 of 3");
+  await tapAt(barAfterPress.map((time) => restart + Math.round(time) + 16 * 360));
+  await runUntil(restart + 29 * 360);
+  expectSame(standing(), "Agree, level 1 · run 2 of 3");
+});
 
 runCases();
