@@ -90,7 +90,11 @@ function expectNear(what, actual, wanted, tolerance) {
 }
 
 const gapsOf = (times) => times.slice(1).map((time, i) => time - times[i]);
-const [slaps, clucks] = ["timesOf(0.25)", "timesOf(0.15)"];
+
+// A sound is known by its length in seconds, as the table in site/src/sound/synth.stet gives it. Your
+// own slaps are as long as hers, but aren't asked for ahead.
+const lengths = { slap: 0.25, cluck: 0.15 };
+const [slaps, clucks] = [`timesOf(${lengths.slap})`, `timesOf(${lengths.cluck})`];
 const checkGaps = [750, 750, 1500, 750, 750, 1500, 750, 750, 1500, 750, 750];
 
 // Chromium rounds these to 10, 41, 93 and 171 ms.

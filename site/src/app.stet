@@ -70,8 +70,7 @@ view Panel() {
     :waiting if play.current.practice is some(practice) => <BlankBoard reply={practice.reply()}/>
     :waiting => <ExampleBoard/>
     :checking(check) => <SoundCheck taps={check.taps} measured={none}/>
-    :checked(check, measured) => <SoundCheck taps={check.taps} measured={measured}/>
-    :unconfirmed(check, measured) => <SoundCheck taps={check.taps} measured={measured}/>
+    :checked(check, outcome) => <SoundCheck taps={check.taps} measured={outcome.measured()}/>
     :playing(turn) if turn.help is none => <TurnBoard turn={turn}/>
     :playing(turn) => <TryBoard turn={turn} is_judged={false}/>
     :tried(turn) => <TryBoard turn={turn} is_judged={true}/>

@@ -12,18 +12,18 @@ import ./rules/time { Stamp }
 import ./rules/turn { Turn }
 
 pub fn button_label(game: Game, now: Stamp, known: Delay?) -> Str {
-  is_between_tries = game.phase is :waiting | :checked(_, some(_)) | :tried(_)
+  is_between_tries = game.phase is :waiting | :checked(_, :believed(_)) | :tried(_)
   if is_between_tries and game.practice is some(practice) and practice.is_finished() {
     return if practice.onward() is none { "To the story" } else { "Next level" }
   }
 
   match game.phase {
-    :waiting | :checked(_, some(_)) if game.practice is not none => "Let's go"
+    :waiting | :checked(_, :believed(_)) if game.practice is not none => "Let's go"
     :waiting => if game.talk.exchanges.is_empty() { "Say hello" } else { "Carry on" }
     :checking(_) => "Tap along"
-    :checked(_, some(_)) => "Let's talk"
-    :checked(_, none) => if known is none { "Try again" } else { "Carry on" }
-    :unconfirmed(_, _) => "Check again"
+    :checked(_, :believed(_)) => "Let's talk"
+    :checked(_, :failed) => if known is none { "Try again" } else { "Carry on" }
+    :checked(_, :unconfirmed(_)) => "Check again"
     :playing(turn) => match turn.part(now) {
       :settling | :hers(_) => "Listen"
       :count_in(_) => "Ready…"
@@ -46,12 +46,12 @@ pub fn coaching(game: Game, now: Stamp, known: Delay?) -> Text {
     :waiting if game.talk.is_over() => "That was the last reply. Carry on to see how it ends."
     :waiting => "Mabel slaps a bar. You answer by changing it, in one of three ways."
     :checking(_) => "Sound check: tap with her three slaps, and rest when she rests."
-    :checked(_, some(delay)) => "Your taps arrive {describe_delay(delay)}. That's now corrected."
-    :checked(_, none) => match known {
+    :checked(_, :believed(delay)) => "Your taps arrive {describe_delay(delay)}. That's now corrected."
+    :checked(_, :failed) => match known {
       some(delay) => "That needs six steady taps. The delay stays at {describe_delay(delay)}."
       none => "That needs six steady taps. Try again, or set the delay by hand in Settings."
     }
-    :unconfirmed(_, delay) =>
+    :checked(_, :unconfirmed(delay)) =>
       "{describe_delay(delay)} is unusually long. Check again, and rest when she rests."
     :playing(turn) => coach_turn(turn, now)
     :judged(verdict) => explain(verdict.exchange) + timing_advice(verdict.exchange)
@@ -177,9 +177,9 @@ pub fn subtitles(game: Game, now: Stamp) -> Subtitles {
       none => Subtitles { hers: "Can't hear a thing over this tractor. Use your boots!" }
     }
     :checking(_) => Subtitles { hers: "Are you there? Are you there?" }
-    :checked(_, some(_)) => Subtitles { yours: "Here I am. Here I am.", hers: "There you are!" }
-    :checked(_, none) => Subtitles { hers: "Hello? Are those boots switched on?" }
-    :unconfirmed(_, _) => Subtitles { hers: "You sound a long way off. Once more?" }
+    :checked(_, :believed(_)) => Subtitles { yours: "Here I am. Here I am.", hers: "There you are!" }
+    :checked(_, :failed) => Subtitles { hers: "Hello? Are those boots switched on?" }
+    :checked(_, :unconfirmed(_)) => Subtitles { hers: "You sound a long way off. Once more?" }
     :playing(_) => Subtitles { hers: game.talk.remark().says }
     :judged(verdict) => {
       lines = verdict.exchange.subtitles()

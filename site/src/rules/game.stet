@@ -1,15 +1,16 @@
 // What the one button does at each point, and what happens as time passes.
 import ../stories/stories { Story }
 import ./bar { Bar, Luck, Reply, choose_bar }
+import ./check { Check, Outcome }
 import ./conversation { Conversation, Exchange }
-import ./delay { Delay, check_length, is_believed, least_delay, measure_delay }
+import ./delay { Delay, is_believed, least_delay, measure_delay }
 import ./keeping { KeptStory, could_come_next, keep, retell, told }
 import ./lesson { Lesson, Progress }
 import ./pattern { Pattern, Step, steps_per_bar }
 import ./practice { Practice }
 import ./reading { read_reply }
 import ./rosette { Rosette }
-import ./time { Planned, Stamp, StepLength, Time }
+import ./time { Planned, Stamp, StepLength }
 import ./turn { Turn, grid_for_turn, her_first_step }
 
 const check_lead_in = 1500
@@ -22,16 +23,12 @@ const least_notice = 200
 
 const first_suggestion: Bar = Pattern { bits: 0b1010_1001 }
 
-// Its taps are timed from its first beat. `previous` is what the check just before it measured.
-pub data Check { first_beat: Planned, previous: Delay?, taps: List<Time> = [] }
-
 pub data Verdict { turn: Turn, exchange: Exchange }
 
 pub type Phase =
   | waiting
   | checking(Check)
-  | checked(Check, Delay?)
-  | unconfirmed(Check, Delay)
+  | checked(Check, Outcome)
   | playing(Turn)
   | judged(Verdict)
   | tried(Turn)
@@ -61,7 +58,7 @@ pub type Game {
   pub readonly last_judged: Bar? = none,
 }
   claim if @phase is :checking(_) { @last_measured is none }
-  claim if @phase is :unconfirmed(_, delay) { @last_measured == delay }
+  claim if @phase is :checked(_, :unconfirmed(delay)) { @last_measured == delay }
   // During a turn she has a remark to make, and gestures for the reply that it wants.
   claim if @phase is :playing(turn) and @practice is none {
     not @talk.is_over()
@@ -151,7 +148,7 @@ spec fn Game.is_ready(self, time: Stamp) -> Bool {
   match @phase {
     :waiting => true
     :checking(_) | :playing(_) => false
-    :checked(_, _) | :unconfirmed(_, _) | :judged(_) | :tried(_) | :ended => time >= @rests_until
+    :checked(_, _) | :judged(_) | :tried(_) | :ended => time >= @rests_until
   }
 }
 
@@ -212,7 +209,7 @@ pub fn Game.press(edit self, time: Stamp, setup: Setup) {
   // At any other time it begins what comes next, unless the button is resting. After a result
   // that's unconfirmed, that's always another sound check.
   claim if old @is_ready(time) {
-    if old @phase is :unconfirmed(_, _) {
+    if old @phase is :checked(_, :unconfirmed(_)) {
       @has_begun_check(time) and @practice == old @practice
     } else if old @practice is some(earlier) {
       @has_begun_try(earlier, time, setup)
@@ -257,13 +254,13 @@ pub fn Game.press(edit self, time: Stamp, setup: Setup) {
       if turn.grid.step_at(time - turn.delay) is not none { turn.taps.push(time) }
       return
     }
-    :checked(_, _) | :unconfirmed(_, _) | :judged(_) | :tried(_) | :ended => {
+    :checked(_, _) | :judged(_) | :tried(_) | :ended => {
       if time < @rests_until { return }
     }
     :waiting => {}
   }
 
-  if @phase is :unconfirmed(_, _) { return @start_check(time) }
+  if @phase is :checked(_, :unconfirmed(_)) { return @start_check(time) }
   if @practice is some(practice) { return @practice_on(practice.onward(), time, setup) }
   if @phase is :ended { @start_story(@talk.story.next()) }
   @go_on(time, setup)
@@ -319,54 +316,26 @@ pub fn Game.start_check(edit self, time: Stamp) {
 
 // Stops asking for another sound check, so that the button goes on with the story.
 pub fn Game.skip_confirming(edit self) {
-  claim @phase == if old @phase is :unconfirmed(_, _) { :waiting } else { old @phase }
+  claim @phase == if old @phase is :checked(_, :unconfirmed(_)) { :waiting } else { old @phase }
   claim identical(self, Game { ..old self, phase: @phase })
 
-  if @phase is :unconfirmed(_, _) { @phase = :waiting }
-}
-
-// Mabel has heard what was played, and keeps her bar for next time only if she shrugged.
-spec fn Game.has_judged(self, earlier: Game, turn: Turn, now: Stamp) -> Bool {
-  require not earlier.talk.is_over()
-
-  reading = read_reply(turn.bar, turn.played())
-  @phase is :judged(verdict)
-    and verdict.turn == turn
-    and verdict.exchange.reading() == reading
-    and @talk.follows(earlier.talk, turn.bar, turn.played())
-    and @unanswered == (if reading is :understood(_) { none } else { turn.bar })
-    and @rests_until == now + rest
-    and @last_measured == earlier.last_measured
-    and @last_judged == turn.bar
-    and @practice is none
-}
-
-// A try moves the practice on and is the latest verdict, and nothing else changes.
-spec fn Game.has_tried(self, earlier: Game, turn: Turn, now: Stamp) -> Bool {
-  (some(after), some(before)) = (@practice, earlier.practice) else return false
-  after.follows(before, turn) and identical(self, Game {
-    ..earlier,
-    phase: :tried(turn),
-    rests_until: now + rest,
-    practice: after,
-    last_judged: turn.bar,
-  })
+  if @phase is :checked(_, :unconfirmed(_)) { @phase = :waiting }
 }
 
 pub fn Game.tick(edit self, now: Stamp) -> News? {
-  // Your bar ends seven and a half steps after its first. At any pace, it's judged one step later,
-  // once the delay is off, and on the taps that it had.
-  claim if old @phase is :playing(turn) {
-    if 2 * (now - turn.delay - turn.grid.start) < 17 * turn.grid.step_length {
-      result is none and identical(self, old self)
-    } else if old @practice is not none {
-      @has_tried(old self, turn, now)
-        and @practice is some(practice)
-        and result == practice.rosette().map(rosette => News.earned(rosette))
-    } else {
-      @has_judged(old self, turn, now)
-        and result == if @talk.is_over() { :reached_ending } else { :judged }
-    }
+  // A sound check lasts for eighteen beats. Your bar ends seven and a half steps after its first,
+  // and at any pace it's judged one step later, once the delay is off.
+  claim match old @phase {
+    :checking(check) if now >= check.first_beat + 18 * 750 =>
+      @has_checked(old self, check, now, result)
+    :playing(turn)
+      if 2 * (now - turn.delay - turn.grid.start) >= 17 * turn.grid.step_length => if old @practice
+          is none {
+            @has_judged(old self, turn, now, result)
+          } else {
+            @has_tried(old self, turn, now, result)
+          }
+    else => result is none and identical(self, old self)
   }
 
   // A rosette comes only as a try is passed, the third in a row by ear, on three different bars.
@@ -383,72 +352,94 @@ pub fn Game.tick(edit self, now: Stamp) -> News? {
       }
   }
 
-  // A sound check lasts for eighteen beats, and then reports just what its taps measure, unless
-  // that's a long delay which the check before it doesn't confirm.
-  claim if old @phase is :checking(check) {
-    if now < check.first_beat + 18 * 750 {
-      result is none and identical(self, old self)
-    } else {
-      measured = measure_delay(check.taps)
-      identical(self, Game {
-        ..old self,
-        phase: @phase,
-        rests_until: now + rest,
-        last_measured: measured,
-      })
-        and match measured {
-          none => @phase == :checked(check, none) and result is none
-          some(delay) if is_believed(delay, check.previous) =>
-            @phase == :checked(check, delay) and result == :measured(delay)
-          some(delay) => @phase == :unconfirmed(check, delay) and result is none
-        }
-    }
-  }
-
-  claim if old @phase is not (:playing(_) | :checking(_)) {
-    result is none and identical(self, old self)
-  }
-
   match @phase {
-    :checking(check) if now >= check.first_beat + check_length => {
-      measured = measure_delay(check.taps)
-      @last_measured = measured
-      @rests_until = now + rest
-      if measured is some(delay) and not is_believed(delay, check.previous) {
-        @phase = :unconfirmed(check, delay)
-        return none
-      }
-
-      @phase = :checked(check, measured)
-      :measured(try measured)
-    }
-    :playing(turn) if turn.is_over(now) => {
-      @last_judged = turn.bar
-      if edit @practice is some(practice) {
-        practice.hear(turn)
-        @phase = :tried(turn)
-        @rests_until = now + rest
-        return :earned(try practice.rosette())
-      }
-
-      @judge(turn, now)
-      if @talk.is_over() { :reached_ending } else { :judged }
+    :checking(check) if check.is_over(now) => @end_check(check, now)
+    :playing(turn) if turn.is_over(now) => if @practice is none {
+      @end_story_turn(turn, now)
+    } else {
+      @end_try(turn, now)
     }
     else => none
   }
 }
 
-fn Game.judge(edit self, take turn: Turn, now: Stamp) {
+// A check reports just what its taps measure, unless that's a long delay which the check before it
+// doesn't confirm.
+spec fn Game.has_checked(self, earlier: Game, check: Check, now: Stamp, news: News?) -> Bool {
+  measured = measure_delay(check.taps)
+  identical(self, Game {
+    ..earlier,
+    phase: @phase,
+    rests_until: now + rest,
+    last_measured: measured,
+  })
+    and match measured {
+      none => @phase == :checked(check, :failed) and news is none
+      some(delay) if is_believed(delay, check.previous) =>
+        @phase == :checked(check, :believed(delay)) and news == :measured(delay)
+      some(delay) => @phase == :checked(check, :unconfirmed(delay)) and news is none
+    }
+}
+
+fn Game.end_check(edit self, take check: Check, now: Stamp) -> News? {
+  outcome = check.outcome()
+  @last_measured = outcome.measured()
+  @phase = :checked(check, outcome)
+  @rests_until = now + rest
+  if outcome is :believed(delay) { :measured(delay) } else { none }
+}
+
+// Mabel has heard what was played, and keeps her bar for next time only if she shrugged.
+spec fn Game.has_judged(self, earlier: Game, turn: Turn, now: Stamp, news: News?) -> Bool {
+  require not earlier.talk.is_over()
+
+  reading = read_reply(turn.bar, turn.played())
+  @phase is :judged(verdict)
+    and verdict.turn == turn
+    and verdict.exchange.reading() == reading
+    and @talk.follows(earlier.talk, turn.bar, turn.played())
+    and @unanswered == (if reading is :understood(_) { none } else { turn.bar })
+    and @rests_until == now + rest
+    and @last_measured == earlier.last_measured
+    and @last_judged == turn.bar
+    and @practice is none
+    and news == if @talk.is_over() { :reached_ending } else { :judged }
+}
+
+fn Game.end_story_turn(edit self, take turn: Turn, now: Stamp) -> News {
   proved require @phase == :playing(turn) and @practice is none
-  claim @phase is :judged(verdict)
-    and @talk.exchanges.last() == verdict.exchange
-    and (verdict.exchange.bar, verdict.exchange.played) == (turn.bar, turn.played())
 
   @talk.hear(turn.bar, turn.played())
   exchange = @talk.exchanges[@talk.exchanges.size - 1]
   if exchange.reading() is :understood(_) { @unanswered = none }
+  @last_judged = turn.bar
   @phase = :judged(Verdict { turn, exchange })
   @rests_until = now + rest
+  if @talk.is_over() { :reached_ending } else { :judged }
+}
+
+// A try moves the practice on and is the latest verdict, and nothing else changes.
+spec fn Game.has_tried(self, earlier: Game, turn: Turn, now: Stamp, news: News?) -> Bool {
+  (some(after), some(before)) = (@practice, earlier.practice) else return false
+  after.follows(before, turn)
+    and news == after.rosette().map(rosette => News.earned(rosette))
+    and identical(self, Game {
+      ..earlier,
+      phase: :tried(turn),
+      rests_until: now + rest,
+      practice: after,
+      last_judged: turn.bar,
+    })
+}
+
+fn Game.end_try(edit self, take turn: Turn, now: Stamp) -> News? {
+  proved require @phase == :playing(turn) and @practice is not none
+
+  if edit @practice is some(practice) { practice.hear(turn) }
+  @last_judged = turn.bar
+  @phase = :tried(turn)
+  @rests_until = now + rest
+  :earned(try @practice?.rosette())
 }
 
 // Drops a turn or a sound check that's under way, without judging it.

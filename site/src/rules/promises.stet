@@ -41,7 +41,7 @@ pub fn tap_along(
     and if delay < 600 or (previous is some(other) and (delay - other).abs() <= 80) {
       result == :measured(delay)
     } else {
-      result is none and game.phase is :unconfirmed(_, _)
+      result is none and game.phase is :checked(_, :unconfirmed(_))
     }
 
   // So a second check that's tapped like the first is always saved.

@@ -1,6 +1,7 @@
 // Says which sounds belong to the game's present phase, and when each is due.
+import ../rules/check { Check }
 import ../rules/delay { check_slap_time, check_slaps }
-import ../rules/game { Check, Game, Verdict, rest }
+import ../rules/game { Game, Verdict, rest }
 import ../rules/pattern { steps_per_bar }
 import ../rules/time { Planned, Time }
 import ../rules/turn { Turn, count_in_step, first_step, her_first_step }
@@ -48,8 +49,8 @@ pub fn cues(game: Game) -> List<Cue> {
   match game.phase {
     :waiting => []
     :checking(check) => check_cues(check)
-    :checked(_, some(_)) => [Cue { time: result_time, sound: :chime }]
-    :checked(_, none) | :unconfirmed(_, _) => [Cue { time: result_time, sound: :puzzled_horn }]
+    :checked(_, :believed(_)) => [Cue { time: result_time, sound: :chime }]
+    :checked(_, :unconfirmed(_) | :failed) => [Cue { time: result_time, sound: :puzzled_horn }]
     :playing(turn) => turn_cues(turn) + hen_cues(turn)
     :judged(verdict) => verdict_cues(verdict, game.rests_until)
     :tried(_) if game.practice is some(practice) and practice.is_finished() => [

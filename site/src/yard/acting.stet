@@ -47,8 +47,7 @@ fn her_stance(game: Game, now: Stamp) -> Stance {
   match game.phase {
     :waiting | :ended => :waving
     :checking(_) => :standing
-    :checked(_, measured) => if measured is none { :shrugging } else { :pleased }
-    :unconfirmed(_, _) => :shrugging
+    :checked(_, outcome) => if outcome is :believed(_) { :pleased } else { :shrugging }
     :playing(turn) if turn.part(now) is :settling | :hers(_) => :standing
     :playing(turn) => :gesturing(turn.wanted)
     :judged(verdict) => match verdict.exchange.reading() {

@@ -1,7 +1,8 @@
-#!/usr/bin/env python3
-# Runs cases.js against the built page in Chromium. They cover what a page test can't: the sound that
-# comes out of Web Audio, and events that are reported late. stet gives this the site in SITE.
-# An argument names another file of cases.
+# Runs one file of cases against the built page in Chromium, with the helpers in rig.js and player.js.
+# The cases cover what a page test can't, such as the sound that comes out of Web Audio. Each file in
+# test/ names this on its first line, and stet gives it the site in SITE. To run one by hand:
+#
+#     stet build && SITE=site/tmp/site test/stalls.js
 import contextlib
 import http.server
 import json
@@ -17,7 +18,7 @@ import threading
 
 here = pathlib.Path(__file__).parent
 site = pathlib.Path(os.environ["SITE"])
-scripts = ["/rig.js", "/player.js", "/" + (sys.argv[1] if sys.argv[1:] else "cases.js")]
+scripts = {"/rig.js": here / "rig.js", "/player.js": here / "player.js", "/cases.js": pathlib.Path(sys.argv[1])}
 reports = queue.Queue()
 seconds_per_case = 120
 
@@ -32,7 +33,7 @@ class RiggedSite(http.server.SimpleHTTPRequestHandler):
             rigged = ("<head>" + "".join(f'<script src="{script}"></script>' for script in scripts)).encode()
             self.reply("text/html", (site / "index.html").read_bytes().replace(b"<head>", rigged, 1))
         elif path in scripts:
-            self.reply("text/javascript", (here / path[1:]).read_bytes())
+            self.reply("text/javascript", scripts[path].read_bytes())
         else:
             super().do_GET()
 

@@ -1,4 +1,5 @@
-// audio_devices.py runs these. They have devices with a large buffer, or whose sound starts late.
+#!/usr/bin/env -S python3 test/rig/run.py
+// Devices that have a large buffer, or whose sound starts late or is taken away.
 
 const gapsOf = (times) => times.slice(1).map((time, i) => time - times[i]);
 const spreadOf = (values) => Math.max(...values) - Math.min(...values);
@@ -87,6 +88,17 @@ for (const buffer of [3, 10, 21]) {
     expectNear([lateness.reduce((sum, late) => sum + late) / lateness.length], [buffer / 2], 4);
   });
 }
+
+test("a phone's sound begins as the finger lifts, with nothing saved up", {}, async () => {
+  const start = now;
+  device.allowsSound = false;
+  await pressPointer(start);
+  await runUntil(start + 400);
+  device.allowsSound = true;
+  await report("#slap", PointerEvent, "pointerup", now);
+  await runUntil(start + 15_000);
+  expectSame(slapsIn(await recording()), { hers: checkBeats(start), yours: [] });
+});
 
 // This is the first touch of a visit, in a browser that allows sound only once a finger lifts.
 async function holdFirstTouch(length, timeToStart = 100) {
@@ -212,5 +224,3 @@ test("a try begins again when its sound comes back, and costs nothing", { delay:
   await runUntil(restart + 29 * 360);
   expectSame(standing(), "Agree, level 1 · run 2 of 3");
 });
-
-runCases();

@@ -152,11 +152,17 @@ function slapsIn({ left, right }) {
   return slaps;
 }
 
+// Each case gets a fresh page, with its own saved profile. The address says which case is next.
+const caseIndex = Number(location.search.slice(1));
 const cases = [];
 const problems = [];
 
 function test(title, profile, play) {
-  cases.push({ title, profile, play });
+  if (cases.length === caseIndex) {
+    localStorage.clear();
+    localStorage.setItem("profile", JSON.stringify(profile));
+  }
+  cases.push({ title, play });
 }
 
 function expectSame(actual, wanted) {
@@ -174,18 +180,12 @@ console.error = (...parts) => problems.push(parts.join(" "));
 addEventListener("error", (event) => problems.push(event.message));
 addEventListener("unhandledrejection", (event) => problems.push(`${event.reason}`));
 
-// Each case gets a fresh page, with its own saved profile.
-function runCases() {
-  const index = Number(location.search.slice(1));
-  const { title, profile, play } = cases[index];
-  const isLast = index === cases.length - 1;
-  localStorage.clear();
-  localStorage.setItem("profile", JSON.stringify(profile));
-  addEventListener("load", async () => {
-    while (!document.querySelector("#slap")) await settle();
-    await runUntil(now + 500);
-    await play().catch((error) => problems.push(error.stack));
-    await fetch("/report", { method: "POST", body: JSON.stringify({ title, problems, isLast }) });
-    if (!isLast) location.search = index + 1;
-  });
-}
+addEventListener("load", async () => {
+  const { title, play } = cases[caseIndex];
+  const isLast = caseIndex === cases.length - 1;
+  while (!document.querySelector("#slap")) await settle();
+  await runUntil(now + 500);
+  await play().catch((error) => problems.push(error.stack));
+  await fetch("/report", { method: "POST", body: JSON.stringify({ title, problems, isLast }) });
+  if (!isLast) location.search = caseIndex + 1;
+});
