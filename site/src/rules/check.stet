@@ -1,5 +1,5 @@
 // One sound check, from its first beat to its outcome. delay.stet has how its taps are measured.
-import ./delay { Delay, check_length, is_believed, measure_delay }
+import ./delay { Delay, check_length, is_believed, least_delay, measure_delay }
 import ./time { Planned, Stamp, Time }
 
 // Its taps are timed from its first beat. `previous` is what the check just before it measured.
@@ -13,6 +13,10 @@ pub fn Outcome.measured(self) -> Delay? {
     :believed(delay) | :unconfirmed(delay) => delay
     :failed => none
   }
+}
+
+pub fn Check.tap(edit self, time: Stamp) {
+  if time - @first_beat >= least_delay { @taps.push(time - @first_beat) }
 }
 
 pub fn Check.is_over(self, now: Stamp) -> Bool { now >= @first_beat + check_length }

@@ -3,7 +3,7 @@ import ../stories/stories { Story }
 import ./bar { Bar, Luck, Reply, choose_bar }
 import ./check { Check, Outcome }
 import ./conversation { Conversation, Exchange }
-import ./delay { Delay, is_believed, least_delay, measure_delay }
+import ./delay { Delay, is_believed, measure_delay }
 import ./keeping { KeptStory, could_come_next, keep, retell, told }
 import ./lesson { Lesson, Progress }
 import ./pattern { Pattern, Step, steps_per_bar }
@@ -143,94 +143,14 @@ pub fn Game.end_practice(edit self) {
   @practice = none
 }
 
-// Whether a press would begin whatever comes next.
-spec fn Game.is_ready(self, time: Stamp) -> Bool {
-  match @phase {
-    :waiting => true
-    :checking(_) | :playing(_) => false
-    :checked(_, _) | :judged(_) | :tried(_) | :ended => time >= @rests_until
-  }
-}
-
-// What comes next is the ending, or else a turn, or a sound check if there's no delay for one.
-spec fn Game.has_begun(self, time: Stamp, setup: Setup) -> Bool {
-  if @talk.is_over() { return @phase is :ended and @rests_until == time + rest }
-  @has_begun_turn(time, setup)
-}
-
-// In practice it's a try, which is timed like any turn, unless the last level is finished.
-spec fn Game.has_begun_try(self, earlier: Practice, time: Stamp, setup: Setup) -> Bool {
-  onward = earlier.onward() else return @practice is none and @phase is :waiting
-  @practice is some(practice) and practice.has_drawn(onward) and @has_begun_turn(time, setup)
-}
-
-spec fn Game.has_begun_turn(self, time: Stamp, setup: Setup) -> Bool {
-  delay = setup.delay else return @has_begun_check(time)
-
-  // Someone who follows the picture is late by just the delay that's taken off.
-  screen_delay = if setup.is_delay_by_eye { delay } else { 0 }
-  @phase is :playing(turn)
-    and turn.taps.is_empty()
-    and turn.delay == delay
-    and turn.picture_delay + screen_delay == turn.delay
-    and turn.grid.step_length == setup.step_length
-    and turn.grid.start == time + 20 * setup.step_length
-}
-
-spec fn Game.has_begun_check(self, time: Stamp) -> Bool {
-  @phase is :checking(check) and check.taps.is_empty() and check.first_beat == time + check_lead_in
-}
-
 pub fn Game.press(edit self, time: Stamp, setup: Setup) {
-  // During a turn, a press plays the step that it's nearest once the delay is off, and no other.
-  claim if old @phase is :playing(earlier) {
-    @phase is :playing(later) and every step in 0..steps_per_bar {
-      later.played().has(step)
-        == (earlier.played().has(step) or earlier.grid.owns(step, time - earlier.delay))
-    }
-  }
-
-  // It changes nothing else: not the bar, its timing or its delay, and not the story.
-  claim if old @phase is :playing(earlier) {
-    @phase is :playing(later) and identical(self, Game {
-      ..old self,
-      phase: :playing(Turn { ..earlier, taps: later.taps }),
-    })
-  }
-
-  // A sound check keeps each tap from 150 ms ahead of its first beat, and nothing else changes.
-  claim if old @phase is :checking(Check { first_beat, previous, taps }) {
-    @phase is :checking(later)
-      and (later.first_beat, later.previous) == (first_beat, previous)
-      and later.taps == (if time >= first_beat - 150 { taps + [time - first_beat] } else { taps })
-      and identical(self, Game { ..old self, phase: @phase })
-  }
-
-  // At any other time it begins what comes next, unless the button is resting. After a result
-  // that's unconfirmed, that's always another sound check.
-  claim if old @is_ready(time) {
-    if old @phase is :checked(_, :unconfirmed(_)) {
-      @has_begun_check(time) and @practice == old @practice
-    } else if old @practice is some(earlier) {
-      @has_begun_try(earlier, time, setup)
-    } else {
-      @has_begun(time, setup) and @practice is none
-    }
-  } else if old @phase is not (:playing(_) | :checking(_)) {
-    identical(self, old self)
-  }
-
-  // What was last measured is kept for the next sound check, whatever is played in between.
-  claim if old @phase is not :checking(_) {
-    old @last_measured == if @phase is :checking(check) { check.previous } else { @last_measured }
-  }
-
-  // No press is a verdict, and not even one that starts the next story forgets the latest.
-  claim @last_judged == old @last_judged
-
-  // A new bar is as hard as the story has got, and is drawn by the luck that was given.
-  claim if old @unanswered is none and @practice is none and @phase is :playing(turn) {
-    turn.bar == choose_bar(turn.wanted, @talk.answered, setup.luck)
+  // During a turn or a sound check, it's a tap. At any other time it goes on to what comes next,
+  // unless the button is resting.
+  claim match old @phase {
+    :playing(turn) => @has_tapped_turn(old self, turn, time)
+    :checking(check) => @has_tapped_check(old self, check, time)
+    _ if old @is_ready(time) => @has_gone_on(old self, time, setup)
+    else => identical(self, old self)
   }
 
   // A press never speaks for you, and only leaves a story once its ending has been shown.
@@ -246,63 +166,141 @@ pub fn Game.press(edit self, time: Stamp, setup: Setup) {
   }
 
   match edit @phase {
-    :checking(check) => {
-      if time - check.first_beat >= least_delay { check.taps.push(time - check.first_beat) }
-      return
-    }
-    :playing(turn) => {
-      if turn.grid.step_at(time - turn.delay) is not none { turn.taps.push(time) }
-      return
-    }
+    :playing(turn) => turn.tap(time)
+    :checking(check) => check.tap(time)
+    :waiting => @go_on(time, setup)
     :checked(_, _) | :judged(_) | :tried(_) | :ended => {
-      if time < @rests_until { return }
+      if time >= @rests_until { @go_on(time, setup) }
     }
-    :waiting => {}
   }
+}
 
-  if @phase is :checked(_, :unconfirmed(_)) { return @start_check(time) }
-  if @practice is some(practice) { return @practice_on(practice.onward(), time, setup) }
-  if @phase is :ended { @start_story(@talk.story.next()) }
-  @go_on(time, setup)
+// The tap plays the step that it's nearest once the delay is off, and no other. It changes nothing
+// else: not the bar, its timing or its delay, and not the story.
+spec fn Game.has_tapped_turn(self, earlier: Game, turn: Turn, time: Stamp) -> Bool {
+  @phase is :playing(later)
+    and identical(self, Game { ..earlier, phase: :playing(Turn { ..turn, taps: later.taps }) })
+    and every step in 0..steps_per_bar {
+      later.played().has(step)
+        == (turn.played().has(step) or turn.grid.owns(step, time - turn.delay))
+    }
+}
+
+// A sound check keeps each tap from 150 ms ahead of its first beat, and nothing else changes.
+spec fn Game.has_tapped_check(self, earlier: Game, check: Check, time: Stamp) -> Bool {
+  Check { first_beat, previous, taps } = check
+  @phase is :checking(later)
+    and (later.first_beat, later.previous) == (first_beat, previous)
+    and later.taps == (if time >= first_beat - 150 { taps + [time - first_beat] } else { taps })
+    and identical(self, Game { ..earlier, phase: @phase })
+}
+
+// Whether a press would go on to whatever comes next.
+spec fn Game.is_ready(self, time: Stamp) -> Bool {
+  match @phase {
+    :waiting => true
+    :checking(_) | :playing(_) => false
+    :checked(_, _) | :judged(_) | :tried(_) | :ended => time >= @rests_until
+  }
+}
+
+// After a result that's unconfirmed, what comes next is always another sound check.
+spec fn Game.has_gone_on(self, earlier: Game, time: Stamp, setup: Setup) -> Bool {
+  @remembers(earlier)
+    and if earlier.phase is :checked(_, :unconfirmed(_)) {
+      @has_begun_check(time) and @practice == earlier.practice
+    } else if earlier.practice is some(practice) {
+      @has_gone_on_with_practice(practice, time, setup)
+    } else {
+      @practice is none and @has_gone_on_with_story(earlier, time, setup)
+    }
+}
+
+// Not even the start of the next story forgets the latest verdict. What was last measured is kept
+// for the next sound check, whatever is played in between.
+spec fn Game.remembers(self, earlier: Game) -> Bool {
+  @last_judged == earlier.last_judged
+    and earlier.last_measured
+      == if @phase is :checking(check) { check.previous } else { @last_measured }
+}
+
+// In practice it's a try, which is timed like any turn, unless the last level is finished.
+spec fn Game.has_gone_on_with_practice(self, earlier: Practice, time: Stamp, setup: Setup) -> Bool {
+  onward = earlier.onward() else return @practice is none and @phase is :waiting
+  @practice is some(practice) and practice.has_drawn(onward) and @has_begun_turn(time, setup)
+}
+
+// In a story it's the ending, or else a turn. A new bar is as hard as the story has got, and is
+// drawn by the luck that was given.
+spec fn Game.has_gone_on_with_story(self, earlier: Game, time: Stamp, setup: Setup) -> Bool {
+  if @talk.is_over() { return @phase is :ended and @rests_until == time + rest }
+  @has_begun_turn(time, setup)
+    and if earlier.unanswered is none and @phase is :playing(turn) {
+      turn.bar == choose_bar(turn.wanted, @talk.answered, setup.luck)
+    } else {
+      true
+    }
 }
 
 fn Game.go_on(edit self, time: Stamp, setup: Setup) {
-  proved require @practice is none
+  proved require @phase is not (:playing(_) | :checking(_))
 
-  // No turn is played until there's a delay to correct it by.
-  claim if @phase is :playing(turn) { setup.delay == turn.delay }
-
-  if @talk.is_over() {
+  if @phase is :checked(_, :unconfirmed(_)) { return @start_check(time) }
+  if @practice is some(practice) {
+    onward = practice.onward() else return @end_practice()
+    @practice = onward
+  } else if @phase is :ended {
+    @start_story(@talk.story.next())
+  } else if @talk.is_over() {
     @phase = :ended
     @rests_until = time + rest
     return
   }
 
-  delay = setup.delay else return @start_check(time)
-  wanted = @talk.remark().wants
-  bar = @unanswered else choose_bar(wanted, @talk.answered, setup.luck)
-  @unanswered = bar
-  @phase = :playing(setup.turn(time, delay, bar, wanted))
+  @start_turn(time, setup)
 }
 
-fn Game.practice_on(edit self, take onward: Practice?, time: Stamp, setup: Setup) {
-  proved require onward is none or (onward is some(next) and not next.is_finished())
+// With no delay to correct a turn by, a sound check begins in its place.
+spec fn Game.has_begun_turn(self, time: Stamp, setup: Setup) -> Bool {
+  delay = setup.delay else return @has_begun_check(time)
 
-  var practice = onward else return @end_practice()
-  if setup.delay is some(delay) {
+  // Someone who follows the picture is late by just the delay that's taken off.
+  screen_delay = if setup.is_delay_by_eye { delay } else { 0 }
+  @phase is :playing(turn)
+    and turn.taps.is_empty()
+    and turn.delay == delay
+    and turn.picture_delay + screen_delay == turn.delay
+    and turn.grid.step_length == setup.step_length
+    and turn.grid.start == time + 20 * setup.step_length
+}
+
+fn Game.start_turn(edit self, time: Stamp, setup: Setup) {
+  proved require if @practice is some(practice) {
+    not practice.is_finished()
+  } else {
+    not @talk.is_over()
+  }
+
+  delay = setup.delay else return @start_check(time)
+  if edit @practice is some(practice) {
     bar = practice.draw_bar(setup.luck)
     turn = setup.turn(time, delay, bar, practice.reply())
     @phase = :playing(Turn { ..turn, help: practice.help() })
   } else {
-    @start_check(time)
+    wanted = @talk.remark().wants
+    bar = @unanswered else choose_bar(wanted, @talk.answered, setup.luck)
+    @unanswered = bar
+    @phase = :playing(setup.turn(time, delay, bar, wanted))
   }
-
-  @practice = practice
 }
 
 fn Setup.turn(self, time: Stamp, delay: Delay, bar: Bar, wanted: Reply) -> Turn {
   grid = grid_for_turn(time, @step_length)
   Turn { bar, wanted, grid, delay, picture_delay: if @is_delay_by_eye { 0 } else { delay } }
+}
+
+spec fn Game.has_begun_check(self, time: Stamp) -> Bool {
+  @phase is :checking(check) and check.taps.is_empty() and check.first_beat == time + check_lead_in
 }
 
 pub fn Game.start_check(edit self, time: Stamp) {

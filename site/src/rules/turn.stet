@@ -62,13 +62,13 @@ pub fn Turn.part(self, now: Stamp) -> Part {
   if step < steps_per_bar { :yours(step) } else { :judging }
 }
 
-pub fn Turn.is_over(self, now: Stamp) -> Bool {
-  // However slow the device is, your bar is never cut short.
-  claim if result {
-    now - @delay > @grid.start + steps_per_bar * @grid.step_length
-  }
+// A tap outside your bar isn't kept.
+pub fn Turn.tap(edit self, time: Stamp) {
+  if @grid.step_at(time - @delay) is not none { @taps.push(time) }
+}
 
-  // Nor are you kept waiting for more than the spare step.
+pub fn Turn.is_over(self, now: Stamp) -> Bool {
+  // However slow the device is, your bar is never cut short, and you wait for just the spare step.
   claim result == (2 * (now - @delay - @grid.start) >= 17 * @grid.step_length)
 
   @grid.nearest(now - @delay) >= judging_step
