@@ -5,9 +5,8 @@ import ./rules/game { Game, Setup }
 import ./rules/lesson { Lesson }
 import ./rules/time { Stamp }
 import ./saved
-import ./sound/score { lookahead }
+import ./sound/soundtrack
 import ./sound/speaker { Speaker }
-import ./sound/synth { Sound }
 import ./stories/stories { Story }
 import ./yard/acting { Slap }
 
@@ -18,16 +17,8 @@ pub var current = Game.reopen(saved.kept_story) else Game(:ladder)
 pub var now: Stamp = 0
 
 pub var last_slap: Slap? = none
-var cued_until = 0
 
-type Hearing = silent | starting | steady
-
-var hearing = Hearing.silent
-
-// Whether the finger that began the turn or the sound check is still down.
-var is_held = false
-
-pub live is_resting = @now < @current.rests_until
+pub live is_resting = @now < @current.rests_until()
 
 fn whole_ms(stamp: F64) -> Stamp {
   ms = stamp.round().to_int() else panic("a time stamp isn't finite")
@@ -37,7 +28,7 @@ fn whole_ms(stamp: F64) -> Stamp {
 pub spec fn is_time_of(time: Int, stamp: F64) -> Bool { stamp.round().to_int() == time }
 
 // A press counts from when it happened, and not from when its handler got to run.
-pub fn press(stamp: F64) {
+pub fn press(stamp: F64, is_finger: Bool = false) {
   claim Game.press.calls.size == 1
   claim before Game.press(_, given, _) { is_time_of(given, stamp) }
 
@@ -58,30 +49,14 @@ pub fn press(stamp: F64) {
   }
 
   time = whole_ms(stamp)
-  @is_held = false
+  was_under_way = @current.phase.is_under_way()
   had_ended = @current.phase is :ended
   @current.press(time, setup)
-
-  // If this press was reported late, its fanfare falls in a stretch that has been cued already.
-  if @current.phase is :ended and not had_ended { @cued_until = time }
 
   // Leaving an ending starts the next story.
   if had_ended and @current.phase is not :ended { saved.keep_story(@current.talk) }
   @last_slap = Slap { time, is_right: not (@last_slap?.is_right else false) }
-  Speaker.wake()
-  sound(:your_slap, time)
-}
-
-pub fn touch(stamp: F64) {
-  was_under_way = @current.phase is :playing(_) | :checking(_)
-  press(stamp)
-  @is_held = not was_under_way
-}
-
-// A finger only earns the right to make sound as it lifts.
-pub fn lift() {
-  @is_held = false
-  Speaker.wake()
+  soundtrack.press(time, is_finger and not was_under_way)
 }
 
 pub fn start_story(story: Story) {
@@ -106,47 +81,13 @@ pub fn set_delay_by_hand(delay: Delay) {
   set_delay(delay)
 }
 
-fn set_delay(delay: Delay) { saved.set_delay(delay, not can_be_heard()) }
-
-fn can_be_heard() -> Bool { saved.profile.has_sound and Speaker.is_awake() }
-
-// Until the sound starts, it can't be told from sound that's refused, so play goes on by eye.
-fn wait_for_sound() {
-  if not can_be_heard() {
-    @hearing = :silent
-    if @is_held and saved.profile.has_sound { @current.wait_for_sound(@now) }
-  } else if @hearing != :steady {
-    // This takes two frames, since the first may be stamped from before the stall that starts it.
-    @hearing = if @hearing == :silent { :starting } else { :steady }
-    @current.wait_for_sound(@now)
-  }
-}
-
-fn sound(which: Sound, time: Int) {
-  if saved.profile.has_sound { Speaker.play(which, time) }
-}
-
-fn cue_sounds() {
-  // What's still ahead is left for the sound to catch, if it starts.
-  if @hearing == :silent {
-    @cued_until = max(@cued_until, @now)
-    return
-  }
-
-  for cue in score.cues(@current) {
-    if max(@cued_until, @now - lookahead) < cue.time <= @now + lookahead {
-      sound(cue.sound, cue.time)
-    }
-  }
-
-  @cued_until = @now + lookahead
-}
+fn set_delay(delay: Delay) { saved.set_delay(delay, not soundtrack.can_be_heard()) }
 
 task keep_time {
   loop {
     time = whole_ms(await Window.next_frame())
     @now = time
-    wait_for_sound()
+    if soundtrack.listen_for_start() { @current.begin_again_if_unheard(time) }
     match @current.tick(time) {
       some(:measured(delay)) => set_delay(delay)
       some(:judged) => saved.keep_story(@current.talk)
@@ -158,7 +99,7 @@ task keep_time {
       none => {}
     }
 
-    cue_sounds()
+    soundtrack.cue(@current, time)
   }
 }
 

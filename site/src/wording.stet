@@ -185,7 +185,7 @@ pub fn subtitles(game: Game, now: Stamp) -> Subtitles {
       lines = verdict.exchange.subtitles()
       Subtitles {
         yours: lines.yours,
-        hers: if now < game.rests_until { none } else { lines.retort },
+        hers: if now < game.rests_until() { none } else { lines.retort },
       }
     }
     :tried(turn) => Subtitles { hers: comment_on_try(game, turn) }

@@ -34,6 +34,8 @@ pub type Phase =
   | tried(Turn)
   | ended
 
+pub fn Phase.is_under_way(self) -> Bool { self is :playing(_) | :checking(_) }
+
 // What a turn needs to know from outside. The delay is none until a sound check has measured it.
 pub data Setup { delay: Delay?, step_length: StepLength, luck: Luck, is_delay_by_eye: Bool = false }
 
@@ -43,7 +45,10 @@ pub type News = measured(Delay) | judged | reached_ending | earned(Rosette)
 pub type Game {
   pub readonly talk: Conversation,
   pub readonly phase: Phase = :waiting,
-  pub readonly rests_until: Planned = 0,
+
+  // When the latest result came. A story begins as if that were a whole rest before the page
+  // opened.
+  pub readonly result_at: Stamp = -rest,
 
   // Mabel repeats a bar until she understands a reply to it.
   pub readonly unanswered: Bar? = none,
@@ -95,6 +100,8 @@ pub fn Game.reopen(kept: KeptStory) -> Game? {
   talk = try retell(kept)
   Game { unanswered: talk.shrugged_bar(), talk }
 }
+
+pub fn Game.rests_until(self) -> Planned { @result_at + rest }
 
 pub fn Game.start_story(edit self, story: Story) {
   claim identical(self, Game {
@@ -170,7 +177,7 @@ pub fn Game.press(edit self, time: Stamp, setup: Setup) {
     :checking(check) => check.tap(time)
     :waiting => @go_on(time, setup)
     :checked(_, _) | :judged(_) | :tried(_) | :ended => {
-      if time >= @rests_until { @go_on(time, setup) }
+      if time >= @rests_until() { @go_on(time, setup) }
     }
   }
 }
@@ -200,7 +207,7 @@ spec fn Game.is_ready(self, time: Stamp) -> Bool {
   match @phase {
     :waiting => true
     :checking(_) | :playing(_) => false
-    :checked(_, _) | :judged(_) | :tried(_) | :ended => time >= @rests_until
+    :checked(_, _) | :judged(_) | :tried(_) | :ended => time >= @result_at + rest
   }
 }
 
@@ -233,7 +240,7 @@ spec fn Game.has_gone_on_with_practice(self, earlier: Practice, time: Stamp, set
 // In a story it's the ending, or else a turn. A new bar is as hard as the story has got, and is
 // drawn by the luck that was given.
 spec fn Game.has_gone_on_with_story(self, earlier: Game, time: Stamp, setup: Setup) -> Bool {
-  if @talk.is_over() { return @phase is :ended and @rests_until == time + rest }
+  if @talk.is_over() { return @phase is :ended and @result_at == time }
   @has_begun_turn(time, setup)
     and if earlier.unanswered is none and @phase is :playing(turn) {
       turn.bar == choose_bar(turn.wanted, @talk.answered, setup.luck)
@@ -253,7 +260,7 @@ fn Game.go_on(edit self, time: Stamp, setup: Setup) {
     @start_story(@talk.story.next())
   } else if @talk.is_over() {
     @phase = :ended
-    @rests_until = time + rest
+    @result_at = time
     return
   }
 
@@ -365,12 +372,7 @@ pub fn Game.tick(edit self, now: Stamp) -> News? {
 // doesn't confirm.
 spec fn Game.has_checked(self, earlier: Game, check: Check, now: Stamp, news: News?) -> Bool {
   measured = measure_delay(check.taps)
-  identical(self, Game {
-    ..earlier,
-    phase: @phase,
-    rests_until: now + rest,
-    last_measured: measured,
-  })
+  identical(self, Game { ..earlier, phase: @phase, result_at: now, last_measured: measured })
     and match measured {
       none => @phase == :checked(check, :failed) and news is none
       some(delay) if is_believed(delay, check.previous) =>
@@ -383,7 +385,7 @@ fn Game.end_check(edit self, take check: Check, now: Stamp) -> News? {
   outcome = check.outcome()
   @last_measured = outcome.measured()
   @phase = :checked(check, outcome)
-  @rests_until = now + rest
+  @result_at = now
   if outcome is :believed(delay) { :measured(delay) } else { none }
 }
 
@@ -397,7 +399,7 @@ spec fn Game.has_judged(self, earlier: Game, turn: Turn, now: Stamp, news: News?
     and verdict.exchange.reading() == reading
     and @talk.follows(earlier.talk, turn.bar, turn.played())
     and @unanswered == (if reading is :understood(_) { none } else { turn.bar })
-    and @rests_until == now + rest
+    and @result_at == now
     and @last_measured == earlier.last_measured
     and @last_judged == turn.bar
     and @practice is none
@@ -412,7 +414,7 @@ fn Game.end_story_turn(edit self, take turn: Turn, now: Stamp) -> News {
   if exchange.reading() is :understood(_) { @unanswered = none }
   @last_judged = turn.bar
   @phase = :judged(Verdict { turn, exchange })
-  @rests_until = now + rest
+  @result_at = now
   if @talk.is_over() { :reached_ending } else { :judged }
 }
 
@@ -424,7 +426,7 @@ spec fn Game.has_tried(self, earlier: Game, turn: Turn, now: Stamp, news: News?)
     and identical(self, Game {
       ..earlier,
       phase: :tried(turn),
-      rests_until: now + rest,
+      result_at: now,
       practice: after,
       last_judged: turn.bar,
     })
@@ -436,7 +438,7 @@ fn Game.end_try(edit self, take turn: Turn, now: Stamp) -> News? {
   if edit @practice is some(practice) { practice.hear(turn) }
   @last_judged = turn.bar
   @phase = :tried(turn)
-  @rests_until = now + rest
+  @result_at = now
   :earned(try @practice?.rosette())
 }
 
@@ -445,11 +447,11 @@ pub fn Game.interrupt(edit self) {
   claim @phase == if old @phase is :playing(_) | :checking(_) { :waiting } else { old @phase }
   claim identical(self, Game { ..old self, phase: @phase })
 
-  if @phase is :playing(_) | :checking(_) { @phase = :waiting }
+  if @phase.is_under_way() { @phase = :waiting }
 }
 
 // Nothing could be heard until now, so a turn or a sound check begins again if she'd be too soon.
-pub fn Game.wait_for_sound(edit self, now: Stamp) {
+pub fn Game.begin_again_if_unheard(edit self, now: Stamp) {
   // It keeps its bar, its help, its pace and its delay, and nothing is judged or forgotten.
   claim identical(self, Game { ..old self, phase: @phase })
   claim @phase == match old @phase {

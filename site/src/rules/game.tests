@@ -164,7 +164,7 @@ test "a lesson leaves the story where it was, and the bar that she shrugged at" 
 test "the levels follow each other, and then the story waits, even one that's over" {
   var game = Game(:ladder)
   for _ in 0..5 { _ = take_turn(edit game, :wanted) }
-  game.press(game.rests_until, usual)
+  game.press(game.rests_until(), usual)
   game.start_lesson(Lesson { reply: :ask, level: 0 })
   for level in 0..5 {
     first = take_turn(edit game, :wanted)
@@ -172,9 +172,9 @@ test "the levels follow each other, and then the story waits, even one that's ov
     for _ in 0..4 { _ = take_turn(edit game, :wanted) }
   }
 
-  game.press(game.rests_until - 1, usual)
+  game.press(game.rests_until() - 1, usual)
   expect game.phase is :tried(_)
-  game.press(game.rests_until, usual)
+  game.press(game.rests_until(), usual)
   expect game.practice is none and game.phase is :waiting
   expect game.talk.story == :ladder and game.talk.is_over()
 }
@@ -183,7 +183,7 @@ test "a try that's interrupted comes again, whatever the luck" (lesson: Lesson, 
   var game = Game(:ladder)
   game.start_lesson(lesson)
   for _ in 0..3 { _ = take_turn(edit game, :wanted) }
-  game.press(game.rests_until, usual)
+  game.press(game.rests_until(), usual)
   dropped = game.turn()
   game.interrupt()
   again = take_turn(edit game, :wanted, luck: luck)
@@ -217,7 +217,7 @@ test "the suggested bar is the latest verdict's, even once its story has gone" {
   }
 
   last = game.talk.exchanges[4].bar
-  for _ in 0..2 { game.press(game.rests_until, usual) }
+  for _ in 0..2 { game.press(game.rests_until(), usual) }
   expect game.talk.story != :ladder and game.turn().bar != last and game.suggested_bar() == last
   game.start_story(:rain)
   expect game.suggested_bar() == last

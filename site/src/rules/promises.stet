@@ -184,7 +184,7 @@ pub fn hear_late(edit game: Game, now: Stamp) {
   claim every time in score.slap_times(score.cues(game)) { time > now }
   claim identical(game.talk, old game.talk) and game.practice == old game.practice
 
-  game.wait_for_sound(now)
+  game.begin_again_if_unheard(now)
 }
 
 pub type Happening =
@@ -202,7 +202,7 @@ fn happen(edit game: Game, happening: Happening) -> News? {
     :press(time, setup) => game.press(time, setup)
     :frame(now) => return game.tick(now)
     :interruption => game.interrupt()
-    :late_sound(now) => game.wait_for_sound(now)
+    :late_sound(now) => game.begin_again_if_unheard(now)
     :sound_check(time) => game.start_check(time)
     :delay_by_hand => game.skip_confirming()
     :lesson(lesson) => game.start_lesson(lesson)

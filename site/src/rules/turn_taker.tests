@@ -11,7 +11,7 @@ pub type Answer = wanted | keep_still | reply(Reply) | noise(Pattern) | interrup
 // Presses the button once it has rested, gives this answer, and returns the turn as it began.
 pub fn take_turn(edit game: Game, answer: Answer, luck: Luck = 0) -> Turn {
   setup = Setup { ..usual, luck }
-  game.press(game.rests_until, setup)
+  game.press(game.rests_until(), setup)
   :playing(turn) = copy game.phase else panic("the press began a turn")
   played = match answer {
     :wanted => turn.wanted.to(turn.bar)

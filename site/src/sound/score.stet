@@ -9,13 +9,10 @@ import ./synth { Sound }
 
 pub data Cue { time: Time, sound: Sound }
 
-// Sounds are handed over this many milliseconds early, so that a slow frame can't make one late.
-pub const lookahead = 200
+// A result's sound comes this many milliseconds after the result is shown.
+const result_pause = 250
 
 const patter_step = 130
-
-// The moments just after a phase begins were handed over before it did, so a cue there is lost.
-fn time_for_result(rests_until: Planned) -> Time { rests_until - rest + lookahead + 50 }
 
 pub spec fn slap_times(due: [Cue]) -> [Int] {
   due.filter(cue => cue.sound is :her_thump | :her_smack).map(cue => cue.time)
@@ -45,14 +42,14 @@ pub fn cues(game: Game) -> List<Cue> {
     else => []
   }
 
-  result_time = time_for_result(game.rests_until)
+  result_time = game.result_at + result_pause
   match game.phase {
     :waiting => []
     :checking(check) => check_cues(check)
     :checked(_, :believed(_)) => [Cue { time: result_time, sound: :chime }]
     :checked(_, :unconfirmed(_) | :failed) => [Cue { time: result_time, sound: :puzzled_horn }]
     :playing(turn) => turn_cues(turn) + hen_cues(turn)
-    :judged(verdict) => verdict_cues(verdict, game.rests_until)
+    :judged(verdict) => verdict_cues(verdict, result_time)
     :tried(_) if game.practice is some(practice) and practice.is_finished() => [
       Cue { time: result_time, sound: :fanfare },
     ]
@@ -117,10 +114,9 @@ fn sound_for_try(turn: Turn) -> Sound {
 }
 
 // Her retort is a quick patter of the reply that she took yours to be.
-fn verdict_cues(verdict: Verdict, rests_until: Planned) -> List<Cue> {
+fn verdict_cues(verdict: Verdict, time: Planned) -> List<Cue> {
   claim cluck_times(result).is_empty()
 
-  time = time_for_result(rests_until)
   :understood(reply) = verdict.exchange.reading() else return [Cue { time, sound: :puzzled_horn }]
   patter = reply.to(verdict.turn.bar).slaps()
   var due = patter.map(step => her_slap(step, time + rest + step * patter_step))

@@ -1,6 +1,7 @@
 // The one button. It acts as it goes down, since a click comes too late to keep a rhythm with.
 import ../play
 import ../saved
+import ../sound/soundtrack
 import ../wording
 
 pub fn is_slap_key(event: KeyEvent) -> Bool {
@@ -26,15 +27,10 @@ pub view SlapButton() {
     class.hot={@is_your_bar}
     class.idle={not @is_your_bar and (play.is_resting or play.current.phase is :playing(_))}
     on.pointerdown={
-      if event.button != 0 { return }
-      if event.touch or event.pen {
-        play.touch(event.time_stamp)
-      } else {
-        play.press(event.time_stamp)
-      }
+      if event.button == 0 { play.press(event.time_stamp, is_finger: event.touch or event.pen) }
     }
-    on.pointerup={play.lift()}
-    on.pointercancel={play.lift()}
+    on.pointerup={soundtrack.lift()}
+    on.pointercancel={soundtrack.lift()}
     on.keydown={press_by_key(event)}
     on.keyup={if is_slap_key(event) { event.prevent_default() }}
     on.click={
