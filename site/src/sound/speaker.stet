@@ -36,7 +36,7 @@ action start_audio() {
       @buffers.push(render(sound))
 
       // Rendering takes a while, and the first beat is soon.
-      read_clock()
+      observe_clock()
     }
   }
 
@@ -50,13 +50,18 @@ action start_audio() {
   study_clock()
 }
 
+// A study looks often enough to come within a few milliseconds of a jump. It lasts for 400 ms or
+// more, which takes in two jumps even with a buffer of 171 ms.
+const study_gap = 5ms
+const sightings_per_study = 80
+
 // Frames may be too few to catch the audio clock's jumps, or may keep in step with them.
 action study_clock() {
   restart if running
 
-  for _ in 0..80 {
-    read_clock()
-    await sleep(5ms)
+  for _ in 0..sightings_per_study {
+    observe_clock()
+    await sleep(study_gap)
   }
 }
 
@@ -67,10 +72,10 @@ fn has_started() -> Bool {
   is_running() and @audio is some(context) and context.current_time > 0.0
 }
 
-fn read_clock() {
+fn observe_clock() {
   context = @audio else return
   if not is_running() { return @audio_clock.forget() }
-  @audio_clock.read(context.current_time * 1000.0, window.performance.now())
+  @audio_clock.observe(context.current_time * 1000.0, window.performance.now())
 }
 
 task follow_clock {
@@ -78,7 +83,7 @@ task follow_clock {
 
   loop {
     _ = await Window.next_frame()
-    read_clock()
+    observe_clock()
   }
 }
 
@@ -94,7 +99,7 @@ fn play_buffer(sound: Sound, time: Int) {
 
   // Sounds given to a suspended context would all come out together when it resumed.
   if not is_running() { return }
-  read_clock()
+  observe_clock()
   ms_ahead = F64(time) - window.performance.now()
   if sound.keeps_time and ms_ahead < -most_overdue { return }
   buffer = @buffers.get(Int(sound)) else panic("each sound is rendered as the context is made")
