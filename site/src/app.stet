@@ -7,7 +7,7 @@ import ./rules/conversation { Conversation }
 import ./rules/game { Game }
 import ./saved
 import ./sound/speaker { Speaker, WebSpeaker }
-import ./views/board { BlankBoard, ExampleBoard, TryBoard, TurnBoard, VerdictBoard }
+import ./views/board { BlankBoard, ExampleBoard, TurnBoard, VerdictBoard }
 import ./views/button { SlapButton, press_by_key }
 import ./views/ending { Ending }
 import ./views/masthead { Masthead }
@@ -71,9 +71,8 @@ view Panel() {
     :waiting => <ExampleBoard/>
     :checking(check) => <SoundCheck taps={check.taps} measured={none}/>
     :checked(check, outcome) => <SoundCheck taps={check.taps} measured={outcome.measured()}/>
-    :playing(turn) if turn.help is none => <TurnBoard turn={turn}/>
-    :playing(turn) => <TryBoard turn={turn} is_judged={false}/>
-    :tried(turn) => <TryBoard turn={turn} is_judged={true}/>
+    :playing(turn) => <TurnBoard turn={turn}/>
+    :tried(turn) => <TurnBoard turn={turn} is_judged={true}/>
     :judged(verdict) => <VerdictBoard turn={verdict.turn} exchange={verdict.exchange}/>
     :ended => <Ending talk={play.current.talk}/>
   }

@@ -25,7 +25,7 @@ pub fn button_label(game: Game, now: Stamp, known: Delay?) -> Str {
     :checked(_, :failed) => if known is none { "Try again" } else { "Carry on" }
     :checked(_, :unconfirmed(_)) => "Check again"
     :playing(turn) => match turn.part(now) {
-      :settling | :hers(_) => "Listen"
+      :listening(_) => "Listen"
       :count_in(_) => "Ready…"
       :yours(_) | :judging => "Slap!"
     }
@@ -74,7 +74,7 @@ pub fn warn_unsaved(take names: List<Text>) -> Text? {
 }
 
 fn coach_turn(turn: Turn, now: Stamp) -> Text {
-  if turn.part(now) is :settling | :hers(_) { return "Listen to Mabel's bar." }
+  if turn.part(now) is :listening(_) { return "Listen to Mabel's bar." }
   task = "She wants you to {turn.wanted.label.lower_ascii()}: {turn.wanted.recipe}."
   match turn.help {
     none => "{task} Or don't."

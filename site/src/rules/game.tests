@@ -24,8 +24,8 @@ test "a turn goes from her bar, through a count of four, to yours" {
   var game = Game(:ladder)
   game.press(0, Setup { ..usual, delay: 200 })
   turn = game.turn()
-  expect turn.part(1200) == :settling
-  expect turn.part(1400) == :hers(0) and turn.part(3500) == :hers(7)
+  expect turn.part(1200) == :listening(none)
+  expect turn.part(1400) == :listening(0) and turn.part(3500) == :listening(7)
   expect turn.part(3800) == :count_in(4) and turn.part(5900) == :count_in(1)
   expect turn.part(6200) == :yours(0) and turn.part(8600) == :judging
 }

@@ -14,7 +14,8 @@ pub const first_step = her_first_step - 4
 // Judging waits for a spare step, since a busy browser can report a tap well after it happened.
 const judging_step = steps_per_bar + 1
 
-pub type Part = settling | hers(Step) | count_in(beats_left: Int) | yours(Step) | judging
+// You listen from the press until the end of Mabel's bar. There's no step until she begins.
+pub type Part = listening(Step?) | count_in(beats_left: Int) | yours(Step) | judging
 
 // A lesson's stages, each of which gives less help than the last.
 pub table Stage | label: Str {
@@ -48,7 +49,7 @@ pub fn Turn.part(self, now: Stamp) -> Part {
   }
 
   claim every step: Step {
-    (result == :hers(step)) == @grid.owns(step - 16, now - @picture_delay)
+    (result == :listening(step)) == @grid.owns(step - 16, now - @picture_delay)
   }
 
   claim every step: Step {
@@ -56,8 +57,8 @@ pub fn Turn.part(self, now: Stamp) -> Part {
   }
 
   step = @grid.nearest(now - @picture_delay)
-  if step < her_first_step { return :settling }
-  if step < count_in_step { return :hers(step - her_first_step) }
+  if step < her_first_step { return :listening(none) }
+  if step < count_in_step { return :listening(step - her_first_step) }
   if step < 0 { return :count_in((1 - step) / 2) }
   if step < steps_per_bar { :yours(step) } else { :judging }
 }

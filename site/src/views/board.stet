@@ -6,64 +6,67 @@ import ../rules/conversation { Exchange }
 import ../rules/pattern { Pattern, Step, silence, steps_per_bar }
 import ../rules/reading { slips }
 import ../rules/time { Stamp }
-import ../rules/turn { Part, Turn }
-import ../saved
+import ../rules/turn { Part, Stage, Turn }
+import ../saved { Hints }
 
 const example: Bar = Pattern { bits: 0b1010_1100 }
 
 pub view ExampleBoard() {
   <section class="board" aria-label="How to reply">
-    <div class="lane hers">
-      <p><b>"If Mabel slaps"</b></p>
-      <Steps pattern={example}/>
-    </div>
+    <HerLane pattern={example} title="If Mabel slaps"/>
     for reply in Reply.all { <ReplyLane reply={reply} bar={example}/> }
     <p class="aside">"She'll gesture for one of them. You're free to play another."</p>
   </section>
 }
 
-pub view TurnBoard(turn: Turn) {
-  live hints = saved.profile.hints
-  live part = turn.part(play.now)
-  live has_gestured = @part is not (:settling | :hers(_))
-  live her_step: Step? = if @part is :hers(step) { step } else { none }
+// This shows a story's turn or a try. A try has only its own reply, and has this board once it's
+// judged too, with nothing hidden.
+pub view TurnBoard(turn: Turn, is_judged: Bool = false) {
+  live is_try = turn.help is not none
+  live part: Part = if is_judged { :judging } else { turn.part(play.now) }
+  live hints: Hints = if is_judged { :replies } else { hints_for(turn.help, saved.profile.hints) }
+  live has_gestured = @part is not :listening(_)
 
-  <section class="board" aria-label="The beat grid">
-    <div class="lane hers">
-      <p><b>"Mabel"</b></p>
-      <Steps
-        pattern={if @hints == :by_ear { silence } else { heard_so_far(turn.bar, @part) }}
-        lit={@her_step}
-      />
-    </div>
+  <Board is_try={@is_try}>
+    <HerLane
+      pattern={if @hints == :by_ear { silence } else { heard_so_far(turn.bar, @part) }}
+      lit={if @part is :listening(step) { step } else { none }}
+    />
     for reply in Reply.all {
-      is_wanted = @has_gestured and reply == turn.wanted
+      if @is_try and reply != turn.wanted { continue }
+      is_marked = not @is_try and @has_gestured and reply == turn.wanted
       <ReplyLane
         reply={reply}
         bar={if @has_gestured and @hints == :replies { turn.bar } else { none }}
         lit={if @part is :yours(step) { step } else { none }}
-        is_picked={is_wanted}
-        note={if is_wanted { "wanted" } else { "" }}
+        is_picked={is_marked}
+        note={if is_marked { "wanted" } else { "" }}
       />
     }
     <YourLane turn={turn} part={@part}/>
-  </section>
+  </Board>
+}
+
+// In a try, the stage decides what's drawn, whatever was chosen in Settings.
+table hints_for(help: Stage?, chosen: Hints) -> Hints {
+  none                | _ => chosen
+  some(:with_hen)     | _ => :replies
+  some(:from_her_bar) | _ => :her_bar
+  some(:by_ear)       | _ => :by_ear
 }
 
 fn heard_so_far(bar: Pattern, part: Part) -> Pattern {
   match part {
-    :settling => silence
-    :hers(step) => bar.up_to(step)
+    :listening(none) => silence
+    :listening(some(step)) => bar.up_to(step)
     else => bar
   }
 }
 
+// A story's verdict says how far each reply is from what you played.
 pub view VerdictBoard(turn: Turn, exchange: Exchange) {
-  <section class="board" aria-label="The beat grid">
-    <div class="lane hers">
-      <p><b>"Mabel"</b></p>
-      <Steps pattern={turn.bar}/>
-    </div>
+  <Board is_try={false}>
+    <HerLane pattern={turn.bar}/>
     for reply in Reply.all {
       count = slips(exchange.bar, exchange.played, reply)
       <ReplyLane
@@ -74,47 +77,35 @@ pub view VerdictBoard(turn: Turn, exchange: Exchange) {
       />
     }
     <YourLane turn={turn} part={:judging}/>
-  </section>
-}
-
-// Practice has only its own reply, and numbers the steps, since a verdict names them.
-pub view TryBoard(turn: Turn, is_judged: Bool) {
-  live part: Part = if is_judged { :judging } else { turn.part(play.now) }
-  live shows_bar = is_judged or turn.help != :by_ear
-  live shows_reply = is_judged or (turn.help == :with_hen and @part is not (:settling | :hers(_)))
-
-  <section class="board try" aria-label="The beat grid">
-    <StepNumbers/>
-    <div class="lane hers">
-      <p><b>"Mabel"</b></p>
-      <Steps
-        pattern={if @shows_bar { heard_so_far(turn.bar, @part) } else { silence }}
-        lit={if @part is :hers(step) { step } else { none }}
-      />
-    </div>
-    <ReplyLane
-      reply={turn.wanted}
-      bar={if @shows_reply { turn.bar } else { none }}
-      lit={if @part is :yours(step) { step } else { none }}
-    />
-    <YourLane turn={turn} part={@part}/>
-  </section>
+  </Board>
 }
 
 pub view BlankBoard(reply: Reply) {
-  <section class="board try" aria-label="The beat grid">
-    <StepNumbers/>
-    <div class="lane hers"><p><b>"Mabel"</b></p><Steps pattern={silence}/></div>
+  <Board is_try={true}>
+    <HerLane pattern={silence}/>
     <ReplyLane reply={reply} bar={none}/>
     <div class="lane yours"><p><b>"You"</b></p><Steps pattern={silence}/></div>
+  </Board>
+}
+
+// A try's steps are numbered, since its verdict names them.
+view Board(is_try: Bool, children: view()) {
+  <section class="board" class.try={is_try} aria-label="The beat grid">
+    if is_try {
+      <div class="lane" aria-hidden="true">
+        <div class="steps numbers">
+          for step in 0..steps_per_bar { <span>{step + 1}</span> }
+        </div>
+      </div>
+    }
+    children()
   </section>
 }
 
-view StepNumbers() {
-  <div class="lane" aria-hidden="true">
-    <div class="steps numbers">
-      for step in 0..steps_per_bar { <span>{step + 1}</span> }
-    </div>
+view HerLane(pattern: Pattern, lit: Step? = none, title: Str = "Mabel") {
+  <div class="lane hers">
+    <p><b>{title}</b></p>
+    <Steps pattern={pattern} lit={lit}/>
   </div>
 }
 

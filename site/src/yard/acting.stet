@@ -48,7 +48,7 @@ fn her_stance(game: Game, now: Stamp) -> Stance {
     :waiting | :ended => :waving
     :checking(_) => :standing
     :checked(_, outcome) => if outcome is :believed(_) { :pleased } else { :shrugging }
-    :playing(turn) if turn.part(now) is :settling | :hers(_) => :standing
+    :playing(turn) if turn.part(now) is :listening(_) => :standing
     :playing(turn) => :gesturing(turn.wanted)
     :judged(verdict) => match verdict.exchange.reading() {
       :understood(reply) => if reply == verdict.turn.wanted { :pleased } else { :startled }
