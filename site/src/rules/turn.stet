@@ -94,6 +94,23 @@ pub fn Turn.passes(self) -> Bool {
   slips(@bar, @played(), @wanted) <= 1
 }
 
+// How Mabel takes what you played.
+pub type Reaction = welcome | surprising | puzzling
+
+// In a story she welcomes anything that she takes for the wanted reply, and in a try only a pass.
+pub fn Turn.reaction(self) -> Reaction {
+  claim (result == :puzzling) == (read_reply(@bar, @played()) is :tie | :distant)
+  claim (result == :welcome) == if @help is none {
+    read_reply(@bar, @played()) == :understood(@wanted)
+  } else {
+    @played().distance(@wanted.to(@bar)) <= 1
+  }
+
+  :understood(reply) = @reading() else return :puzzling
+  is_welcome = if @help is none { reply == @wanted } else { @passes() }
+  if is_welcome { :welcome } else { :surprising }
+}
+
 // This is the whole way from taps to meaning, at any pace and with any delay.
 pub proof fn a_reply_in_time_is_understood(turn: Turn, meant: Reply) {
   require every step in 0..steps_per_bar {

@@ -4,7 +4,7 @@ import ../rules/delay { check_slap_time, check_slaps }
 import ../rules/game { Game, Verdict, rest }
 import ../rules/pattern { steps_per_bar }
 import ../rules/time { Planned, Time }
-import ../rules/turn { Turn, count_in_step, first_step, her_first_step }
+import ../rules/turn { Reaction, Turn, count_in_step, first_step, her_first_step }
 import ./synth { Sound }
 
 pub data Cue { time: Time, sound: Sound }
@@ -53,7 +53,7 @@ pub fn cues(game: Game) -> List<Cue> {
     :tried(_) if game.practice is some(practice) and practice.is_finished() => [
       Cue { time: result_time, sound: :fanfare },
     ]
-    :tried(turn) => [Cue { time: result_time, sound: sound_for_try(turn) }]
+    :tried(turn) => [Cue { time: result_time, sound: sound_for(turn.reaction()) }]
     :ended => [Cue { time: result_time, sound: :fanfare }]
   }
 }
@@ -108,18 +108,20 @@ fn hen_cues(turn: Turn) -> List<Cue> {
   })
 }
 
-fn sound_for_try(turn: Turn) -> Sound {
-  if turn.passes() { return :chime }
-  if turn.reading() is :understood(_) { :slide_whistle } else { :puzzled_horn }
+table sound_for(reaction: Reaction) -> Sound {
+  :welcome    => :chime
+  :surprising => :slide_whistle
+  :puzzling   => :puzzled_horn
 }
 
 // Her retort is a quick patter of the reply that she took yours to be.
 fn verdict_cues(verdict: Verdict, time: Planned) -> List<Cue> {
   claim cluck_times(result).is_empty()
 
-  :understood(reply) = verdict.exchange.reading() else return [Cue { time, sound: :puzzled_horn }]
+  result_cue = Cue { time, sound: sound_for(verdict.turn.reaction()) }
+  :understood(reply) = verdict.exchange.reading() else return [result_cue]
   patter = reply.to(verdict.turn.bar).slaps()
   var due = patter.map(step => her_slap(step, time + rest + step * patter_step))
-  due.push(Cue { time, sound: if reply == verdict.turn.wanted { :chime } else { :slide_whistle } })
+  due.push(result_cue)
   due
 }

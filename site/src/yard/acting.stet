@@ -2,6 +2,7 @@
 import ../rules/delay { Delay }
 import ../rules/game { Game }
 import ../rules/time { Stamp, Time }
+import ../rules/turn { Reaction }
 import ../sound/score
 import ./pose { Pose, Stance, slapping }
 
@@ -50,13 +51,15 @@ fn her_stance(game: Game, now: Stamp) -> Stance {
     :checked(_, outcome) => if outcome is :believed(_) { :pleased } else { :shrugging }
     :playing(turn) if turn.part(now) is :listening(_) => :standing
     :playing(turn) => :gesturing(turn.wanted)
-    :judged(verdict) => match verdict.exchange.reading() {
-      :understood(reply) => if reply == verdict.turn.wanted { :pleased } else { :startled }
-      :tie | :distant => :shrugging
-    }
-    :tried(turn) if turn.passes() => :pleased
-    :tried(turn) => if turn.reading() is :understood(_) { :startled } else { :shrugging }
+    :judged(verdict) => stance_for(verdict.turn.reaction())
+    :tried(turn) => stance_for(turn.reaction())
   }
+}
+
+table stance_for(reaction: Reaction) -> Stance {
+  :welcome    => :pleased
+  :surprising => :startled
+  :puzzling   => :shrugging
 }
 
 pub fn your_act(game: Game, last_slap: Slap?, now: Stamp) -> Act {
