@@ -5,7 +5,8 @@ import widgets/dialog
 import ./play
 import ./rules/conversation { Conversation }
 import ./rules/game { Game }
-import ./saved
+import ./saved/prizes
+import ./saved/profile
 import ./sound/speaker { Speaker, WebSpeaker }
 import ./views/board { BlankBoard, ExampleBoard, TurnBoard, VerdictBoard }
 import ./views/button { SlapButton, press_by_key }
@@ -37,12 +38,12 @@ claim before play.start_story(_) {
 }
 
 // Nor can any handler award a rosette that the rules didn't.
-claim before saved.add_rosette(rosette) {
+claim before prizes.add_rosette(rosette) {
   any Game.tick returned news { news == :earned(rosette) }
 }
 
 // Nor can any handler but the slider's change the delay. A sound check's result comes by the clock.
-claim never uses saved.set_delay except [DelayField, play.keep_time]
+claim never uses profile.set_delay except [DelayField, play.keep_time]
 
 // The page keeps the focus. With nothing focused, its handler would be given a copy of each key's
 // event, whose time stamp says when it was copied and not when the key went down.
@@ -52,7 +53,7 @@ view Page() {
     <main>
       <section class="stage" aria-label="The yard"><Yard/><Subtitles/></section>
       <p class="coaching" role="status">
-        {wording.coaching(play.current, play.now, saved.profile.delay)}
+        {wording.coaching(play.current, play.now, profile.current.delay)}
       </p>
       <div class="panel" class.practicing={play.current.practice is not none}>
         if play.current.practice is some(practice) { <Standing practice={practice}/> }

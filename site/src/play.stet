@@ -4,14 +4,16 @@ import ./rules/delay { Delay }
 import ./rules/game { Game, Setup }
 import ./rules/lesson { Lesson }
 import ./rules/time { Stamp }
-import ./saved
+import ./saved/kept_story
+import ./saved/prizes
+import ./saved/profile
 import ./sound/soundtrack
 import ./sound/speaker { Speaker }
 import ./stories/stories { Story }
 import ./yard/acting { Slap }
 
 // The kept story is read only as the page opens, so another tab's can't replace this one.
-pub var current = Game.reopen(saved.kept_story) else Game(:ladder)
+pub var current = Game.reopen(kept_story.current) else Game(:ladder)
 
 // This is in milliseconds, on the clock that stamps frames and events.
 pub var now: Stamp = 0
@@ -34,17 +36,17 @@ pub fn press(stamp: F64, is_finger: Bool = false) {
 
   // It's given the delay and the pace that are saved.
   claim before Game.press(_, _, chosen) {
-    chosen.delay == old saved.profile.delay
-      and chosen.is_delay_by_eye == old saved.profile.is_delay_by_eye
-      and chosen.step_length == old saved.profile.pace.step_length
+    chosen.delay == old profile.current.delay
+      and chosen.is_delay_by_eye == old profile.current.is_delay_by_eye
+      and chosen.step_length == old profile.current.pace.step_length
   }
 
-  claim if old @current.practice is not none { saved.keep_story never called }
+  claim if old @current.practice is not none { kept_story.save never called }
 
   setup = Setup {
-    delay: saved.profile.delay,
-    is_delay_by_eye: saved.profile.is_delay_by_eye,
-    step_length: saved.profile.pace.step_length,
+    delay: profile.current.delay,
+    is_delay_by_eye: profile.current.is_delay_by_eye,
+    step_length: profile.current.pace.step_length,
     luck: Random.below(bars_per_level),
   }
 
@@ -54,14 +56,14 @@ pub fn press(stamp: F64, is_finger: Bool = false) {
   @current.press(time, setup)
 
   // Leaving an ending starts the next story.
-  if had_ended and @current.phase is not :ended { saved.keep_story(@current.talk) }
+  if had_ended and @current.phase is not :ended { kept_story.save(@current.talk) }
   @last_slap = Slap { time, is_right: not (@last_slap?.is_right else false) }
   soundtrack.press(time, is_finger and not was_under_way)
 }
 
 pub fn start_story(story: Story) {
   @current.start_story(story)
-  saved.keep_story(@current.talk)
+  kept_story.save(@current.talk)
 }
 
 pub fn start_lesson(lesson: Lesson) { @current.start_lesson(lesson) }
@@ -81,7 +83,7 @@ pub fn set_delay_by_hand(delay: Delay) {
   set_delay(delay)
 }
 
-fn set_delay(delay: Delay) { saved.set_delay(delay, not soundtrack.can_be_heard()) }
+fn set_delay(delay: Delay) { profile.set_delay(delay, not soundtrack.can_be_heard()) }
 
 task keep_time {
   loop {
@@ -90,12 +92,12 @@ task keep_time {
     if soundtrack.listen_for_start() { @current.begin_again_if_unheard(time) }
     match @current.tick(time) {
       some(:measured(delay)) => set_delay(delay)
-      some(:judged) => saved.keep_story(@current.talk)
+      some(:judged) => kept_story.save(@current.talk)
       some(:reached_ending) => {
-        saved.add_ending(@current.talk.story, @current.talk.drift)
-        saved.keep_story(@current.talk)
+        prizes.add_ending(@current.talk.story, @current.talk.drift)
+        kept_story.save(@current.talk)
       }
-      some(:earned(rosette)) => saved.add_rosette(rosette)
+      some(:earned(rosette)) => prizes.add_rosette(rosette)
       none => {}
     }
 
@@ -105,7 +107,7 @@ task keep_time {
 
 // A finished story may have been kept when its ending couldn't be.
 task recover_ending {
-  if @current.talk.is_over() { saved.add_ending(@current.talk.story, @current.talk.drift) }
+  if @current.talk.is_over() { prizes.add_ending(@current.talk.story, @current.talk.drift) }
 }
 
 // A hidden tab gets no frames, so it would be judged on a bar that nobody heard.

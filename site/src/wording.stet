@@ -10,6 +10,7 @@ import ./rules/reading { slips }
 import ./rules/rosette { Rosette }
 import ./rules/time { Stamp }
 import ./rules/turn { Turn }
+import ./saved/failures { Failure }
 
 pub fn button_label(game: Game, now: Stamp, known: Delay?) -> Str {
   is_between_tries = game.phase is :waiting | :checked(_, :believed(_)) | :tried(_)
@@ -46,7 +47,8 @@ pub fn coaching(game: Game, now: Stamp, known: Delay?) -> Text {
     :waiting if game.talk.is_over() => "That was the last reply. Carry on to see how it ends."
     :waiting => "Mabel slaps a bar. You answer by changing it, in one of three ways."
     :checking(_) => "Sound check: tap with her three slaps, and rest when she rests."
-    :checked(_, :believed(delay)) => "Your taps arrive {describe_delay(delay)}. That's now corrected."
+    :checked(_, :believed(delay)) =>
+      "Your taps arrive {describe_delay(delay)}. That's now corrected."
     :checked(_, :failed) => match known {
       some(delay) => "That needs six steady taps. The delay stays at {describe_delay(delay)}."
       none => "That needs six steady taps. Try again, or set the delay by hand in Settings."
@@ -64,7 +66,15 @@ pub fn describe_delay(delay: Delay) -> Text {
   if delay < 0 { "{-delay} ms early" } else { "{delay} ms late" }
 }
 
-pub fn warn_unsaved(take names: List<Text>) -> Text? {
+table name_failure(failure: Failure) -> Text {
+  :ending  => "an ending"
+  :rosette => "a rosette"
+  :setting => "a setting"
+  :story   => "the story"
+}
+
+pub fn warn_unsaved(failed: [Failure]) -> Text? {
+  var names = failed.map(name_failure)
   last = try names.pop()
   if names.is_empty() {
     return "This browser couldn't save {last}, so a reload may lose it."
@@ -177,7 +187,10 @@ pub fn subtitles(game: Game, now: Stamp) -> Subtitles {
       none => Subtitles { hers: "Can't hear a thing over this tractor. Use your boots!" }
     }
     :checking(_) => Subtitles { hers: "Are you there? Are you there?" }
-    :checked(_, :believed(_)) => Subtitles { yours: "Here I am. Here I am.", hers: "There you are!" }
+    :checked(_, :believed(_)) => Subtitles {
+      yours: "Here I am. Here I am.",
+      hers: "There you are!",
+    }
     :checked(_, :failed) => Subtitles { hers: "Hello? Are those boots switched on?" }
     :checked(_, :unconfirmed(_)) => Subtitles { hers: "You sound a long way off. Once more?" }
     :playing(_) => Subtitles { hers: game.talk.remark().says }

@@ -100,11 +100,12 @@ pub type Reaction = welcome | surprising | puzzling
 // In a story she welcomes anything that she takes for the wanted reply, and in a try only a pass.
 pub fn Turn.reaction(self) -> Reaction {
   claim (result == :puzzling) == (read_reply(@bar, @played()) is :tie | :distant)
-  claim (result == :welcome) == if @help is none {
-    read_reply(@bar, @played()) == :understood(@wanted)
-  } else {
-    @played().distance(@wanted.to(@bar)) <= 1
-  }
+  claim (result == :welcome)
+    == if @help is none {
+      read_reply(@bar, @played()) == :understood(@wanted)
+    } else {
+      @played().distance(@wanted.to(@bar)) <= 1
+    }
 
   :understood(reply) = @reading() else return :puzzling
   is_welcome = if @help is none { reply == @wanted } else { @passes() }

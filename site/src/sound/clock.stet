@@ -32,7 +32,8 @@ pub fn AudioClock.observe(edit self, audio_time: F64, page_time: F64) {
   if @may_have_peaked(audio_time) { @peaked_at = page_time }
   if page_time - @peaked_at > longest_wait { @forget() }
 
-  // A clock that hasn't been seen to jump may not be running, so sightings count from its first jump.
+  // A clock that hasn't been seen to jump may not be running, so sightings count from its first
+  // jump.
   is_running = audio_time > @latest.audio_time or not @sightings.is_empty()
   @latest = Sighting { audio_time, page_time }
   if is_running { @sightings.push(@latest) }

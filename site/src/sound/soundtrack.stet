@@ -2,7 +2,7 @@
 // the score's cues once. Times are in milliseconds.
 import ../rules/game { Game }
 import ../rules/time { Stamp }
-import ../saved
+import ../saved/profile
 import ./score
 import ./speaker { Speaker }
 import ./synth { Sound }
@@ -10,10 +10,10 @@ import ./synth { Sound }
 // Sounds are handed over this early, so that a slow frame can't make one late.
 const lookahead = 200
 
-pub fn can_be_heard() -> Bool { saved.profile.has_sound and Speaker.is_awake() }
+pub fn can_be_heard() -> Bool { profile.current.has_sound and Speaker.is_awake() }
 
 fn play(sound: Sound, time: Int) {
-  if saved.profile.has_sound { Speaker.play(sound, time) }
+  if profile.current.has_sound { Speaker.play(sound, time) }
 }
 
 // Whether the finger that began the turn or the sound check is still down.
@@ -41,7 +41,7 @@ var hearing = Hearing.silent
 pub fn listen_for_start() -> Bool {
   if not can_be_heard() {
     @hearing = :silent
-    return @is_held and saved.profile.has_sound
+    return @is_held and profile.current.has_sound
   }
 
   was_steady = @hearing == :steady

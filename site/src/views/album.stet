@@ -1,7 +1,7 @@
 // The stories to choose from, and the endings that have been found in each.
 import widgets/dialog
 import ../play
-import ../saved
+import ../saved/prizes
 import ../stories/script { Drift, replies_per_story }
 import ../stories/stories { Story }
 
@@ -51,7 +51,7 @@ view Keepsakes(story: Story) {
 
   <ol>
     for drift in 0..=replies_per_story {
-      if saved.has_ending(story, drift) {
+      if prizes.has_ending(story, drift) {
         topic = story.topic(drift)
         <li class="found">
           <button

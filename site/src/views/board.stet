@@ -7,7 +7,7 @@ import ../rules/pattern { Pattern, Step, silence, steps_per_bar }
 import ../rules/reading { slips }
 import ../rules/time { Stamp }
 import ../rules/turn { Part, Stage, Turn }
-import ../saved { Hints }
+import ../saved/profile { Hints }
 
 const example: Bar = Pattern { bits: 0b1010_1100 }
 
@@ -24,7 +24,7 @@ pub view ExampleBoard() {
 pub view TurnBoard(turn: Turn, is_judged: Bool = false) {
   live is_try = turn.help is not none
   live part: Part = if is_judged { :judging } else { turn.part(play.now) }
-  live hints: Hints = if is_judged { :replies } else { hints_for(turn.help, saved.profile.hints) }
+  live hints: Hints = if is_judged { :replies } else { hints_for(turn.help, profile.current.hints) }
   live has_gestured = @part is not :listening(_)
 
   <Board is_try={@is_try}>

@@ -1,6 +1,6 @@
 // The one button. It acts as it goes down, since a click comes too late to keep a rhythm with.
 import ../play
-import ../saved
+import ../saved/profile
 import ../sound/soundtrack
 import ../wording
 
@@ -27,7 +27,9 @@ pub view SlapButton() {
     class.hot={@is_your_bar}
     class.idle={not @is_your_bar and (play.is_resting or play.current.phase is :playing(_))}
     on.pointerdown={
-      if event.button == 0 { play.press(event.time_stamp, is_finger: event.touch or event.pen) }
+      if event.button == 0 {
+        play.press(event.time_stamp, is_finger: event.touch or event.pen)
+      }
     }
     on.pointerup={soundtrack.lift()}
     on.pointercancel={soundtrack.lift()}
@@ -38,7 +40,7 @@ pub view SlapButton() {
       if event.click_count == 0 { play.press(event.time_stamp) }
     }
   >
-    <strong>{wording.button_label(play.current, play.now, saved.profile.delay)}</strong>
+    <strong>{wording.button_label(play.current, play.now, profile.current.delay)}</strong>
     <small aria-hidden="true">"or press Space"</small>
   </button>
 }

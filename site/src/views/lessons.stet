@@ -6,7 +6,7 @@ import ../rules/bar { Bar, Flaw, Reply, check_bar, level_count }
 import ../rules/lesson { Lesson }
 import ../rules/pattern { Pattern, Step, steps_per_bar }
 import ../rules/rosette { fastest }
-import ../saved
+import ../saved/prizes
 import ../wording
 import ./board { ReplyIcon, Steps }
 
@@ -20,7 +20,7 @@ pub view Lessons(on.close) {
         <div class="choices">
           for level in 0..level_count {
             lesson = Lesson { reply, level }
-            best = fastest(saved.rosettes, lesson)
+            best = fastest(prizes.rosettes, lesson)
             <button
               class="plain lesson"
               class.earned={best is not none}

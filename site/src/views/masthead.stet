@@ -1,6 +1,7 @@
 import icons { Icon }
 import ../play
-import ../saved
+import ../saved/failures
+import ../saved/prizes
 import ../sound/speaker { Speaker }
 import ../stories/script { replies_per_story }
 import ./album { Album, ending_count }
@@ -33,14 +34,14 @@ pub view Masthead() {
 
   <header class="masthead">
     <hgroup>
-      <h1 class.covered={not saved.unsaved.is_empty()}>"A Conversation in Boots"</h1>
+      <h1 class.covered={not failures.current.is_empty()}>"A Conversation in Boots"</h1>
       <p class="progress">
         "{@talk.story.title} · {@talk.answered} of {replies_per_story} replies"
       </p>
     </hgroup>
     <button class="ghost" aria-label="Stories" on.click={open(:album)}>
       <Icon name={icons.book_open}/>
-      <span class="wide-only">"Stories · {saved.endings.size} of {ending_count} endings"</span>
+      <span class="wide-only">"Stories · {prizes.endings.size} of {ending_count} endings"</span>
     </button>
     <button class="ghost" aria-label="Practice" on.click={open(:lessons)}>
       <Icon name={icons.bird}/>

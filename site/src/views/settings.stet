@@ -1,7 +1,7 @@
 import widgets/dialog
 import ../play
 import ../rules/pace { Pace }
-import ../saved { Hints }
+import ../saved/profile { Hints }
 import ./slider { DelayField }
 
 pub view Settings(on.close) {
@@ -9,13 +9,13 @@ pub view Settings(on.close) {
     <h2>"Settings"</h2>
     <label>
       "Pace"
-      <select value={saved.profile.pace} on.change={saved.set_pace(value)}>
+      <select value={profile.current.pace} on.change={profile.set_pace(value)}>
         for pace in Pace.all { <option value={pace.name}>{pace.label}</option> }
       </select>
     </label>
     <label>
       "Hints"
-      <select value={saved.profile.hints} on.change={saved.set_hints(value)}>
+      <select value={profile.current.hints} on.change={profile.set_hints(value)}>
         for hints in Hints.all { <option value={hints.name}>{hints.label}</option> }
       </select>
     </label>
@@ -23,8 +23,8 @@ pub view Settings(on.close) {
       <input
         type="checkbox"
         role="switch"
-        checked={saved.profile.has_sound}
-        on.change={saved.set_sound(checked)}
+        checked={profile.current.has_sound}
+        on.change={profile.set_sound(checked)}
       />
       "Sound"
     </label>

@@ -3,7 +3,7 @@
 import browser
 import ../play
 import ../rules/delay { Delay, least_delay, most_delay }
-import ../saved
+import ../saved/profile
 import ../wording { describe_delay }
 
 // In pixels, a tap may wobble this much, and a stroke's direction is settled once it's this long.
@@ -40,7 +40,7 @@ pub view DelayField() {
     none
   }
 
-  live delay = if @dragged_to is none { saved.profile.delay } else { @dragged_to }
+  live delay = if @dragged_to is none { profile.current.delay } else { @dragged_to }
 
   fn follow(event: BasicEvent) {
     if finger_in(event) is some(point) and edit @stroke is some(stroke) { stroke.reach(point) }
@@ -69,7 +69,7 @@ pub view DelayField() {
   <label>
     <span class="delay">
       "Device delay: {@delay.map(known => describe_delay(known)) else "not measured yet"}"
-      if saved.profile.is_delay_by_eye { ", by eye" }
+      if profile.current.is_delay_by_eye { ", by eye" }
     </span>
     <input
       type="range"

@@ -1,7 +1,7 @@
 // Plots each tap of a sound check by how late it came.
 import ../rules/delay { Delay, Lateness, check_beat, lateness, least_delay }
 import ../rules/time { Time }
-import ../saved
+import ../saved/profile
 
 pub view SoundCheck(taps: [Time], measured: Delay?) {
   // The plot is one beat wide, and which beat that is can't be told until the check is over.
@@ -10,7 +10,7 @@ pub view SoundCheck(taps: [Time], measured: Delay?) {
   <section class="check" aria-label="Sound check">
     <p>
       "Speakers and screens all run a little late. "
-      if saved.profile.has_sound {
+      if profile.current.has_sound {
         "Go by your ears, or turn the sound off to play by eye."
       } else {
         "The sound is off, so go by her hands."

@@ -1,11 +1,11 @@
 import test_tabs { css, open_tab, role, wait }
-import ./listener { Listener, sound_count }
-import ./player {
+import ../listener { Listener, sound_count }
+import ../player {
   agree, answer, change_setting, choose_story, coaching, filled_in, label, listen, open_checked,
   open_with, progress, saved_delay, saved_setting, soup_turns, soup_with, subtitles, transcript,
   usual_step,
 }
-import ./sound/speaker { Speaker }
+import ../sound/speaker { Speaker }
 
 with test_tabs, Speaker = Listener {}
 
