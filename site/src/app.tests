@@ -1,12 +1,44 @@
 import test_tabs { css, wait }
 import ./listener { Listener }
 import ./player {
-  answer, backward, coaching, filled_in, is_shrugging, label, lane, listen, open_checked, open_with,
-  subtitles, transcript, usual_step,
+  answer, backward, check_by_button, coaching, filled_in, is_shrugging, label, lane, listen,
+  open_checked, open_with, subtitles, transcript, usual_step,
 }
 import ./sound/speaker { Speaker }
 
 with test_tabs, Speaker = Listener {}
+
+test "a first story goes as README.md shows" {
+  set_time_limit(120s)
+  tab = open_with(`{}`)
+  check_by_button(tab, 0ms)
+  expect label(tab) == "Let's talk"
+  for (hers, wanted, is_asking, yours) in [
+    ("Morning! Is that my ladder against your shed?", "Agree", false, "It is. Lovely ladder."),
+    ("I suppose you'll be keeping it forever.", "Object", false, "Yes. We've grown very close."),
+    (
+      "That goat is up to something. He's bought a tie.",
+      "Ask why",
+      true,
+      "Why would a goat need a tie?",
+    ),
+    ("Perhaps I'm imagining things.", "Object", false, "You are. Ignore the posters."),
+    (
+      "We can't have a goat for mayor. Not again.",
+      "Agree",
+      false,
+      "Never again. He ate the budget.",
+    ),
+  ] {
+    bar = listen(tab)
+    expect subtitles(tab) == ["Mabel: {hers}"] and tab.texts(css(".picked b")) == [wanted]
+    answer(tab, if is_asking { backward(bar) } else { bar })
+    expect subtitles(tab)[0] == "You: {yours}"
+  }
+
+  tab.press("space")
+  expect tab.texts(css(".ending h2")) == ["From the ladder to the election"]
+}
 
 test "her retort follows your line, and a turn that's dropped after it can be carried on" {
   tab = open_checked()
